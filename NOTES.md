@@ -1,0 +1,27 @@
+# Notes
+
+## Open questions about the spec
+- **Does a planning session record repairs that are done, or that are booked?** Here it records
+  repairs that are done, each with its own time. A plan is saved so that it's still there after the
+  night's work, and until then it closes no defect and reserves no surface.
+- **What does "unrepaired" mean where a repair has failed?** Here it means that a defect is open,
+  whether or not the place was ever repaired. "Wet" and "cracked" also describe the surface as it is
+  today.
+- **What if damage was observed at the very time of a repair?** Here it stays open, since a needless
+  visit does less harm than a missed defect.
+- **What fits a closure?** The spec has no measure of work. Here the planner gives a closure's
+  minutes, the time to set up, a rate of work and the length of tunnel that a crew can reach.
+- **Who may connect, and can a mistaken record be withdrawn?** The spec has neither sign-in nor
+  withdrawal, so the server has neither.
+
+## Rules that must always hold
+1. A query gives me exactly the surface that meets my condition: nothing missing, nothing extra and
+   nothing twice, in whole centimeters and clock sectors.
+2. Repairing part of a defect leaves the rest of it open.
+3. A repair never hides damage that was observed after it was done, in whatever order the two were
+   sent.
+4. Every job fits its closure, and a plan's jobs cover the surface to be repaired exactly once.
+5. What I commit together, or record together, is saved whole or not at all. Once I'm told that it's
+   saved, it's never lost or changed.
+
+## Other rules
