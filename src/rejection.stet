@@ -1,0 +1,12 @@
+// Why a request was rejected. A rejected request changes nothing.
+
+pub type Reason =
+  | unknown  // There's no such command.
+  | bad      // An argument is missing, malformed or out of range.
+  | exists   // A tunnel already has that name.
+  | full     // The server has no room for it.
+
+// The client gets "ERR", the reason's name and the detail.
+pub data Rejection { reason: Reason, detail: Text }
+
+pub fn Rejection.new(reason: Reason, detail: Str) -> Rejection { Rejection { reason, detail } }
