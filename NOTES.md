@@ -25,3 +25,5 @@
    saved, it's never lost or changed.
 
 ## Other rules
+- A time is kept to the microsecond, and is listed in UTC with at least three decimal places.
+- The same record may be committed twice. It's then listed twice, and counts twice toward the quota.

@@ -1,6 +1,8 @@
 // These tests run the real main on a simulated network, disk and clock.
 import tasks
-import server/scenarios { checkpoint, power_loss, send_sigterm, set_disk_fault, start, write_bytes }
+import server/scenarios {
+  checkpoint, close, power_loss, send_sigterm, set_disk_fault, start, write_bytes,
+}
 
 with scenarios
 
@@ -12,6 +14,22 @@ fn with_server(scenario: fn()) {
 // there wasn't one.
 fn send(connection: Str, request: Str) -> Text {
   write_bytes(connection, "{request}\n", 10s).bytes().utf8_lossy().trim_end()
+}
+
+// The simulated clock is later than these.
+const monday = "2020-03-02T12:00:00.000Z"
+const tuesday = "2020-03-03T12:00:00.000Z"
+
+// Starts the server with a tunnel w, which is 100 m long.
+fn with_tunnel(scenario: fn()) {
+  with_server(() => {
+    expect send("setup", "TUNNEL w 10000") == "OK"
+    scenario()
+  })
+}
+
+fn commit(connection: Str, lines: [Text]) -> Text {
+  send(connection, "COMMIT w\n{lines.join("\n")}\nEND")
 }
 
 // ## Tunnels and connections
@@ -72,5 +90,69 @@ test "a shutdown doesn't wait for an idle client" {
     send_sigterm()
     expect since.exit_codes() == [0]
     expect checkpoint().at - since.at < 1000
+  })
+}
+
+// ## Records
+
+test "records are listed as they were committed, and survive a power failure" {
+  with_tunnel(() => {
+    lines: List<Text> = [
+      "LEAK 9000-10000 10-2 {tuesday}",
+      "LINING 0-10000 all {monday} brick",
+      "CRACK 0-1 11-12 2020-03-02T12:00:00.123456Z",
+      "REPAIR 50-60 12-1 {monday} crack,leak",
+    ]
+    expect commit("a", lines) == "OK 4"
+
+    power_loss()
+    start([])
+    expect send("b", "RECORDS w all") == "{lines.join("\n")}\nOK 4"
+    expect send("b", "RECORDS w 60-9000") == "{lines[1]}\nOK 1"
+    expect send("b", "RECORDS w 0-10001").starts_with("ERR outside ")
+    expect send("b", "RECORDS x all").starts_with("ERR missing ")
+  })
+}
+
+test "one rejected line rejects the whole commit, and the connection carries on" {
+  with_tunnel(() => {
+    good: Text = "CRACK 0-5 1-2 {monday}"
+    for (line, reply) in [
+      ("CRACK 5-0 1-2 {monday}", "ERR bad line 2: "),
+      ("TUNNEL x 5", "ERR bad line 2: "),
+      ("CRACK 0-10001 1-2 {monday}", "ERR outside "),
+      ("CRACK 0-5 1-2 9999-01-01T00:00:00Z", "ERR future "),
+      ("REPAIR 0-5 1-2 9999-01-01T00:00:00Z crack", "ERR future "),
+    ] {
+      expect commit("a", [good, line, good]).starts_with(reply)
+    }
+
+    expect send("a", "COMMIT\n{good}\nEND") == "ERR bad usage: COMMIT tunnel"
+    expect send("a", "COMMIT x\nEND") == "ERR missing there's no tunnel x"
+    expect send("a", "RECORDS w all") == "OK 0"
+  })
+}
+
+test "a commit that never reaches its END saves nothing" {
+  with_tunnel(() => {
+    expect send("a", "COMMIT w\nCRACK 0-5 1-2 {monday}") == ""
+    close("a")
+    expect send("b", "RECORDS w all") == "OK 0"
+  })
+}
+
+// This runs many times, with a crash, a power loss or a disk fault at each write and sync in turn.
+test "whatever fails, a commit is saved whole or not at all, and a confirmed one is kept" {
+  with_tunnel(() => {
+    lines: List<Text> = ["CRACK 0-5 1-2 {monday}", "LEAK 0-500 all {monday}"]
+    reply = simulate(() => commit("writer", lines))
+
+    listing = send("reader", "RECORDS w all")
+    was_saved = listing == "{lines.join("\n")}\nOK 2"
+    expect if was_saved {
+      not reply.starts_with("ERR down")
+    } else {
+      listing == "OK 0" and reply != "OK 2"
+    }
   })
 }

@@ -1,14 +1,26 @@
-// Parses a line into a request. README.md lists the commands.
+// Parses the lines that a client sends. README.md lists the commands.
+import time
 import ./names { Name }
+import ./records { Fact, Record, Remedy }
 import ./rejection { Rejection }
-import ./surface { Length }
+import ./surface { Arc, Area, Distance, Length, Sector, Span }
 
-pub type Request = add_tunnel(name: Name, length: Length) | list_tunnels
+// A span of none is the whole tunnel.
+pub type Request =
+  | add_tunnel(name: Name, length: Length)
+  | list_tunnels
+  | commit(tunnel: Name)
+  | list_records(tunnel: Name, span: Span?)
 
-table Command | usage: Str {
-  tunnel      | "TUNNEL name length"
-  tunnels     | "TUNNELS"
+// A body is more lines, up to one that says END.
+table Command | has_body: Bool | usage: Str {
+  tunnel      | false          | "TUNNEL name length"
+  tunnels     | false          | "TUNNELS"
+  commit      | true           | "COMMIT tunnel"
+  records     | false          | "RECORDS tunnel span"
 }
+
+// ## Lines
 
 pub fn parse_request(line: [u8]) -> Request {
   text = line.utf8_lossy()
@@ -17,9 +29,36 @@ pub fn parse_request(line: [u8]) -> Request {
   match (command, words[1..]) {
     (:tunnel, [name, length]) => :add_tunnel(parse_name(name), parse_length(length))
     (:tunnels, []) => :list_tunnels
+    (:commit, [tunnel]) => :commit(parse_name(tunnel))
+    (:records, [tunnel, span]) => :list_records(parse_name(tunnel), parse_span_or_all(span))
     else => fail Rejection(:bad, "usage: {command.usage}")
   }
 }
+
+// Returns whether a body follows this line, as it does even if the line's arguments are malformed.
+pub fn has_body(line: [u8]) -> Bool {
+  parse_command(line.utf8_lossy().words().list()) is some(command) and command.has_body
+}
+
+pub fn is_end_of_body(line: [u8]) -> Bool { line.trim() == "END" }
+
+// Parses a line of a COMMIT's body.
+pub fn parse_record(line: [u8]) -> Record {
+  text = line.utf8_lossy()
+  words = text.words().list()
+  fact: Fact = match words {
+    ["CRACK", _, _, _] => :damage(:crack)
+    ["LEAK", _, _, _] => :damage(:leak)
+    ["REPAIR", _, _, _, defects] => :repair(parse_remedy(defects))
+    ["LINING", _, _, _, name] => :lining(parse_name(name))
+    else => fail Rejection(:bad, "expected a CRACK, LEAK, REPAIR or LINING with its arguments")
+  }
+
+  area = Area { span: parse_span(words[1]), arc: parse_arc(words[2]) }
+  Record { fact, area, time: parse_time(words[3]) }
+}
+
+// ## Words
 
 fn parse_command(words: [Str]) -> Command? {
   first = try words.first()
@@ -33,4 +72,40 @@ fn parse_name(word: Str) -> Name {
 fn parse_length(word: Str) -> Length {
   if word.parse_digits(10) is some(number) and Length.of(number) is some(length) { return length }
   fail Rejection(:bad, "a length is 1 to {surface.max_distance} cm")
+}
+
+fn parse_span_or_all(word: Str) -> Span? {
+  if word == "all" { none } else { parse_span(word) }
+}
+
+fn parse_span(word: Str) -> Span {
+  if parse_pair(word) is some((start, end)) and start < end <= surface.max_distance {
+    return Span { start, end }
+  }
+
+  fail Rejection(:bad, "a span is start-end in whole cm, and starts before it ends")
+}
+
+// "3-3" is rejected, since it could mean either a thin line or the whole ring.
+fn parse_arc(word: Str) -> Arc {
+  if word == "all" { return surface.whole_ring }
+  if parse_pair(word) is some((from, to)) and 1 <= from <= 12 and 1 <= to <= 12 and from != to {
+    return Arc.between(from % 12, to % 12)
+  }
+
+  fail Rejection(:bad, "an arc is all, or from-to in two different hours of 1 to 12")
+}
+
+fn parse_pair(word: Str) -> (Int, Int)? {
+  (first, second) = word.cut('-')
+  (try first.parse_digits(10), try (try second).parse_digits(10))
+}
+
+fn parse_time(word: Str) -> Moment {
+  time.parse(word) else fail Rejection(:bad, "a time is written as 2026-03-01T02:30:00Z")
+}
+
+fn parse_remedy(word: Str) -> Remedy {
+  Remedy.all.first_where(remedy => remedy.word == word)
+    else fail Rejection(:bad, "a repair is for crack, leak or crack,leak")
 }

@@ -3,6 +3,9 @@
 pub type Reason =
   | unknown  // There's no such command.
   | bad      // An argument is missing, malformed or out of range.
+  | missing  // There's no such tunnel.
+  | outside  // A span goes past the end of the tunnel.
+  | future   // A time hasn't come yet.
   | exists   // A tunnel already has that name.
   | full     // The server has no room for it.
 

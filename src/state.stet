@@ -2,14 +2,23 @@
 import server/saved_state
 import server/store
 import ./names { Name }
+import ./records { Record }
 import ./rejection { Rejection }
-import ./surface { Length }
+import ./surface { Distance, Length, Span }
 
 const max_tunnels = 10_000
+const max_records_per_tunnel = 1_000_000
 
 pub data Tunnel { length: Length }
 
-pub type State { pub readonly tunnels: store.Table<Name, Tunnel> = store.Table() }
+// A record's key is its tunnel, its scale, where it starts, and its number among the tunnel's
+// records. A record of scale n is at most 2^n cm long, so those that reach a span start near it.
+type RecordKey = (Name, Int, Distance, Int)
+
+pub type State {
+  pub readonly tunnels: store.Table<Name, Tunnel> = store.Table(),
+  records: store.Table<RecordKey, Record> = store.Table(),
+}
 
 pub State is store.Tables
 
@@ -20,6 +29,13 @@ pub State is saved_state.Stored {
   fn rules(before: State, after: State, edit tx: saved_state.Tx) {
     tunnels_are_fixed = after.tunnels.all_old_rows(before.tunnels, _ => false)
     tx.guard_rule("a tunnel is never changed or removed", tunnels_are_fixed)
+
+    records_are_fixed = after.records.all_old_rows(before.records, _ => false)
+    tx.guard_rule("a record is never changed or removed", records_are_fixed)
+
+    // A repair that was dated ahead would hide whatever is observed until that date.
+    are_past = after.records.all_new_values(before.records, it => it.time, time => time <= tx.now)
+    tx.guard_rule("no record is dated in the future", are_past)
   }
 }
 
@@ -29,4 +45,62 @@ pub fn State.add_tunnel(edit self, name: Name, length: Length) {
   if @tunnels.has(name) { fail Rejection(:exists, "there's already a tunnel {name}") }
   if @tunnels.size() >= max_tunnels { fail Rejection(:full, "the limit is {max_tunnels} tunnels") }
   @tunnels.insert(name, Tunnel { length })
+}
+
+// Returns the span that a client asked for, which is the whole tunnel if it's none.
+pub fn State.span_in(self, tunnel: Name, asked: Span?) -> Span {
+  length = @tunnel(tunnel).length
+  span = asked else Span { start: 0, end: length }
+  if span.end > length {
+    fail Rejection(:outside, "{span} passes the tunnel's end at {length}")
+  }
+
+  span
+}
+
+fn State.tunnel(self, name: Name) -> Tunnel {
+  @tunnels.get(name) else fail Rejection(:missing, "there's no tunnel {name}")
+}
+
+// ## Records
+
+// If this fails, discard the State, since some of the records may have been added.
+pub fn State.commit(edit self, tunnel: Name, records: [Record], now: Moment) {
+  _ = @tunnel(tunnel)
+  count = @records.count_under(tunnel)
+  if count + records.size > max_records_per_tunnel {
+    fail Rejection(:full, "the limit is {max_records_per_tunnel} records in a tunnel")
+  }
+
+  for index, record in records {
+    span = @span_in(tunnel, record.area.span)
+    if record.time > now { fail Rejection(:future, "{record.time} hasn't come yet") }
+    @records.insert((tunnel, scale_of(span.length()), span.start, count + index), record)
+  }
+}
+
+// Returns the records that overlap a span, in the order that they were committed.
+pub fn State.records_in(self, tunnel: Name, span: Span) -> List<Record> {
+  var found = List<(Int, Record)>()
+  for scale in 0..=scale_of(surface.max_distance) {
+    for row in @records_near(tunnel, span, scale) {
+      record = row.value()
+      if record.area.span.overlaps(span) { found.push((row.key().3, record)) }
+    }
+  }
+
+  found.sort_by_int(((number, _)) => number)
+  found.map(((_, record)) => record)
+}
+
+// Returns the records of one scale that start where they could overlap a span.
+fn State.records_near(self, tunnel: Name, span: Span, scale: Int) -> store.Iter<RecordKey, Record> {
+  earliest: Distance = max(span.start - (1 << scale), 0)
+  @records.all().from((tunnel, scale, earliest)).before((tunnel, scale, span.end))
+}
+
+fn scale_of(length: Length) -> Int {
+  var scale = 0
+  while (1 << scale) < length { scale += 1 }
+  scale
 }

@@ -1,5 +1,54 @@
-// Places on a tunnel's lining.
+// Places on a tunnel's lining, which is a grid of whole centimeters by twelve clock sectors.
+import bytes { Bytes }
 
 pub const max_distance = 100_000_000  // 1,000 km
+pub const sector_count = 12
 
-pub type Length = Int where 1 <= it <= max_distance  // in centimeters
+pub type Distance = Int where 0 <= it <= max_distance  // in centimeters from the portal
+pub type Length = Int where 1 <= it <= max_distance
+
+// Sector 0 runs from 12 o'clock to 1, and sector 11 from 11 o'clock to 12.
+pub type Sector = Int where 0 <= it < sector_count
+pub type SectorCount = Int where 1 <= it <= sector_count
+
+// A stretch of tunnel, which includes its start and not its end.
+pub data Span { start: Distance, end: Distance } where start < end
+
+// Sectors that follow each other clockwise, and may pass over the crown.
+pub data Arc { first: Sector, count: SectorCount }
+
+pub data Area { span: Span, arc: Arc }
+
+pub Span is Bytes
+pub Arc is Bytes
+pub Area is Bytes
+
+pub const whole_ring = Arc { first: 0, count: sector_count }
+
+pub fn Span.length(self) -> Length { @end - @start }
+
+pub fn Span.overlaps(self, other: Span) -> Bool { @start < other.end and other.start < @end }
+
+pub Span is Shown {
+  fn text(self) -> Text { "{@start}-{@end}" }
+}
+
+// Returns the arc that runs clockwise from one hour to another.
+pub fn Arc.between(from: Sector, to: Sector) -> Arc {
+  require from != to
+
+  Arc { first: from, count: (to - from).floor_mod(sector_count) }
+}
+
+pub Arc is Shown {
+  fn text(self) -> Text {
+    if @count == sector_count { "all" } else { "{hour(@first)}-{hour(@first + @count)}" }
+  }
+}
+
+// Returns the number on the clock face, so many sectors past the crown.
+fn hour(sectors: Int) -> Int { (sectors - 1).floor_mod(sector_count) + 1 }
+
+pub Area is Shown {
+  fn text(self) -> Text { "{@span} {@arc}" }
+}

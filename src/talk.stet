@@ -1,15 +1,20 @@
 // Handles one connection. A write gets its reply only once it's on disk, and a read sees only
 // what's on disk.
+import cores
 import error
 import net
 import tasks
 import server/listener { Connection }
 import server/rules
+import ./names { Name }
 import ./protocol
+import ./records { Record }
 import ./rejection { Rejection }
 import ./state { database }
+import ./surface { Span }
 
 const max_line_size = 4_096
+const max_body_lines = 50_000
 
 pub const options: listener.Options = listener.Options {
   idle_timeout: 30m,
@@ -55,17 +60,80 @@ pub fn send_goodbye(socket: net.Conn, reason: listener.EndReason) {
 }
 
 fn respond(edit connection: Connection, line: [u8]) {
-  match protocol.parse_request(line) {
+  request = protocol.parse_request(line) catch rejection {
+    if protocol.has_body(line) { skip_body(edit connection) }
+    fail rejection
+  }
+
+  match request {
     :add_tunnel(name, length) => {
       database.change(rules.no_caller(), (state, _) => state.add_tunnel(name, length))
       connection.send("OK\n")
     }
     :list_tunnels => list_tunnels(edit connection)
+    :commit(tunnel) => commit(edit connection, tunnel)
+    :list_records(tunnel, span) => list_records(edit connection, tunnel, span)
   }
 }
+
+// ## Bodies
+
+// Reads through END even if a line is rejected, so that the rest aren't taken for commands.
+fn read_body<T: Owned>(
+  edit connection: Connection,
+  parse: fn([u8]) -> T fails Rejection,
+) -> List<T> {
+  var items = List<T>()
+  while next_body_line(edit connection) is some(line) {
+    if items.size == max_body_lines {
+      skip_body(edit connection)
+      fail Rejection(:full, "the limit is {max_body_lines} lines before END")
+    }
+
+    item = parse(line) catch rejection {
+      skip_body(edit connection)
+      fail Rejection(rejection.reason, "line {items.size + 1}: {rejection.detail}")
+    }
+
+    items.push(item)
+  }
+
+  items
+}
+
+fn skip_body(edit connection: Connection) {
+  while next_body_line(edit connection) is not none {}
+}
+
+fn next_body_line(edit connection: Connection) -> List<u8>? {
+  line = connection.read_line(max_line_size)
+  if protocol.is_end_of_body(line) { none } else { line }
+}
+
+// ## Commands
 
 fn list_tunnels(edit connection: Connection) {
   tunnels = database.state().tunnels.all().to_list()
   for (name, tunnel) in tunnels { connection.send("TUNNEL {name} {tunnel.length}\n") }
   connection.send("OK {tunnels.size}\n")
+}
+
+fn commit(edit connection: Connection, tunnel: Name) {
+  records = read_body(edit connection, protocol.parse_record)
+  database.change(rules.no_caller(), (state, tx) => state.commit(tunnel, records, tx.now))
+  connection.send("OK {records.size}\n")
+}
+
+fn list_records(edit connection: Connection, tunnel: Name, asked: Span?) {
+  span = database.state().span_in(tunnel, asked)
+  records = read_records(tunnel, span)
+  for record in records.value { connection.send("{record}\n") }
+  connection.send("OK {records.size}\n")
+}
+
+// The records are all from one moment, so they never include just part of a commit.
+fn read_records(tunnel: Name, span: Span) -> Frozen<List<Record>> {
+  state = database.state()
+  cores.compute(() => Frozen.of(state.records_in(tunnel, span)))
+    else fail listener.EndReason.aborted
 }
