@@ -2,7 +2,7 @@
 import bytes { Bytes }
 import time
 import ./names { Name }
-import ./surface { Area }
+import ./surface { Area, Distance, Sector }
 
 pub type Defect = crack | leak
 
@@ -11,6 +11,13 @@ pub table Remedy | word: Str {
   crack          | "crack"
   leak           | "leak"
   both           | "crack,leak"
+}
+
+pub table Remedy.mends(self, defect: Defect) -> Bool {
+  :both  | _      => true
+  :crack | :crack => true
+  :leak  | :leak  => true
+  _      | _      => false
 }
 
 pub type Fact = damage(Defect) | repair(Remedy) | lining(Name)
@@ -29,5 +36,52 @@ pub Record is Shown {
       :repair(remedy) => "REPAIR {@area} {when} {remedy.word}"
       :lining(name) => "LINING {@area} {when} {name}"
     }
+  }
+}
+
+// ## What the records say about one centimeter of one sector
+// These define the words of a query, for its claims. `records` is in the order of the commits.
+
+pub spec fn Record.shows(self, defect: Defect, x: Distance, sector: Sector) -> Bool {
+  @fact == :damage(defect) and @area.has(x, sector)
+}
+
+pub spec fn Record.mends(self, defect: Defect, x: Distance, sector: Sector) -> Bool {
+  @fact is :repair(remedy) and remedy.mends(defect) and @area.has(x, sector)
+}
+
+pub spec fn Record.lines(self, x: Distance, sector: Sector) -> Bool {
+  @fact is :lining(_) and @area.has(x, sector)
+}
+
+pub spec fn was_observed(records: [Record], defect: Defect, x: Distance, sector: Sector) -> Bool {
+  any record in records { record.shows(defect, x, sector) }
+}
+
+pub spec fn was_repaired(records: [Record], x: Distance, sector: Sector) -> Bool {
+  any record in records { record.fact is :repair(_) and record.area.has(x, sector) }
+}
+
+// A defect is open if it was observed, and no repair for it was done later than that.
+pub spec fn is_open(records: [Record], defect: Defect, x: Distance, sector: Sector) -> Bool {
+  any damage in records {
+    damage.shows(defect, x, sector) and every repair in records {
+      if repair.mends(defect, x, sector) { repair.time <= damage.time }
+    }
+  }
+}
+
+// The lining is the one with the latest time, and of several, the one that was committed last.
+pub spec fn is_current_lining(records: [Record], i: Int, x: Distance, sector: Sector) -> Bool {
+  0 <= i < records.size and records[i].lines(x, sector) and every j in 0..records.size {
+    if records[j].lines(x, sector) {
+      records[j].time < records[i].time or (records[j].time == records[i].time and j <= i)
+    }
+  }
+}
+
+pub spec fn is_lined_with(records: [Record], name: Name, x: Distance, sector: Sector) -> Bool {
+  any i in 0..records.size {
+    is_current_lining(records, i, x, sector) and records[i].fact == :lining(name)
   }
 }

@@ -27,6 +27,8 @@ pub const whole_ring = Arc { first: 0, count: sector_count }
 
 pub fn Span.length(self) -> Length { @end - @start }
 
+pub fn Span.has(self, x: Distance) -> Bool { @start <= x < @end }
+
 pub fn Span.overlaps(self, other: Span) -> Bool { @start < other.end and other.start < @end }
 
 pub Span is Shown {
@@ -40,6 +42,12 @@ pub fn Arc.between(from: Sector, to: Sector) -> Arc {
   Arc { first: from, count: (to - from).floor_mod(sector_count) }
 }
 
+pub fn Arc.has(self, sector: Sector) -> Bool {
+  claim result == ((sector - @first).floor_mod(sector_count) < @count)
+
+  @first <= sector < @first + @count or sector + sector_count < @first + @count
+}
+
 pub Arc is Shown {
   fn text(self) -> Text {
     if @count == sector_count { "all" } else { "{hour(@first)}-{hour(@first + @count)}" }
@@ -48,6 +56,8 @@ pub Arc is Shown {
 
 // Returns the number on the clock face, so many sectors past the crown.
 fn hour(sectors: Int) -> Int { (sectors - 1).floor_mod(sector_count) + 1 }
+
+pub fn Area.has(self, x: Distance, sector: Sector) -> Bool { @span.has(x) and @arc.has(sector) }
 
 pub Area is Shown {
   fn text(self) -> Text { "{@span} {@arc}" }
