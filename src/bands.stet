@@ -1,0 +1,65 @@
+// Surface of any shape, as bands that follow each other along the tunnel.
+import ./surface { Arc, Area, Distance, Sector, SectorCount, Span, sector_count }
+
+pub type Ring = [Bool; sector_count]  // Whether each sector is included.
+
+pub const empty_ring: Ring = [false; sector_count]
+
+// A stretch of tunnel, in which the same sectors are included throughout.
+pub data Band { span: Span, ring: Ring } where ring.has(true)
+
+pub spec fn Band.has(self, x: Distance, sector: Sector) -> Bool { @span.has(x) and @ring[sector] }
+
+pub spec fn covers(bands: [Band], x: Distance, sector: Sector) -> Bool {
+  any band in bands { band.has(x, sector) }
+}
+
+// Bands that are in order can't overlap.
+pub spec fn are_in_order(bands: [Band]) -> Bool {
+  every i in 0..bands.size, j in 0..bands.size {
+    if i < j { bands[i].span.end <= bands[j].span.start }
+  }
+}
+
+pub fn Band.sectors(self) -> SectorCount { @ring.count(is_included => is_included) }
+
+// In sector-centimeters: 1 cm of the whole ring is 12.
+pub fn Band.surface(self) -> Int { @span.length() * @sectors() }
+
+// Returns an area for each run of sectors, in the order that they start, clockwise from the crown.
+pub fn Band.areas(self) -> List<Area> {
+  claim every x: Distance, sector: Sector {
+    result.count(area => area.has(x, sector)) == if @has(x, sector) { 1 } else { 0 }
+  }
+
+  arcs_of(@ring).map(arc => Area { span: @span, arc })
+}
+
+fn arcs_of(ring: Ring) -> List<Arc> {
+  claim every sector: Sector {
+    result.count(arc => arc.has(sector)) == if ring[sector] { 1 } else { 0 }
+  }
+
+  // Going once around from a gap, no run is cut in two at the crown.
+  gap = ring.find_last_where(is_included => not is_included) else return [surface.whole_ring]
+  var arcs = List<Arc>(), run = 0
+  for step in 1..sector_count + 1 {
+    invariant 0 <= run < step
+    invariant if step == sector_count + 1 { run == 0 }
+    invariant every sector: Sector {
+      spec steps = if sector > gap { sector - gap } else { sector - gap + sector_count }
+      arcs.count(arc => arc.has(sector))
+          == (if ring[sector] and steps < step - run { 1 } else { 0 })
+        and if step - run <= steps < step { ring[sector] }
+    }
+
+    if ring[(gap + step) % sector_count] {
+      run += 1
+    } else if run > 0 {
+      arcs.push(Arc { first: (gap + step - run) % sector_count, count: run })
+      run = 0
+    }
+  }
+
+  arcs.sorted_by(arc => arc.first)
+}

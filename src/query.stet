@@ -1,0 +1,77 @@
+// Finds the surface that meets a condition.
+import ./bands { Band, Ring, are_in_order, covers, empty_ring }
+import ./cells
+import ./conditions { Condition }
+import ./profile { Profile, value_at }
+import ./records { Record }
+import ./surface { Arc, Area, Distance, Sector, Span, sector_count }
+
+pub fn find(all: [Record], window: Area, condition: Condition) -> List<Band> {
+  // **Exact cover.** The bands cover all of the matching surface and nothing else, and none twice.
+  claim every x: Distance, sector: Sector {
+    covers(result, x, sector) == (window.has(x, sector) and condition.holds(all, x, sector))
+  }
+
+  claim are_in_order(result)
+
+  bands_in(matching_rings(all, window.arc, condition), window.span)
+}
+
+// Sectors are surveyed one at a time, so that only one's cells are in memory.
+fn matching_rings(all: [Record], arc: Arc, condition: Condition) -> Profile<Ring> {
+  claim every x: Distance, sector: Sector {
+    value_at(result.steps, x) is some(ring)
+      and ring[sector] == (arc.has(sector) and condition.holds(all, x, sector))
+  }
+
+  var rings = profile.constant(empty_ring)
+  for next in 0..sector_count {
+    invariant every x: Distance, sector: Sector {
+      value_at(rings.steps, x) is some(ring)
+        and ring[sector] == (sector < next and arc.has(sector) and condition.holds(all, x, sector))
+    }
+
+    if not arc.has(next) { continue }
+    rings = profile.overlay(
+      rings,
+      cells.survey(all, next),
+      (ring, cell) => with_sector(ring, next, condition.matches(cell)),
+    )
+  }
+
+  rings
+}
+
+fn with_sector(take ring: Ring, sector: Sector, is_included: Bool) -> Ring {
+  ring[sector] = is_included
+  ring
+}
+
+fn bands_in(rings: Profile<Ring>, window: Span) -> List<Band> {
+  claim every x: Distance, sector: Sector {
+    covers(result, x, sector)
+      == (window.has(x) and value_at(rings.steps, x) is some(ring) and ring[sector])
+  }
+
+  claim are_in_order(result)
+
+  var found = List<Band>()
+  for index, step in rings.steps {
+    spec done = if index == 0 { 0 } else { rings.end_of(index - 1) }
+
+    invariant are_in_order(found) and every band in found { band.span.end <= done }
+    invariant every x: Distance, sector: Sector {
+      covers(found, x, sector)
+        == (x < done and window.has(x) and value_at(rings.steps, x) is some(ring) and ring[sector])
+    }
+
+    proof profile.step_holds(rings.steps, index)
+    start = max(step.start, window.start)
+    end = min(rings.end_of(index), window.end)
+    if start < end and step.value.has(true) {
+      found.push(Band { span: Span { start, end }, ring: step.value })
+    }
+  }
+
+  found
+}
