@@ -19,6 +19,7 @@ fn send(connection: Str, request: Str) -> Text {
 // The simulated clock is later than these.
 const monday = "2020-03-02T12:00:00.000Z"
 const tuesday = "2020-03-03T12:00:00.000Z"
+const wednesday = "2020-03-04T12:00:00.000Z"
 
 // Starts the server with a tunnel w, which is 100 m long.
 fn with_tunnel(scenario: fn()) {
@@ -154,5 +155,65 @@ test "whatever fails, a commit is saved whole or not at all, and a confirmed one
     } else {
       listing == "OK 0" and reply != "OK 2"
     }
+  })
+}
+
+// ## Queries
+
+test "a query cuts the layers at every boundary" {
+  with_tunnel(() => {
+    expect commit("a", [
+      "LINING 0-10000 all {monday} brick",
+      "LINING 1400-10000 all {tuesday} shotcrete",
+      "CRACK 1000-1600 10-2 {monday}",
+      "LEAK 1200-2000 11-4 {monday}",
+      "REPAIR 1300-1350 12-1 {tuesday} crack,leak",
+    ]) == "OK 5"
+
+    expect send("b", "QUERY w all all wet and cracked and unrepaired")
+      == "AREA 1200-1300 11-2\nAREA 1300-1350 1-2\nAREA 1300-1350 11-12\nAREA 1350-1600 11-2\nOK 4 1150"
+    expect send("b", "QUERY w 1390-1500 1-9 wet and lining=brick") == "AREA 1390-1400 1-4\nOK 1 30"
+    expect send("b", "QUERY w 0-1000 all unrepaired") == "OK 0 0"
+  })
+}
+
+test "bare surface matches a negative condition, up to the tunnel's ends" {
+  with_tunnel(() => {
+    expect send("a", "QUERY w all all not wet") == "AREA 0-10000 all\nOK 1 120000"
+  })
+}
+
+test "a repair that's reported late doesn't hide newer damage" {
+  with_tunnel(() => {
+    expect commit("a", ["LEAK 0-100 2-3 {monday}", "LEAK 40-50 2-3 {wednesday}"]) == "OK 2"
+    expect commit("b", ["REPAIR 0-90 all {tuesday} leak"]) == "OK 1"
+    expect send("a", "QUERY w all all wet") == "AREA 40-50 2-3\nAREA 90-100 2-3\nOK 2 20"
+  })
+}
+
+test "a query that can't be answered is told why" {
+  with_tunnel(() => {
+    expect send("a", "QUERY w all all") == "ERR bad usage: QUERY tunnel span arc condition"
+    expect send("a", "QUERY w all all damp").starts_with("ERR bad word 1 ")
+    expect send("a", "QUERY w 0-10001 all wet").starts_with("ERR outside ")
+    expect send("a", "QUERY x all all wet").starts_with("ERR missing ")
+  })
+}
+
+test "a query sees all of a commit or none of it, while clients commit at once" {
+  with_tunnel(() => {
+    replies = simulate(only: [], () => tasks.map_index(4, i => {
+      if i < 2 {
+        commit("writer-{i}", [
+          "CRACK 0-5 {i + 1}-{i + 2} {monday}",
+          "LEAK 0-5 {i + 1}-{i + 2} {monday}",
+        ])
+      } else {
+        send("reader-{i}", "QUERY w all all unrepaired and not (wet and cracked)")
+      }
+    }))
+
+    expect replies == ["OK 2", "OK 2", "OK 0 0", "OK 0 0"]
+    expect send("a", "QUERY w all all wet and cracked") == "AREA 0-5 1-3\nOK 1 10"
   })
 }

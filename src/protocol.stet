@@ -1,16 +1,20 @@
 // Parses the lines that a client sends. README.md lists the commands.
 import time
+import ./conditions { Condition }
 import ./names { Name }
 import ./records { Fact, Record, Remedy }
 import ./rejection { Rejection }
 import ./surface { Arc, Area, Distance, Length, Sector, Span }
 
-// A span of none is the whole tunnel.
+// Part of a tunnel, and what to look for there. A span of none is the tunnel's whole length.
+pub data Search { tunnel: Name, span: Span?, arc: Arc, condition: Condition }
+
 pub type Request =
   | add_tunnel(name: Name, length: Length)
   | list_tunnels
   | commit(tunnel: Name)
   | list_records(tunnel: Name, span: Span?)
+  | query(Search)
 
 // A body is more lines, up to one that says END.
 table Command | has_body: Bool | usage: Str {
@@ -18,6 +22,7 @@ table Command | has_body: Bool | usage: Str {
   tunnels     | false          | "TUNNELS"
   commit      | true           | "COMMIT tunnel"
   records     | false          | "RECORDS tunnel span"
+  query       | false          | "QUERY tunnel span arc condition"
 }
 
 // ## Lines
@@ -31,6 +36,7 @@ pub fn parse_request(line: [u8]) -> Request {
     (:tunnels, []) => :list_tunnels
     (:commit, [tunnel]) => :commit(parse_name(tunnel))
     (:records, [tunnel, span]) => :list_records(parse_name(tunnel), parse_span_or_all(span))
+    (:query, [tunnel, span, arc, _, ..]) => :query(parse_search(tunnel, span, arc, words[4..]))
     else => fail Rejection(:bad, "usage: {command.usage}")
   }
 }
@@ -56,6 +62,15 @@ pub fn parse_record(line: [u8]) -> Record {
 
   area = Area { span: parse_span(words[1]), arc: parse_arc(words[2]) }
   Record { fact, area, time: parse_time(words[3]) }
+}
+
+fn parse_search(tunnel: Str, span: Str, arc: Str, condition: [Str]) -> Search {
+  Search {
+    tunnel: parse_name(tunnel),
+    span: parse_span_or_all(span),
+    arc: parse_arc(arc),
+    condition: conditions.parse(condition),
+  }
 }
 
 // ## Words

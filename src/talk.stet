@@ -6,12 +6,15 @@ import net
 import tasks
 import server/listener { Connection }
 import server/rules
+import ./bands { Band }
+import ./listing { Listing }
 import ./names { Name }
-import ./protocol
+import ./protocol { Search }
+import ./query
 import ./records { Record }
 import ./rejection { Rejection }
 import ./state { database }
-import ./surface { Span }
+import ./surface { Area, Span }
 
 const max_line_size = 4_096
 const max_body_lines = 50_000
@@ -73,6 +76,7 @@ fn respond(edit connection: Connection, line: [u8]) {
     :list_tunnels => list_tunnels(edit connection)
     :commit(tunnel) => commit(edit connection, tunnel)
     :list_records(tunnel, span) => list_records(edit connection, tunnel, span)
+    :query(search) => list_areas(edit connection, search)
   }
 }
 
@@ -114,8 +118,9 @@ fn next_body_line(edit connection: Connection) -> List<u8>? {
 
 fn list_tunnels(edit connection: Connection) {
   tunnels = database.state().tunnels.all().to_list()
-  for (name, tunnel) in tunnels { connection.send("TUNNEL {name} {tunnel.length}\n") }
-  connection.send("OK {tunnels.size}\n")
+  var reply = Listing()
+  for (name, tunnel) in tunnels { reply.add(edit connection, "TUNNEL {name} {tunnel.length}") }
+  reply.finish(edit connection, "OK {tunnels.size}")
 }
 
 fn commit(edit connection: Connection, tunnel: Name) {
@@ -127,8 +132,32 @@ fn commit(edit connection: Connection, tunnel: Name) {
 fn list_records(edit connection: Connection, tunnel: Name, asked: Span?) {
   span = database.state().span_in(tunnel, asked)
   records = read_records(tunnel, span)
-  for record in records.value { connection.send("{record}\n") }
-  connection.send("OK {records.size}\n")
+  var reply = Listing()
+  for record in records.value { reply.add(edit connection, "{record}") }
+  reply.finish(edit connection, "OK {records.size}")
+}
+
+fn list_areas(edit connection: Connection, search: Search) {
+  found = find(search)
+  var reply = Listing(), count = 0
+  for band in found.value {
+    for area in band.areas() {
+      reply.add(edit connection, "AREA {area}")
+      count += 1
+    }
+  }
+
+  reply.finish(edit connection, "OK {count} {found.sum(band => band.surface())}")
+}
+
+// ## Long work
+// This runs in cores.compute, so that other clients are served meanwhile.
+
+fn find(search: Search) -> Frozen<List<Band>> {
+  window = Area { span: database.state().span_in(search.tunnel, search.span), arc: search.arc }
+  records = read_records(search.tunnel, window.span)
+  cores.compute(() => Frozen.of(query.find(records.value, window, search.condition)))
+    else fail listener.EndReason.aborted
 }
 
 // The records are all from one moment, so they never include just part of a commit.
