@@ -65,8 +65,10 @@ pub fn survey(all: [Record], sector: Sector) -> Profile<Cell> {
 }
 
 // Halving takes n log n steps however the records overlap, where adding each in turn could take n².
+// allow(deep-input): each level has half as many records.
 fn overlay_halves(all: [Record], sector: Sector) -> Profile<Cell> {
   claim every x: Distance { value_at(result.steps, x) == some(cell_at(all, x, sector)) }
+  claim terminates
 
   match all {
     [record] if record.area.arc.has(sector) =>

@@ -63,6 +63,7 @@ pub fn parse(words: [Str]) -> Condition {
 
 type Parser { tokens: List<Str>, at: Size = 0 }
 
+// allow(may-not-terminate): each level of nesting takes a token, and there are at most max_tokens.
 fn Parser.parse_or(edit self) -> Condition {
   var condition = @parse_and()
   while @eat("or") { condition = :either(condition, @parse_and()) }
