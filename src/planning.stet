@@ -1,0 +1,160 @@
+// Groups surface into jobs, each of which is one stretch of tunnel and fits one closure.
+import ./bands { Band, are_in_order, covers }
+import ./surface { Distance, Length, Sector, Span, sector_count }
+
+pub type Minutes = Int where 0 <= it <= 1_000_000
+pub type Rate = Int where 1 <= it <= 1_000_000_000
+
+pub data Closure {
+  minutes: Minutes,  // How long the tunnel is closed.
+  setup: Minutes,    // The time that each job takes apart from repairing.
+  rate: Rate,        // The sector-centimeters that a crew repairs in a minute.
+  reach: Length,     // The longest stretch that a job may have.
+  gap: Distance,     // The longest stretch inside a job that has nothing to repair.
+}
+  // Any surface can then be cut into jobs, since a centimeter of the whole ring fits.
+  where (minutes - setup) * rate >= sector_count
+
+pub data Job { bands: List<Band> } where bands.size > 0
+
+pub type TooManyJobs {}
+
+// The surface that a crew can repair in one closure.
+fn Closure.capacity(self) -> Int { (@minutes - @setup) * @rate }
+
+pub fn Job.span(self) -> Span {
+  Span { start: @bands[0].span.start, end: @bands[@bands.size - 1].span.end }
+}
+
+pub fn Job.surface(self) -> Int { @bands.sum(band => band.surface()) }
+
+pub fn Job.minutes(self, closure: Closure) -> Int {
+  closure.setup + @surface().ceil_div(closure.rate)
+}
+
+spec fn fits(work: [Band], closure: Closure) -> Bool {
+  closure.setup * closure.rate + work.sum(band => band.surface()) <= closure.minutes * closure.rate
+    and (every band in work { band.span.end - work[0].span.start <= closure.reach })
+    and every i in 1..work.size { work[i].span.start - work[i - 1].span.end <= closure.gap }
+}
+
+spec fn jobs_cover(jobs: [Job], x: Distance, sector: Sector) -> Bool {
+  any job in jobs { covers(job.bands, x, sector) }
+}
+
+spec fn is_before(first: [Band], second: [Band]) -> Bool {
+  every a in first, b in second { a.span.end <= b.span.start }
+}
+
+spec fn never_overlap(jobs: [Job]) -> Bool {
+  (every job in jobs { are_in_order(job.bands) }) and every i in 0..jobs.size, j in 0..jobs.size {
+    if i < j { is_before(jobs[i].bands, jobs[j].bands) }
+  }
+}
+
+// Works from the portal, and fills each job before it starts the next.
+pub fn plan(work: [Band], closure: Closure, max_jobs: Size) -> List<Job> fails TooManyJobs {
+  proved require are_in_order(work)
+
+  // **Jobs fit.** Each one is within the closure's time, reach and gap.
+  claim if succeeds {
+    every job in result { fits(job.bands, closure) }
+  }
+
+  claim if succeeds {
+    every job in result { job.minutes(closure) <= closure.minutes }
+  }
+
+  // **Jobs cover the work.** All of it is in a job, nothing else is, and nothing is in two.
+  claim if succeeds {
+    every x: Distance, sector: Sector { jobs_cover(result, x, sector) == covers(work, x, sector) }
+  }
+
+  claim if succeeds { never_overlap(result) }
+
+  var jobs = List<Job>(), rest = Rest { index: 0, start: 0 }
+  while rest.index < work.size {
+    invariant rest.is_in(work)
+    invariant never_overlap(jobs)
+    invariant every job in jobs {
+      fits(job.bands, closure) and every band in job.bands { band.span.end <= rest.start }
+    }
+
+    invariant every x: Distance, sector: Sector {
+      jobs_cover(jobs, x, sector) == (x < rest.start and covers(work, x, sector))
+    }
+
+    if jobs.size == max_jobs { fail TooManyJobs {} }
+    jobs.push(next_job(work, edit rest, closure))
+  }
+
+  jobs
+}
+
+// The work that has no job yet is all from `start` on, and begins in the band at `index`.
+type Rest { index: Size, start: Distance }
+
+spec fn Rest.is_in(self, work: [Band]) -> Bool {
+  @index <= work.size
+    and (every i in 0..@index { work[i].span.end <= @start })
+    and every i in @index..work.size {
+      @start < work[i].span.end and (i == @index or @start <= work[i].span.start)
+    }
+}
+
+fn next_job(work: [Band], edit rest: Rest, closure: Closure) -> Job {
+  proved require are_in_order(work) and rest.is_in(work) and rest.index < work.size
+  claim rest.is_in(work) and rest.start > old rest.start
+  claim fits(result.bands, closure) and are_in_order(result.bands)
+  claim every band in result.bands {
+    old rest.start <= band.span.start and band.span.end <= rest.start
+  }
+
+  claim every x: Distance, sector: Sector {
+    covers(result.bands, x, sector)
+      == (old rest.start <= x < rest.start and covers(work, x, sector))
+  }
+
+  job_start = max(rest.start, work[rest.index].span.start)
+  var taken = List<Band>(), room = closure.capacity()
+  while rest.index < work.size {
+    invariant rest.is_in(work) and old rest.start <= rest.start
+    invariant if taken.size == 0 {
+      rest == old rest
+    } else {
+      taken[0].span.start == job_start and taken[taken.size - 1].span.end == rest.start
+    }
+
+    invariant room >= 0 and room == closure.capacity() - taken.sum(band => band.surface())
+    invariant fits(taken, closure) and are_in_order(taken)
+    invariant every band in taken {
+      old rest.start <= band.span.start and band.span.end <= rest.start
+    }
+
+    invariant every x: Distance, sector: Sector {
+      covers(taken, x, sector) == (old rest.start <= x < rest.start and covers(work, x, sector))
+    }
+
+    band = work[rest.index]
+    start = max(rest.start, band.span.start)
+    end = min(band.span.end, min(job_start + closure.reach, start + room / band.sectors()))
+    if not taken.is_empty() {
+      if start - rest.start > closure.gap or end <= start { break }
+
+      // A band is only split between nights if it's too much for one.
+      if end < band.span.end and closure.has_room_for(band) { break }
+    }
+
+    piece = Band { span: Span { start, end }, ring: band.ring }
+    taken.push(piece)
+    room -= piece.surface()
+    rest.start = end
+    if end == band.span.end { rest.index += 1 }
+  }
+
+  Job { bands: taken }
+}
+
+fn Closure.has_room_for(self, band: Band) -> Bool {
+  band.span.length() <= @reach and band.surface() <= @capacity()
+}
