@@ -217,3 +217,69 @@ test "a query sees all of a commit or none of it, while clients commit at once" 
     expect send("a", "QUERY w all all wet and cracked") == "AREA 0-5 1-3\nOK 1 10"
   })
 }
+
+// ## Plans
+
+// This has room for 300 sector-centimeters.
+const night = "closure=240 setup=90 rate=2 reach=1000 gap=100"
+
+const two_jobs = """
+  JOB 1 100-260 140 160 planned
+  AREA 100-150 11-1
+  AREA 220-260 3-4
+  JOB 2 5000-5010 120 150 planned
+  AREA 5000-5010 all
+  OK 1 2
+  """
+
+// Starts the server with plan 1, which has `two_jobs` for the cracks, and leaves out a leak.
+fn with_plan(scenario: fn()) {
+  with_tunnel(() => {
+    expect commit("setup", [
+      "CRACK 100-150 11-1 {monday}",
+      "CRACK 220-260 3-4 {monday}",
+      "CRACK 5000-5010 all {monday}",
+      "LEAK 140-170 12-1 {monday}",
+    ]) == "OK 4"
+    expect send("setup", "PLAN w all all crack {night} unrepaired") == two_jobs
+    scenario()
+  })
+}
+
+test "a plan survives a power failure, and repairs nothing by itself" {
+  with_plan(() => {
+    power_loss()
+    start([])
+    expect send("a", "PLANS") == "PLAN 1 w crack\nOK 1"
+    expect send("a", "JOBS 1") == two_jobs
+    expect send("a", "QUERY w all all cracked").ends_with("OK 3 260")
+  })
+}
+
+test "a plan takes only the surface that's in its window, meets its condition and needs its repair" {
+  with_plan(() => {
+    expect send("a", "PLAN w 0-165 12-6 crack,leak {night} not cracked")
+      == "JOB 1 150-165 15 98 planned\nAREA 150-165 12-1\nOK 2 1"
+    expect send("a", "PLAN w all all leak {night} not wet").starts_with("ERR nothing ")
+  })
+}
+
+test "a closed plan is gone, and its number isn't used again" {
+  with_plan(() => {
+    expect send("a", "CLOSE 1") == "OK"
+    expect send("a", "CLOSE 1").starts_with("ERR missing ")
+    expect send("a", "JOBS 1").starts_with("ERR missing ")
+    expect send("a", "PLANS") == "OK 0"
+    expect send("a", "PLAN w all all leak {night} wet").ends_with("OK 2 1")
+  })
+}
+
+test "a plan with too many jobs is rejected" {
+  with_server(() => {
+    expect send("a", "TUNNEL w 10001") == "OK"
+    expect commit("a", ["LEAK 0-10001 all {monday}"]) == "OK 1"
+    expect send("a", "PLAN w all all leak closure=1 setup=0 rate=12 reach=9 gap=0 wet")
+      .starts_with("ERR full ")
+    expect send("a", "PLANS") == "OK 0"
+  })
+}

@@ -1,9 +1,12 @@
 // Groups surface into jobs, each of which is one stretch of tunnel and fits one closure.
 import ./bands { Band, are_in_order, covers }
-import ./surface { Distance, Length, Sector, Span, sector_count }
+import ./surface { Area, Distance, Length, Sector, Span, sector_count }
 
-pub type Minutes = Int where 0 <= it <= 1_000_000
-pub type Rate = Int where 1 <= it <= 1_000_000_000
+pub const max_minutes = 1_000_000
+pub const max_rate = 1_000_000_000
+
+type Minutes = Int where 0 <= it <= max_minutes
+type Rate = Int where 1 <= it <= max_rate
 
 pub data Closure {
   minutes: Minutes,  // How long the tunnel is closed.
@@ -26,6 +29,8 @@ pub fn Job.span(self) -> Span {
   Span { start: @bands[0].span.start, end: @bands[@bands.size - 1].span.end }
 }
 
+pub fn Job.areas(self) -> List<Area> { @bands.flat_map(band => band.areas()) }
+
 pub fn Job.surface(self) -> Int { @bands.sum(band => band.surface()) }
 
 pub fn Job.minutes(self, closure: Closure) -> Int {
@@ -38,7 +43,7 @@ spec fn fits(work: [Band], closure: Closure) -> Bool {
     and every i in 1..work.size { work[i].span.start - work[i - 1].span.end <= closure.gap }
 }
 
-spec fn jobs_cover(jobs: [Job], x: Distance, sector: Sector) -> Bool {
+pub spec fn jobs_cover(jobs: [Job], x: Distance, sector: Sector) -> Bool {
   any job in jobs { covers(job.bands, x, sector) }
 }
 

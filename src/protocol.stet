@@ -2,6 +2,8 @@
 import time
 import ./conditions { Condition }
 import ./names { Name }
+import ./planning { Closure }
+import ./plans { PlanId }
 import ./records { Fact, Record, Remedy }
 import ./rejection { Rejection }
 import ./surface { Arc, Area, Distance, Length, Sector, Span }
@@ -15,6 +17,10 @@ pub type Request =
   | commit(tunnel: Name)
   | list_records(tunnel: Name, span: Span?)
   | query(Search)
+  | plan(search: Search, remedy: Remedy, closure: Closure)
+  | list_plans
+  | list_jobs(PlanId)
+  | close_plan(PlanId)
 
 // A body is more lines, up to one that says END.
 table Command | has_body: Bool | usage: Str {
@@ -23,6 +29,10 @@ table Command | has_body: Bool | usage: Str {
   commit      | true           | "COMMIT tunnel"
   records     | false          | "RECORDS tunnel span"
   query       | false          | "QUERY tunnel span arc condition"
+  plan        | false          | "PLAN tunnel span arc defects closure=N setup=N rate=N reach=N gap=N condition"
+  plans       | false          | "PLANS"
+  jobs        | false          | "JOBS plan"
+  close       | false          | "CLOSE plan"
 }
 
 // ## Lines
@@ -37,6 +47,14 @@ pub fn parse_request(line: [u8]) -> Request {
     (:commit, [tunnel]) => :commit(parse_name(tunnel))
     (:records, [tunnel, span]) => :list_records(parse_name(tunnel), parse_span_or_all(span))
     (:query, [tunnel, span, arc, _, ..]) => :query(parse_search(tunnel, span, arc, words[4..]))
+    (:plan, [tunnel, span, arc, defects, _, _, _, _, _, _, ..]) => :plan(
+      parse_search(tunnel, span, arc, words[10..]),
+      parse_remedy(defects),
+      parse_closure(words[5..10]),
+    )
+    (:plans, []) => :list_plans
+    (:jobs, [plan]) => :list_jobs(PlanId(parse_number(plan)))
+    (:close, [plan]) => :close_plan(PlanId(parse_number(plan)))
     else => fail Rejection(:bad, "usage: {command.usage}")
   }
 }
@@ -73,6 +91,29 @@ fn parse_search(tunnel: Str, span: Str, arc: Str, condition: [Str]) -> Search {
   }
 }
 
+// The five settings may come in any order.
+fn parse_closure(settings: [Str]) -> Closure {
+  minutes = parse_setting(settings, "closure", 1, planning.max_minutes)
+  setup = parse_setting(settings, "setup", 0, planning.max_minutes)
+  rate = parse_setting(settings, "rate", 1, planning.max_rate)
+  reach = parse_setting(settings, "reach", 1, surface.max_distance)
+  gap = parse_setting(settings, "gap", 0, surface.max_distance)
+  if (minutes - setup) * rate < surface.sector_count {
+    fail Rejection(:bad, "the closure is too short to repair 1 cm of the whole ring")
+  }
+
+  Closure { minutes, setup, rate, reach, gap }
+}
+
+fn parse_setting(settings: [Str], name: Str, low: Int, high: Int) -> Int {
+  for setting in settings {
+    value = setting.strip_prefix("{name}=")?.parse_digits(10) else continue
+    if low <= value <= high { return value }
+  }
+
+  fail Rejection(:bad, "expected {name}=N, where N is {low} to {high}")
+}
+
 // ## Words
 
 fn parse_command(words: [Str]) -> Command? {
@@ -82,6 +123,10 @@ fn parse_command(words: [Str]) -> Command? {
 
 fn parse_name(word: Str) -> Name {
   Name.of(word) else fail Rejection(:bad, "a name has 1 to 64 of a-z, 0-9 and -")
+}
+
+fn parse_number(word: Str) -> Int {
+  word.parse_digits(10) else fail Rejection(:bad, "a plan or a job is named by its number")
 }
 
 fn parse_length(word: Str) -> Length {

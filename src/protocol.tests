@@ -25,3 +25,17 @@ test "a malformed word is rejected" {
 test "times in different zones are compared as instants" {
   expect parse_time("2020-03-02T01:00:00+02:00") == parse_time("2020-03-01T23:00:00Z")
 }
+
+test "a closure needs each setting once, and time for some work" {
+  expect parse_closure(["gap=0", "reach=5", "rate=6", "setup=8", "closure=10"])
+    == Closure { minutes: 10, setup: 8, rate: 6, reach: 5, gap: 0 }
+
+  settings = each(
+    "closure=10 setup=9 rate=11 reach=5 gap=0",
+    "closure=10 setup=11 rate=99 reach=5 gap=0",
+    "closure=10 setup=0 rate=99 reach=0 gap=0",
+    "closure=10 setup=0 rate=99 reach=5 reach=5",
+    "closure=1000001 setup=0 rate=99 reach=5 gap=0",
+  )
+  expect parse_closure(settings.words().list()) fails Rejection { reason: :bad, .. }
+}

@@ -3,11 +3,12 @@
 pub type Reason =
   | unknown  // There's no such command.
   | bad      // An argument is missing, malformed or out of range.
-  | missing  // There's no such tunnel.
+  | missing  // There's no such tunnel, plan or job.
   | outside  // A span goes past the end of the tunnel.
   | future   // A time hasn't come yet.
   | exists   // A tunnel already has that name.
-  | full     // The server has no room for it.
+  | nothing  // A plan would have no jobs.
+  | full     // It would go over a quota.
 
 // The client gets "ERR", the reason's name and the detail.
 pub data Rejection { reason: Reason, detail: Text }

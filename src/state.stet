@@ -2,12 +2,14 @@
 import server/saved_state
 import server/store
 import ./names { Name }
+import ./plans { Plan, PlanId, PlannedJob }
 import ./records { Record }
 import ./rejection { Rejection }
 import ./surface { Distance, Length, Span }
 
 const max_tunnels = 10_000
 const max_records_per_tunnel = 1_000_000
+const max_open_plans = 1_000
 
 pub data Tunnel { length: Length }
 
@@ -18,6 +20,9 @@ type RecordKey = (Name, Int, Distance, Int)
 pub type State {
   pub readonly tunnels: store.Table<Name, Tunnel> = store.Table(),
   records: store.Table<RecordKey, Record> = store.Table(),
+  pub readonly plans: store.Table<PlanId, Plan> = store.Table(),
+  jobs: store.Table<(PlanId, Int), PlannedJob> = store.Table(),  // A plan's jobs count from 1.
+  plans_made: Int = 0,
 }
 
 pub State is store.Tables
@@ -103,4 +108,31 @@ fn scale_of(length: Length) -> Int {
   var scale = 0
   while (1 << scale) < length { scale += 1 }
   scale
+}
+
+// ## Plans
+
+pub fn State.add_plan(edit self, plan: Plan, jobs: [PlannedJob]) -> PlanId {
+  if @plans.size() >= max_open_plans {
+    fail Rejection(:full, "the limit is {max_open_plans} plans, so close one")
+  }
+
+  @plans_made += 1
+  id = PlanId(@plans_made)
+  @plans.insert(id, plan)
+  for index, job in jobs { @jobs.insert((id, index + 1), job) }
+  id
+}
+
+pub fn State.plan(self, id: PlanId) -> Plan {
+  @plans.get(id) else fail Rejection(:missing, "there's no plan {id}")
+}
+
+pub fn State.jobs_of(self, id: PlanId) -> List<PlannedJob> { @jobs.all().under(id).values() }
+
+// The repairs that were recorded from the plan stay.
+pub fn State.close_plan(edit self, id: PlanId) {
+  _ = @plan(id)
+  @plans.remove(id)
+  for key in @jobs.all().under(id).keys() { @jobs.remove(key) }
 }

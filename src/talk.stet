@@ -3,12 +3,12 @@
 import cores
 import error
 import net
-import tasks
+import time
 import server/listener { Connection }
 import server/rules
-import ./bands { Band }
 import ./listing { Listing }
 import ./names { Name }
+import ./plans { Plan, PlanId, PlannedJob }
 import ./protocol { Search }
 import ./query
 import ./records { Record }
@@ -77,6 +77,14 @@ fn respond(edit connection: Connection, line: [u8]) {
     :commit(tunnel) => commit(edit connection, tunnel)
     :list_records(tunnel, span) => list_records(edit connection, tunnel, span)
     :query(search) => list_areas(edit connection, search)
+    :plan(search, remedy, closure) =>
+      add_plan(edit connection, search, Plan { tunnel: search.tunnel, remedy, closure })
+    :list_plans => list_plans(edit connection)
+    :list_jobs(id) => {
+      state = database.state()
+      list_jobs(edit connection, id, state.plan(id), state.jobs_of(id))
+    }
+    :close_plan(id) => close_plan(edit connection, id)
   }
 }
 
@@ -138,7 +146,7 @@ fn list_records(edit connection: Connection, tunnel: Name, asked: Span?) {
 }
 
 fn list_areas(edit connection: Connection, search: Search) {
-  found = find(search)
+  found = examine(search, (records, window) => query.find(records, window, search.condition))
   var reply = Listing(), count = 0
   for band in found.value {
     for area in band.areas() {
@@ -150,14 +158,54 @@ fn list_areas(edit connection: Connection, search: Search) {
   reply.finish(edit connection, "OK {count} {found.sum(band => band.surface())}")
 }
 
+fn add_plan(edit connection: Connection, search: Search, plan: Plan) {
+  jobs = examine(search, (records, window) => {
+    plan.make_jobs(records, window, search.condition).map(job => PlannedJob { job })
+  })
+
+  id = database.change(rules.no_caller(), (state, _) => state.add_plan(plan, jobs.value))
+  list_jobs(edit connection, id, plan, jobs.value)
+}
+
+fn list_plans(edit connection: Connection) {
+  plans = database.state().plans.all().to_list()
+  var reply = Listing()
+  for (id, plan) in plans {
+    reply.add(edit connection, "PLAN {id} {plan.tunnel} {plan.remedy.word}")
+  }
+
+  reply.finish(edit connection, "OK {plans.size}")
+}
+
+fn list_jobs(edit connection: Connection, id: PlanId, plan: Plan, jobs: [PlannedJob]) {
+  var reply = Listing()
+  for index, planned in jobs {
+    job = planned.job
+    status: Text = if planned.done is some(when) { "done {time.format(when)}" } else { "planned" }
+    minutes = job.minutes(plan.closure)
+    reply.add(edit connection, "JOB {index + 1} {job.span()} {job.surface()} {minutes} {status}")
+    for area in job.areas() { reply.add(edit connection, "AREA {area}") }
+  }
+
+  reply.finish(edit connection, "OK {id} {jobs.size}")
+}
+
+fn close_plan(edit connection: Connection, id: PlanId) {
+  database.change(rules.no_caller(), (state, _) => state.close_plan(id))
+  connection.send("OK\n")
+}
+
 // ## Long work
 // This runs in cores.compute, so that other clients are served meanwhile.
 
-fn find(search: Search) -> Frozen<List<Band>> {
+// Runs `study` on the part of the tunnel that a search names, and the records there.
+fn examine<T: Copy + Owned>(
+  search: Search,
+  study: pure fn([Record], Area) -> T fails Rejection,
+) -> Frozen<T> {
   window = Area { span: database.state().span_in(search.tunnel, search.span), arc: search.arc }
   records = read_records(search.tunnel, window.span)
-  cores.compute(() => Frozen.of(query.find(records.value, window, search.condition)))
-    else fail listener.EndReason.aborted
+  cores.compute(() => Frozen.of(study(records.value, window))) else fail listener.EndReason.aborted
 }
 
 // The records are all from one moment, so they never include just part of a commit.

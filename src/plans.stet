@@ -1,0 +1,52 @@
+// A planning session. It's saved, so that its jobs can be recorded after the night's work.
+import ./conditions { Condition }
+import ./names { Name }
+import ./planning { Closure, Job, jobs_cover }
+import ./query
+import ./records { Record, Remedy }
+import ./rejection { Rejection }
+import ./surface { Area, Distance, Sector }
+
+// These let a whole plan be saved, or recorded, in one change.
+const max_jobs = 10_000
+const max_areas = 50_000
+
+pub type PlanId = distinct Int  // These count from 1, and are never used again.
+
+pub data Plan { tunnel: Name, remedy: Remedy, closure: Closure }
+
+// `done` is when the work was done, once that has been recorded.
+pub data PlannedJob { job: Job, done: Moment? = none }
+
+pub fn Plan.make_jobs(self, all: [Record], window: Area, condition: Condition) -> List<Job> {
+  // Crews are sent to all of the matching surface that needs this remedy, and to nothing else.
+  claim if succeeds {
+    every x: Distance, sector: Sector {
+      spec is_needed = (@remedy is not :leak and records.is_open(all, :crack, x, sector))
+        or (@remedy is not :crack and records.is_open(all, :leak, x, sector))
+      jobs_cover(result, x, sector)
+        == (window.has(x, sector) and condition.holds(all, x, sector) and is_needed)
+    }
+  }
+
+  work = query.find(all, window, :both(condition, needs(@remedy)))
+  if work.is_empty() {
+    fail Rejection(:nothing, "no matching surface needs that repair")
+  }
+
+  jobs = planning.plan(work, @closure, max_jobs) catch _ { fail too_large() }
+  if jobs.sum(job => job.areas().size) > max_areas { fail too_large() }
+  jobs
+}
+
+fn needs(remedy: Remedy) -> Condition {
+  match remedy {
+    :crack => :open(:crack)
+    :leak => :open(:leak)
+    :both => :either(:open(:crack), :open(:leak))
+  }
+}
+
+fn too_large() -> Rejection {
+  Rejection(:full, "the limit is {max_jobs} jobs and {max_areas} areas, so plan a shorter span")
+}
