@@ -283,3 +283,67 @@ test "a plan with too many jobs is rejected" {
     expect send("a", "PLANS") == "OK 0"
   })
 }
+
+// ## Recording jobs
+
+fn record(connection: Str, lines: [Text]) -> Text {
+  send(connection, "RECORD 1\n{lines.join("\n")}\nEND")
+}
+
+test "recording a job repairs its areas for the plan's defects, and nothing else" {
+  with_plan(() => {
+    expect record("a", ["DONE 1 {tuesday}"]) == "OK 2"
+    expect send("a", "JOBS 1").starts_with("JOB 1 100-260 140 160 done {tuesday}\n")
+    expect send("a", "CLOSE 1") == "OK"
+    expect send("a", "QUERY w all all unrepaired")
+      == "AREA 140-170 12-1\nAREA 5000-5010 all\nOK 2 150"
+  })
+}
+
+test "jobs that are recorded together each keep their own time" {
+  with_plan(() => {
+    between = "2020-03-04T00:00:00Z"
+    expect commit("a", ["CRACK 110-120 12-1 {between}", "CRACK 5000-5001 all {between}"]) == "OK 2"
+    expect record("a", ["DONE 1 {tuesday}", "DONE 2 {wednesday}"]) == "OK 3"
+    expect send("a", "QUERY w all all cracked") == "AREA 110-120 12-1\nOK 1 10"
+  })
+}
+
+test "if one job is rejected, none is recorded" {
+  with_plan(() => {
+    for (line, reply) in [
+      ("DONE 3 {tuesday}", "ERR missing "),
+      ("DONE 0 {tuesday}", "ERR missing "),
+      ("DONE 1 {tuesday}", "ERR done "),
+      ("DONE 2 9999-01-01T00:00:00Z", "ERR future "),
+      ("DONE 2", "ERR bad line 2: "),
+    ] {
+      expect record("a", ["DONE 1 {tuesday}", line]).starts_with(reply)
+    }
+
+    expect send("a", "RECORD one\nDONE 1 {tuesday}\nEND").starts_with("ERR bad ")
+    expect send("a", "RECORD 2\nEND").starts_with("ERR missing ")
+    expect send("a", "JOBS 1") == two_jobs
+    expect send("a", "QUERY w all all ever-repaired") == "OK 0 0"
+  })
+}
+
+test "when clients record the same job at once, it's recorded once" {
+  with_plan(() => {
+    replies =
+      simulate(only: [], () => tasks.map_index(2, i => record("crew-{i}", ["DONE 2 {tuesday}"])))
+    expect replies.sorted() == ["ERR done job 2 is already done", "OK 1"]
+    expect send("a", "RECORDS w all").count("REPAIR") == 1
+  })
+}
+
+test "whatever fails, jobs and their repairs are recorded together or not at all" {
+  with_plan(() => {
+    reply = simulate(() => record("writer", ["DONE 1 {tuesday}", "DONE 2 {tuesday}"]))
+
+    (jobs, cracks) = (send("reader", "JOBS 1"), send("reader", "QUERY w all all cracked"))
+    was_saved = jobs == two_jobs.replace("planned", "done {tuesday}") and cracks == "OK 0 0"
+    was_dropped = jobs == two_jobs and cracks.ends_with("OK 3 260")
+    expect (was_saved and not reply.starts_with("ERR down")) or (was_dropped and reply != "OK 3")
+  })
+}

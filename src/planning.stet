@@ -29,7 +29,13 @@ pub fn Job.span(self) -> Span {
   Span { start: @bands[0].span.start, end: @bands[@bands.size - 1].span.end }
 }
 
-pub fn Job.areas(self) -> List<Area> { @bands.flat_map(band => band.areas()) }
+pub fn Job.areas(self) -> List<Area> {
+  claim every x: Distance, sector: Sector {
+    (any area in result { area.has(x, sector) }) == covers(@bands, x, sector)
+  }
+
+  @bands.flat_map(band => band.areas())
+}
 
 pub fn Job.surface(self) -> Int { @bands.sum(band => band.surface()) }
 

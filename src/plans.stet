@@ -1,4 +1,5 @@
 // A planning session. It's saved, so that its jobs can be recorded after the night's work.
+import ./bands { covers }
 import ./conditions { Condition }
 import ./names { Name }
 import ./planning { Closure, Job, jobs_cover }
@@ -17,6 +18,10 @@ pub data Plan { tunnel: Name, remedy: Remedy, closure: Closure }
 
 // `done` is when the work was done, once that has been recorded.
 pub data PlannedJob { job: Job, done: Moment? = none }
+
+// Each job has its own time. If jobs from several nights shared the last one, that would hide the
+// damage that was observed in between.
+pub data Completion { job: Int, time: Moment }
 
 pub fn Plan.make_jobs(self, all: [Record], window: Area, condition: Condition) -> List<Job> {
   // Crews are sent to all of the matching surface that needs this remedy, and to nothing else.
@@ -49,4 +54,15 @@ fn needs(remedy: Remedy) -> Condition {
 
 fn too_large() -> Rejection {
   Rejection(:full, "the limit is {max_jobs} jobs and {max_areas} areas, so plan a shorter span")
+}
+
+// Returns the records of a job that has been done.
+pub fn Plan.repairs_for(self, job: Job, time: Moment) -> List<Record> {
+  // They're for the plan's defects, at the time given, and on exactly the job's surface.
+  claim every record in result { record.fact == :repair(@remedy) and record.time == time }
+  claim every x: Distance, sector: Sector {
+    (any record in result { record.area.has(x, sector) }) == covers(job.bands, x, sector)
+  }
+
+  job.areas().map(area => Record { fact: :repair(@remedy), area, time })
 }

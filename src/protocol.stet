@@ -3,7 +3,7 @@ import time
 import ./conditions { Condition }
 import ./names { Name }
 import ./planning { Closure }
-import ./plans { PlanId }
+import ./plans { Completion, PlanId }
 import ./records { Fact, Record, Remedy }
 import ./rejection { Rejection }
 import ./surface { Arc, Area, Distance, Length, Sector, Span }
@@ -20,6 +20,7 @@ pub type Request =
   | plan(search: Search, remedy: Remedy, closure: Closure)
   | list_plans
   | list_jobs(PlanId)
+  | record_jobs(PlanId)
   | close_plan(PlanId)
 
 // A body is more lines, up to one that says END.
@@ -32,6 +33,7 @@ table Command | has_body: Bool | usage: Str {
   plan        | false          | "PLAN tunnel span arc defects closure=N setup=N rate=N reach=N gap=N condition"
   plans       | false          | "PLANS"
   jobs        | false          | "JOBS plan"
+  record      | true           | "RECORD plan"
   close       | false          | "CLOSE plan"
 }
 
@@ -54,6 +56,7 @@ pub fn parse_request(line: [u8]) -> Request {
     )
     (:plans, []) => :list_plans
     (:jobs, [plan]) => :list_jobs(PlanId(parse_number(plan)))
+    (:record, [plan]) => :record_jobs(PlanId(parse_number(plan)))
     (:close, [plan]) => :close_plan(PlanId(parse_number(plan)))
     else => fail Rejection(:bad, "usage: {command.usage}")
   }
@@ -80,6 +83,13 @@ pub fn parse_record(line: [u8]) -> Record {
 
   area = Area { span: parse_span(words[1]), arc: parse_arc(words[2]) }
   Record { fact, area, time: parse_time(words[3]) }
+}
+
+// Parses a line of a RECORD's body.
+pub fn parse_completion(line: [u8]) -> Completion {
+  text = line.utf8_lossy()
+  ["DONE", job, when] = text.words().list() else fail Rejection(:bad, "expected DONE job time")
+  Completion { job: parse_number(job), time: parse_time(when) }
 }
 
 fn parse_search(tunnel: Str, span: Str, arc: Str, condition: [Str]) -> Search {

@@ -8,6 +8,7 @@ pub type Reason =
   | future   // A time hasn't come yet.
   | exists   // A tunnel already has that name.
   | nothing  // A plan would have no jobs.
+  | done     // A job has been recorded already.
   | full     // It would go over a quota.
 
 // The client gets "ERR", the reason's name and the detail.

@@ -2,7 +2,7 @@
 import server/saved_state
 import server/store
 import ./names { Name }
-import ./plans { Plan, PlanId, PlannedJob }
+import ./plans { Completion, Plan, PlanId, PlannedJob }
 import ./records { Record }
 import ./rejection { Rejection }
 import ./surface { Distance, Length, Span }
@@ -129,6 +129,26 @@ pub fn State.plan(self, id: PlanId) -> Plan {
 }
 
 pub fn State.jobs_of(self, id: PlanId) -> List<PlannedJob> { @jobs.all().under(id).values() }
+
+// Marks jobs as done and commits their repairs, and returns how many records that added. If this
+// fails, discard the State.
+pub fn State.record_jobs(edit self, id: PlanId, completions: [Completion], now: Moment) -> Int {
+  plan = @plan(id)
+  var repairs = List<Record>()
+  for completion in completions {
+    edit planned = @jobs.get_to_edit((id, completion.job))
+      else fail Rejection(:missing, "plan {id} has no job {completion.job}")
+    if planned.done is not none {
+      fail Rejection(:done, "job {completion.job} is already done")
+    }
+
+    planned.done = completion.time
+    repairs.append(plan.repairs_for(planned.job, completion.time))
+  }
+
+  @commit(plan.tunnel, repairs, now)
+  repairs.size
+}
 
 // The repairs that were recorded from the plan stay.
 pub fn State.close_plan(edit self, id: PlanId) {

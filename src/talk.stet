@@ -84,6 +84,7 @@ fn respond(edit connection: Connection, line: [u8]) {
       state = database.state()
       list_jobs(edit connection, id, state.plan(id), state.jobs_of(id))
     }
+    :record_jobs(id) => record_jobs(edit connection, id)
     :close_plan(id) => close_plan(edit connection, id)
   }
 }
@@ -188,6 +189,13 @@ fn list_jobs(edit connection: Connection, id: PlanId, plan: Plan, jobs: [Planned
   }
 
   reply.finish(edit connection, "OK {id} {jobs.size}")
+}
+
+fn record_jobs(edit connection: Connection, id: PlanId) {
+  completions = read_body(edit connection, protocol.parse_completion)
+  count =
+    database.change(rules.no_caller(), (state, tx) => state.record_jobs(id, completions, tx.now))
+  connection.send("OK {count}\n")
 }
 
 fn close_plan(edit connection: Connection, id: PlanId) {
