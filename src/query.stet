@@ -3,7 +3,7 @@ import ./bands { Band, Ring, are_in_order, covers, empty_ring }
 import ./cells
 import ./conditions { Condition }
 import ./profile { Profile, value_at }
-import ./records { Record }
+import ./records { Defect, Record }
 import ./surface { Arc, Area, Distance, Sector, Span, sector_count }
 
 pub fn find(all: [Record], window: Area, condition: Condition) -> List<Band> {
@@ -74,4 +74,44 @@ fn bands_in(rings: Profile<Ring>, window: Span) -> List<Band> {
   }
 
   found
+}
+
+// ## What a repair must never do
+// These are stated on the answers of `find`, and don't use the definition of an open defect.
+
+// `without` is the same records but for one repair, which may have arrived at any point.
+pub proof fn repair_leaves_the_rest_open(
+  all: [Record],
+  repair: Int,
+  without: [Record],
+  window: Area,
+  defect: Defect,
+) {
+  require 0 <= repair < all.size and all[repair].fact is :repair(_)
+  require without == all.without(repair)
+  claim every x: Distance, sector: Sector {
+    if not all[repair].area.has(x, sector) {
+      covers(find(all, window, :open(defect)), x, sector)
+        == covers(find(without, window, :open(defect)), x, sector)
+    }
+  }
+}
+
+// Repairs that were done later somewhere else make no difference.
+pub proof fn repairs_never_hide_later_damage(
+  all: [Record],
+  damage: Record,
+  window: Area,
+  defect: Defect,
+) {
+  require all.has(damage) and damage.fact == :damage(defect)
+  claim every x: Distance, sector: Sector {
+    spec no_later_repair = every record in all {
+      if record.fact is :repair(_) and record.area.has(x, sector) { record.time <= damage.time }
+    }
+
+    if window.has(x, sector) and damage.area.has(x, sector) and no_later_repair {
+      covers(find(all, window, :open(defect)), x, sector)
+    }
+  }
 }
