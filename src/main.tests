@@ -3,6 +3,7 @@ import tasks
 import server/scenarios {
   checkpoint, close, power_loss, send_sigterm, set_disk_fault, start, write_bytes,
 }
+import ./turns
 
 with scenarios
 
@@ -345,5 +346,31 @@ test "whatever fails, jobs and their repairs are recorded together or not at all
     was_saved = jobs == two_jobs.replace("planned", "done {tuesday}") and cracks == "OK 0 0"
     was_dropped = jobs == two_jobs and cracks.ends_with("OK 3 260")
     expect (was_saved and not reply.starts_with("ERR down")) or (was_dropped and reply != "OK 3")
+  })
+}
+
+// ## Large and slow requests
+
+test "clients that stop reading large replies hold up only large requests, and not for long" {
+  with_tunnel(() => {
+    count = turns.max_small_read + 1
+    expect commit("a", List.filled_by(count, _ => "CRACK 0-5 1-2 {monday}")) == "OK {count}"
+    for name in ["stalled-1", "stalled-2"] { _ = write_bytes(name, "RECORDS w all\n", 0s) }
+
+    expect send("a", "QUERY w 100-200 all cracked") == "OK 0 0"
+    expect write_bytes("a", "QUERY w all all cracked\n", 40s).bytes().starts_with("ERR busy ")
+    expect write_bytes("a", "QUERY w all all cracked\n", 40s).bytes() == "AREA 0-5 1-2\nOK 1 5\n"
+  })
+}
+
+test "a body that trickles in is cut off in the end, and saves nothing" {
+  with_tunnel(() => {
+    expect send("slow", "COMMIT w") == ""
+    for _ in 0..11 {
+      expect not write_bytes("slow", "CRACK 0-5 1-2 {monday}\n", 50s).is_closed()
+    }
+
+    expect write_bytes("slow", "CRACK 0-5 1-2 {monday}\n", 50s).is_closed()
+    expect send("a", "RECORDS w all") == "OK 0"
   })
 }

@@ -10,6 +10,7 @@ pub type Reason =
   | nothing  // A plan would have no jobs.
   | done     // A job has been recorded already.
   | full     // It would go over a quota.
+  | busy     // Too many other large requests are running.
 
 // The client gets "ERR", the reason's name and the detail.
 pub data Rejection { reason: Reason, detail: Text }

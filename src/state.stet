@@ -17,6 +17,8 @@ pub data Tunnel { length: Length }
 // records. A record of scale n is at most 2^n cm long, so those that reach a span start near it.
 type RecordKey = (Name, Int, Distance, Int)
 
+const max_scale = scale_of(surface.max_distance)
+
 pub type State {
   pub readonly tunnels: store.Table<Name, Tunnel> = store.Table(),
   records: store.Table<RecordKey, Record> = store.Table(),
@@ -87,7 +89,7 @@ pub fn State.commit(edit self, tunnel: Name, records: [Record], now: Moment) {
 // Returns the records that overlap a span, in the order that they were committed.
 pub fn State.records_in(self, tunnel: Name, span: Span) -> List<Record> {
   var found = List<(Int, Record)>()
-  for scale in 0..=scale_of(surface.max_distance) {
+  for scale in 0..=max_scale {
     for row in @records_near(tunnel, span, scale) {
       record = row.value()
       if record.area.span.overlaps(span) { found.push((row.key().3, record)) }
@@ -96,6 +98,13 @@ pub fn State.records_in(self, tunnel: Name, span: Span) -> List<Record> {
 
   found.sort_by_int(((number, _)) => number)
   found.map(((_, record)) => record)
+}
+
+// Returns how many records `records_in` would look at, without reading them.
+pub fn State.count_near(self, tunnel: Name, span: Span) -> Int {
+  var count = 0
+  for scale in 0..=max_scale { count += @records_near(tunnel, span, scale).count() }
+  count
 }
 
 // Returns the records of one scale that start where they could overlap a span.

@@ -15,6 +15,7 @@ import ./records { Record }
 import ./rejection { Rejection }
 import ./state { database }
 import ./surface { Area, Span }
+import ./turns
 
 const max_line_size = 4_096
 const max_body_lines = 50_000
@@ -22,7 +23,9 @@ const max_body_lines = 50_000
 pub const options: listener.Options = listener.Options {
   idle_timeout: 30m,
   read_timeout: 1m,
+  request_read_timeout: 10m,
   shutdown_timeout: 10s,
+  memory_per_connection: 8 << 20,  // about what the largest body takes
 }
 
 pub fn handle_connection(edit connection: Connection) {
@@ -75,10 +78,14 @@ fn respond(edit connection: Connection, line: [u8]) {
     }
     :list_tunnels => list_tunnels(edit connection)
     :commit(tunnel) => commit(edit connection, tunnel)
-    :list_records(tunnel, span) => list_records(edit connection, tunnel, span)
-    :query(search) => list_areas(edit connection, search)
-    :plan(search, remedy, closure) =>
-      add_plan(edit connection, search, Plan { tunnel: search.tunnel, remedy, closure })
+    :list_records(tunnel, span) =>
+      take_turn(tunnel, span, () => list_records(edit connection, tunnel, span))
+    :query(search) =>
+      take_turn(search.tunnel, search.span, () => list_areas(edit connection, search))
+    :plan(search, remedy, closure) => {
+      plan = Plan { tunnel: search.tunnel, remedy, closure }
+      take_turn(search.tunnel, search.span, () => add_plan(edit connection, search, plan))
+    }
     :list_plans => list_plans(edit connection)
     :list_jobs(id) => {
       state = database.state()
@@ -205,6 +212,13 @@ fn close_plan(edit connection: Connection, id: PlanId) {
 
 // ## Long work
 // This runs in cores.compute, so that other clients are served meanwhile.
+
+// Runs a request that reads the records in a span, once there's room for it.
+fn take_turn<E>(tunnel: Name, asked: Span?, work: fn() fails E) {
+  span = database.state().span_in(tunnel, asked)
+  record_count = database.state().count_near(tunnel, span)
+  turns.run(record_count, work)
+}
 
 // Runs `study` on the part of the tunnel that a search names, and the records there.
 fn examine<T: Copy + Owned>(
