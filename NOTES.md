@@ -26,4 +26,5 @@
 
 ## Other rules
 - A time is kept to the microsecond, and is listed in UTC with at least three decimal places.
+- A time in a leap second is rejected.
 - The same record may be committed twice. It's then listed twice, and counts twice toward the quota.

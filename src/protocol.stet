@@ -172,7 +172,11 @@ fn parse_pair(word: Str) -> (Int, Int)? {
 }
 
 fn parse_time(word: Str) -> Moment {
-  time.parse(word) else fail Rejection(:bad, "a time is written as 2026-03-01T02:30:00Z")
+  when = time.parse(word) else fail Rejection(:bad, "a time is written as 2026-03-01T02:30:00Z")
+
+  // A leap second is parsed as the second after it, which could move a repair past later damage.
+  if word.contains(":60") { fail Rejection(:bad, "a time can't be in a leap second") }
+  when
 }
 
 fn parse_remedy(word: Str) -> Remedy {

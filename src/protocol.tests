@@ -26,6 +26,11 @@ test "times in different zones are compared as instants" {
   expect parse_time("2020-03-02T01:00:00+02:00") == parse_time("2020-03-01T23:00:00Z")
 }
 
+test "a leap second is rejected, since it can't be put in order" {
+  expect parse_time("2016-12-31T23:59:60.9Z") fails Rejection { reason: :bad, .. }
+  expect parse_time("2016-12-31T23:59:59.60Z") < parse_time("2017-01-01T00:00:00.1Z")
+}
+
 test "a closure needs each setting once, and time for some work" {
   expect parse_closure(["gap=0", "reach=5", "rate=6", "setup=8", "closure=10"])
     == Closure { minutes: 10, setup: 8, rate: 6, reach: 5, gap: 0 }
