@@ -1,19 +1,120 @@
-// Runs the built server, for what a simulation can't show: real sockets, speed and memory.
+// Runs the built server on real sockets, with each request and each quota at its largest.
 import exec
 import net
 import settings
+import streams
+import tasks
+
+const monday = "2020-03-02T12:00:00Z"
+const tuesday = "2020-03-03T12:00:00Z"
+
+const body_lines = 50_000
 
 fn main() {
-  program = Env.get("PROGRAM") else panic("PROGRAM isn't set")
   port = settings.port("PORT") else panic("PORT isn't set")
+  with_server(port, () => {
+    var client = Client(port)
+    plan_and_record_most_jobs(edit client)
+    fill_tunnel(edit client)
+    fill_quotas(edit client)
+  })
+
+  with_server(port, () => read_full_tunnel(port))
+}
+
+fn with_server<E>(port: net.Port, work: fn() fails E) {
+  program = Env.get("PROGRAM") else panic("PROGRAM isn't set")
   command = exec.any_program(program, ["--listen", "127.0.0.1:{port}"])
   :started(server) = exec.start(command, exec.Start { output: :pipe, error: :inherit })
     else panic("the server didn't start")
   if Exec.stream(server, :output)?.next() is none { panic("the server didn't start") }
 
-  client = net.connect("127.0.0.1", port)
-  client.add("TUNNEL west 500\n".bytes)
-  if (client.next() else []) != "OK\n" { panic("the tunnel wasn't added") }
+  work()
+  if exec.stop(server, :term, 30s) is not :exited(0) { panic("the server didn't stop cleanly") }
+}
 
-  if exec.stop(server, :term, 10s) is not :exited(0) { panic("the server didn't stop cleanly") }
+type Client { socket: net.Conn, lines: streams.LineReader }
+
+fn Client.new(port: net.Port) -> Client {
+  Client { socket: net.connect("127.0.0.1", port), lines: streams.LineReader.new_fail_fast(4_096) }
+}
+
+// Checks how the reply ends, and how many lines it lists before that.
+fn Client.check(edit self, request: Str, ending: Str, listed: Int = 0) {
+  @socket.add("{request}\n")
+  var count = 0
+  while @socket.next_line(edit @lines) {
+    line = @lines.line()
+    if line.starts_with("OK") or line.starts_with("ERR") {
+      if line == ending and count == listed { return }
+      panic("expected {listed} lines and {ending}, but got {count} and {line.utf8_lossy()}")
+    }
+
+    count += 1
+  }
+
+  panic("the server closed the connection before {ending}")
+}
+
+// Returns a commit with a crack at the start of each meter, 10 cm long and two sectors wide.
+fn cracks(first_meter: Int, count: Size) -> Text {
+  lines = List.filled_by(count, i => {
+    start = (first_meter + i) * 100
+    "CRACK {start}-{start + 10} 11-1 {monday}"
+  })
+
+  "COMMIT w\n{lines.join("\n")}\nEND"
+}
+
+// A job for this closure reaches five cracks.
+const night = "closure=240 setup=60 rate=10 reach=410 gap=100"
+
+fn plan_and_record_most_jobs(edit client: Client) {
+  client.check("TUNNEL w 100000000", "OK")
+  client.check(cracks(0, body_lines + 1), "ERR full the limit is 50000 lines before END")
+  client.check(cracks(0, body_lines), "OK 50000")
+  client.check("PLAN w all all crack {night} cracked", "OK 1 10000", listed: 60_000)
+
+  done = List.filled_by(10_000, i => "DONE {i + 1} {tuesday}")
+  client.check("RECORD 1\n{done.join("\n")}\nEND", "OK 50000")
+  client.check("QUERY w all all cracked", "OK 0 0")
+}
+
+fn fill_tunnel(edit client: Client) {
+  for batch in 1..=18 {
+    client.check(cracks(batch * body_lines, body_lines), "OK 50000")
+  }
+
+  client.check(cracks(0, 1), "ERR full the limit is 1000000 records in a tunnel")
+
+  // This would have few jobs, but 50,001 areas.
+  client.check(
+    "PLAN w 5000000-10000010 all crack closure=240 setup=0 rate=99 reach=99999 gap=100 cracked",
+    "ERR full the limit is 10000 jobs and 50000 areas, so plan a shorter span",
+  )
+}
+
+fn fill_quotas(edit client: Client) {
+  small_plan = "PLAN w 5000000-5000010 all crack {night} cracked"
+  for id in 2..=1_000 { client.check(small_plan, "OK {id} 1", listed: 2) }
+  client.check(small_plan, "ERR full the limit is 1000 plans, so close one")
+
+  for number in 2..=10_000 { client.check("TUNNEL t-{number} 5", "OK") }
+  client.check("TUNNEL extra 5", "ERR full the limit is 10000 tunnels")
+}
+
+fn read_full_tunnel(port: net.Port) {
+  longest_condition = "not wet" + " and cracked".repeat(99)
+  checks: List<(Text, Text, Int)> = [
+    ("QUERY w all all {longest_condition}", "OK 900000 18000000", 900_000),
+    ("RECORDS w all", "OK 1000000", 1_000_000),
+    ("QUERY w 4999900-5000105 all cracked", "OK 2 30", 2),
+    ("JOBS 1", "OK 1 10000", 60_000),
+    ("PLANS", "OK 1000", 1_000),
+    ("TUNNELS", "OK 10000", 10_000),
+  ]
+  _ = tasks.map(checks, ((request, ending, listed)) => {
+    var client = Client(port)
+    client.check(request, ending, listed)
+  })
 }
