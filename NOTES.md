@@ -28,3 +28,8 @@
 - A time is kept to the microsecond, and is listed in UTC with at least three decimal places.
 - A time in a leap second is rejected.
 - The same record may be committed twice. It's then listed twice, and counts twice toward the quota.
+- A blank line isn't a command or a record, and is rejected like any other such line.
+- A request is cut off if it pauses for a minute, or takes more than 10 minutes to arrive.
+- A plan's jobs don't change when more records arrive, and two plans may cover the same surface.
+- A job is recorded whole. To record part of one, commit a `REPAIR` for that part.
+- A closure is rejected unless it has time to repair 1 cm of the whole ring.

@@ -1,3 +1,129 @@
 # Tunnel Condition Overlay
 
-A TCP server that keeps the condition of tunnels' linings, and plans their repair.
+A TCP server that keeps the condition of tunnels' linings, and plans their repair. Inspectors commit
+cracks, leaks, lining types and past repairs. A query overlays them and streams the areas that meet
+a condition. A plan groups nearby areas into jobs that each fit a night's closure.
+
+    stet build
+    tmp/main --listen 127.0.0.1:7400 --data data
+
+There's no sign-in or encryption, so listen only where every caller is trusted.
+
+## A session
+Connect with any client that sends lines of text. Here `>` marks the lines that you send.
+
+    > TUNNEL north 120000
+    OK
+    > COMMIT north
+    > LINING 0-120000 all 1998-06-01T00:00:00Z brick
+    > CRACK 1000-1600 10-2 2026-03-02T01:00:00Z
+    > LEAK 1200-2000 11-4 2026-03-02T01:10:00Z
+    > REPAIR 1300-1350 12-1 2026-03-09T03:00:00Z crack,leak
+    > END
+    OK 4
+    > QUERY north all all wet and cracked and unrepaired
+    AREA 1200-1300 11-2
+    AREA 1300-1350 1-2
+    AREA 1300-1350 11-12
+    AREA 1350-1600 11-2
+    OK 4 1150
+    > PLAN north all all crack,leak closure=240 setup=60 rate=5 reach=2000 gap=300 wet and cracked
+    JOB 1 1200-1350 400 140 planned
+    AREA 1200-1300 11-2
+    AREA 1300-1350 1-2
+    AREA 1300-1350 11-12
+    JOB 2 1350-1600 750 210 planned
+    AREA 1350-1600 11-2
+    OK 1 2
+    > RECORD 1
+    > DONE 1 2026-04-06T03:30:00Z
+    > DONE 2 2026-04-07T04:00:00Z
+    > END
+    OK 4
+    > QUERY north all all cracked and lining=brick
+    AREA 1000-1200 10-2
+    AREA 1200-1600 10-11
+    OK 2 1200
+
+## The protocol
+A reply is any number of listed lines, and then one that starts with `OK` or `ERR`. If the
+connection ends before that line, the list is incomplete, and a write may or may not have been saved.
+
+| Request | Lists | Ends with |
+|-|-|-|
+| `TUNNEL name length` | | `OK` |
+| `TUNNELS` | `TUNNEL name length` | `OK count` |
+| `COMMIT tunnel`, then records, then `END` | | `OK count` |
+| `RECORDS tunnel span` | the records that overlap it, in the order committed | `OK count` |
+| `QUERY tunnel span arc condition` | `AREA span arc`, from the portal on | `OK count surface` |
+| `PLAN tunnel span arc defects settings condition` | the new plan, as `JOBS` does | `OK plan jobs` |
+| `PLANS` | `PLAN plan tunnel defects` | `OK count` |
+| `JOBS plan` | `JOB job span surface minutes status`, each with its areas | `OK plan jobs` |
+| `RECORD plan`, then `DONE job time` lines, then `END` | | `OK repairs` |
+| `CLOSE plan`, which forgets it and keeps its repairs | | `OK` |
+
+- A **record** is `CRACK span arc time`, `LEAK span arc time`, `REPAIR span arc time defects` or
+  `LINING span arc time name`. **Defects** are `crack`, `leak` or `crack,leak`.
+- A **span** is `start-end` in centimeters from the portal, and doesn't include its end. Except in a
+  record, `all` is the whole tunnel.
+- An **arc** runs clockwise between two hours, looking away from the portal. `10-2` is the four
+  sectors over the crown, and `all` is the whole ring.
+- **Surface** is in sector-centimeters, so 1 cm of the whole ring is 12.
+- A **time** is RFC 3339. It's when the thing was observed or done, and can't be in the future.
+- A **name** has 1 to 64 of `a-z`, `0-9` and `-`.
+
+A **condition** joins these terms with `not`, `and`, `or` and parentheses.
+
+| Term | Holds where |
+|-|-|
+| `cracked`, `wet` | a crack, or a leak, was observed, and no repair for it was done later |
+| `unrepaired` | it's cracked or wet |
+| `ever-cracked`, `ever-wet`, `ever-repaired` | there's such a record, from any time |
+| `lining=name` | that's the latest lining, or of several with that time, the last committed |
+
+A plan takes the matching surface that has one of its defects open. It fills jobs in order from the
+portal, and splits a uniform stretch between nights only if it's too much for one. A job's status is
+`planned` or `done time`. The five **settings** are all required.
+
+| Setting | Is |
+|-|-|
+| `closure=N` | the minutes for which the tunnel is closed |
+| `setup=N` | the minutes that a job takes apart from repairing |
+| `rate=N` | the surface that a crew repairs in a minute |
+| `reach=N` | the longest job, in centimeters |
+| `gap=N` | the longest stretch inside a job with nothing to repair, in centimeters |
+
+An error is `ERR reason detail`, and changes nothing unless its reason is `unsure`. That and `down`
+mean that the store failed, `long` is for a long line, and src/rejection.stet explains the rest. The
+server closes the connection after `unknown` or `long`, and after 30 idle minutes.
+
+## Limits
+The server keeps 10,000 tunnels of up to 1,000 km, a million records in each if memory allows, and
+1,000 plans. A line has up to 4,096 bytes, a condition 200 words, a body 50,000 lines, and a plan
+10,000 jobs and 50,000 areas.
+
+A query is worked out before its first area is sent. Over a million records, that took 8 to 25
+seconds and up to 600 MB. So requests that read more than about 10,000 records run three at a time,
+and two from one address. One gets `ERR busy` if it has waited 30 seconds, and is cut off if its
+turn lasts 10 minutes.
+
+## What's proved, and what isn't
+Proved, for any records that the overlay is given:
+- The areas that it finds cover exactly the surface that meets the condition, and none of it twice.
+- A repair changes nothing about what's cracked or wet outside its own area.
+- Damage is found wherever no repair is dated later than it, in whatever order they were sent.
+- If a plan is made, its jobs cover exactly the matching surface that needs its repair, and don't
+  overlap. Each is within the closure's time, reach and gap. Counting a job's surface, from which
+  its time comes, is only tested, and so is that a plan is refused only when it should be.
+- The repairs that are made for a job cover exactly its surface, for the plan's defects, at the time
+  given.
+
+Checked on every write, which isn't saved otherwise: no tunnel or record is changed or removed, and
+no record is dated in the future.
+
+Only tested:
+- Parsing requests, fetching a span's records for the overlay, and writing replies.
+- That a `COMMIT` or a `RECORD` is saved whole or not at all, and is kept once it's confirmed,
+  through simulated crashes, power cuts and disk faults.
+- That a job is recorded only once, and that no query sees half a commit, when clients act at once.
+- The quotas, and that slow clients don't hold up small requests.
