@@ -85,8 +85,6 @@ pub fn plan(work: [Band], closure: Closure, max_jobs: Size) -> List<Job> fails T
 
   var jobs = List<Job>(), rest = Rest { index: 0, start: 0 }
   while rest.index < work.size {
-    invariant rest.is_in(work)
-    invariant never_overlap(jobs)
     invariant every job in jobs {
       fits(job.bands, closure) and every band in job.bands { band.span.end <= rest.start }
     }
@@ -129,7 +127,6 @@ fn next_job(work: [Band], edit rest: Rest, closure: Closure) -> Job {
   job_start = max(rest.start, work[rest.index].span.start)
   var taken = List<Band>(), room = closure.capacity()
   while rest.index < work.size {
-    invariant rest.is_in(work) and old rest.start <= rest.start
     invariant if taken.size == 0 {
       rest == old rest
     } else {
@@ -138,10 +135,8 @@ fn next_job(work: [Band], edit rest: Rest, closure: Closure) -> Job {
 
     invariant room >= 0 and room == closure.capacity() - taken.sum(band => band.surface())
     invariant fits(taken, closure) and are_in_order(taken)
-    invariant every band in taken {
-      old rest.start <= band.span.start and band.span.end <= rest.start
-    }
 
+    // The job holds exactly the work that `rest` has moved past.
     invariant every x: Distance, sector: Sector {
       covers(taken, x, sector) == (old rest.start <= x < rest.start and covers(work, x, sector))
     }

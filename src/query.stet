@@ -65,7 +65,6 @@ fn bands_in(rings: Profile<Ring>, window: Span) -> List<Band> {
         == (x < done and window.has(x) and value_at(rings.steps, x) is some(ring) and ring[sector])
     }
 
-    proof profile.step_holds(rings.steps, index)
     start = max(step.start, window.start)
     end = min(rings.end_of(index), window.end)
     if start < end and step.value.has(true) {
