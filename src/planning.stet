@@ -34,6 +34,11 @@ pub fn Job.areas(self) -> List<Area> {
     (any area in result { area.has(x, sector) }) == covers(@bands, x, sector)
   }
 
+  // A crew is never given the same place twice.
+  claim every x: Distance, sector: Sector {
+    if are_in_order(@bands) { result.count(area => area.has(x, sector)) <= 1 }
+  }
+
   @bands.flat_map(band => band.areas())
 }
 
