@@ -6,7 +6,7 @@ import ./planning { Closure }
 import ./plans { Completion, PlanId }
 import ./records { Fact, Record, Remedy }
 import ./rejection { Rejection }
-import ./surface { Arc, Area, Distance, Length, Sector, Span }
+import ./surface { Arc, Area, Distance, Length, Sector, Span, is_between }
 
 // Part of a tunnel, and what to look for there. A span of none is the tunnel's whole length.
 pub data Search { tunnel: Name, span: Span?, arc: Arc, condition: Condition }
@@ -149,6 +149,12 @@ fn parse_span_or_all(word: Str) -> Span? {
 }
 
 fn parse_span(word: Str) -> Span {
+  claim if parse_pair(word) is some((start, end)) and start < end <= surface.max_distance {
+    succeeds and result.start == start and result.end == end
+  } else {
+    fails
+  }
+
   if parse_pair(word) is some((start, end)) and start < end <= surface.max_distance {
     return Span { start, end }
   }
@@ -158,6 +164,17 @@ fn parse_span(word: Str) -> Span {
 
 // "3-3" is rejected, since it could mean either a thin line or the whole ring.
 fn parse_arc(word: Str) -> Arc {
+  claim if word == "all" {
+    succeeds and every sector: Sector { result.has(sector) }
+  } else if parse_pair(word) is some((from, to))
+      and 1 <= from <= 12
+      and 1 <= to <= 12
+      and from != to {
+    succeeds and every sector: Sector { result.has(sector) == is_between(sector, from, to) }
+  } else {
+    fails
+  }
+
   if word == "all" { return surface.whole_ring }
   if parse_pair(word) is some((from, to)) and 1 <= from <= 12 and 1 <= to <= 12 and from != to {
     return Arc.between(from % 12, to % 12)
@@ -167,6 +184,10 @@ fn parse_arc(word: Str) -> Arc {
 }
 
 fn parse_pair(word: Str) -> (Int, Int)? {
+  claim every first: Size, second: Size {
+    if word == "{first}-{second}" { result == some((first, second)) }
+  }
+
   (first, second) = word.cut('-')
   (try first.parse_digits(10), try (try second).parse_digits(10))
 }
@@ -183,3 +204,11 @@ fn parse_remedy(word: Str) -> Remedy {
   Remedy.all.first_where(remedy => remedy.word == word)
     else fail Rejection(:bad, "a repair is for crack, leak or crack,leak")
 }
+
+// ## A place that a client is sent reads back as the same place
+
+pub proof fn arc_reads_back(arc: Arc) {
+  claim every sector: Sector { parse_arc("{arc}").has(sector) == arc.has(sector) }
+}
+
+pub proof fn span_reads_back(span: Span) { claim parse_span("{span}") == span }

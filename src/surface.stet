@@ -35,9 +35,15 @@ pub Span is Shown {
   fn text(self) -> Text { "{@start}-{@end}" }
 }
 
+// Whether a clock's hand sweeps a sector on its way from one hour to another. The crown is 0 or 12.
+pub spec fn is_between(sector: Sector, from: Int, to: Int) -> Bool {
+  if from < to { from <= sector < to } else { from <= sector or sector < to }
+}
+
 // Returns the arc that runs clockwise from one hour to another.
 pub fn Arc.between(from: Sector, to: Sector) -> Arc {
   require from != to
+  claim every sector: Sector { result.has(sector) == is_between(sector, from, to) }
 
   Arc { first: from, count: (to - from).floor_mod(sector_count) }
 }
@@ -50,6 +56,17 @@ pub fn Arc.has(self, sector: Sector) -> Bool {
 
 pub Arc is Shown {
   fn text(self) -> Text {
+    // It's "all", or else the two hours on the clock face between which its sectors lie.
+    claim if (every sector: Sector { @has(sector) }) {
+      result == "all"
+    } else {
+      any from in 1..13, to in 1..13 {
+        from != to
+          and result == "{from}-{to}"
+          and every sector: Sector { @has(sector) == is_between(sector, from, to) }
+      }
+    }
+
     if @count == sector_count { "all" } else { "{hour(@first)}-{hour(@first + @count)}" }
   }
 }
