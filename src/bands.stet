@@ -1,4 +1,6 @@
 // Surface of any shape, as bands that follow each other along the tunnel.
+part proofs/bands
+
 import ./surface { Arc, Area, Distance, Sector, SectorCount, Span, sector_count }
 
 pub type Ring = [Bool; sector_count]  // Whether each sector is included.
@@ -21,10 +23,27 @@ pub spec fn are_in_order(bands: [Band]) -> Bool {
   }
 }
 
+// The number of places that bands cover, counted one centimeter of one sector at a time.
+pub spec fn place_count(bands: [Band]) -> Int {
+  range_list(0, surface.max_distance).sum(x => places_at(bands, x))
+}
+
+pub spec fn places_at(bands: [Band], x: Int) -> Int {
+  range_list(0, sector_count).count(sector => {
+    0 <= x <= surface.max_distance and 0 <= sector < sector_count and covers(bands, x, sector)
+  })
+}
+
 pub fn Band.sectors(self) -> SectorCount { @ring.count(is_included => is_included) }
 
 // In sector-centimeters: 1 cm of the whole ring is 12.
 pub fn Band.surface(self) -> Int { @span.length() * @sectors() }
+
+pub fn surface_of(bands: [Band]) -> Int {
+  claim if are_in_order(bands) { result == place_count(bands) } by { surfaces_add_up(bands) }
+
+  bands.sum(band => band.surface())
+}
 
 // Returns an area for each run of sectors, in the order that they start, clockwise from the crown.
 pub fn Band.areas(self) -> List<Area> {

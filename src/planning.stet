@@ -1,5 +1,5 @@
 // Groups surface into jobs, each of which is one stretch of tunnel and fits one closure.
-import ./bands { Band, are_in_order, covers }
+import ./bands { Band, are_in_order, covers, place_count }
 import ./surface { Area, Distance, Length, Sector, Span, sector_count }
 
 pub const max_minutes = 1_000_000
@@ -26,6 +26,16 @@ pub type TooManyJobs {}
 fn Closure.capacity(self) -> Int { (@minutes - @setup) * @rate }
 
 pub fn Job.span(self) -> Span {
+  // It runs from the job's first place to its last.
+  claim if are_in_order(@bands) {
+    every band in @bands {
+      result.start <= band.span.start and band.span.end <= result.end
+    }
+  }
+
+  claim any band in @bands { band.span.start == result.start }
+  claim any band in @bands { band.span.end == result.end }
+
   Span { start: @bands[0].span.start, end: @bands[@bands.size - 1].span.end }
 }
 
@@ -42,12 +52,30 @@ pub fn Job.areas(self) -> List<Area> {
   @bands.flat_map(band => band.areas())
 }
 
-pub fn Job.surface(self) -> Int { @bands.sum(band => band.surface()) }
+pub fn Job.surface(self) -> Int {
+  claim if are_in_order(@bands) { result == place_count(@bands) }
+
+  bands.surface_of(@bands)
+}
 
 pub fn Job.minutes(self, closure: Closure) -> Int {
+  // After the setup, there's time to repair every place, and a minute less wouldn't do.
+  claim if are_in_order(@bands) {
+    spec repairing = result - closure.setup
+    (repairing - 1) * closure.rate < place_count(@bands) <= repairing * closure.rate
+  }
+
   closure.setup + @surface().ceil_div(closure.rate)
 }
 
+// This counts places, and so doesn't rely on `Band.surface` or `Closure.capacity` as the code does.
+pub spec fn Job.fits(self, closure: Closure) -> Bool {
+  closure.setup * closure.rate + place_count(@bands) <= closure.minutes * closure.rate
+    and (every a in @bands, b in @bands { b.span.end - a.span.start <= closure.reach })
+    and every i in 1..@bands.size { @bands[i].span.start - @bands[i - 1].span.end <= closure.gap }
+}
+
+// The same, in the terms that the planner works in.
 spec fn fits(work: [Band], closure: Closure) -> Bool {
   closure.setup * closure.rate + work.sum(band => band.surface()) <= closure.minutes * closure.rate
     and (every band in work { band.span.end - work[0].span.start <= closure.reach })
@@ -62,7 +90,7 @@ spec fn is_before(first: [Band], second: [Band]) -> Bool {
   every a in first, b in second { a.span.end <= b.span.start }
 }
 
-spec fn never_overlap(jobs: [Job]) -> Bool {
+pub spec fn never_overlap(jobs: [Job]) -> Bool {
   (every job in jobs { are_in_order(job.bands) }) and every i in 0..jobs.size, j in 0..jobs.size {
     if i < j { is_before(jobs[i].bands, jobs[j].bands) }
   }
@@ -74,7 +102,7 @@ pub fn plan(work: [Band], closure: Closure, max_jobs: Size) -> List<Job> fails T
 
   // **Jobs fit.** Each one is within the closure's time, reach and gap.
   claim if succeeds {
-    every job in result { fits(job.bands, closure) }
+    every job in result { job.fits(closure) }
   }
 
   claim if succeeds {
@@ -102,6 +130,7 @@ pub fn plan(work: [Band], closure: Closure, max_jobs: Size) -> List<Job> fails T
     jobs.push(next_job(work, edit rest, closure))
   }
 
+  prove every job in jobs { job.fits(closure) } by { bands.surfaces_add_up(job.bands) }
   jobs
 }
 

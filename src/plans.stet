@@ -2,7 +2,7 @@
 import ./bands { covers }
 import ./conditions { Condition }
 import ./names { Name }
-import ./planning { Closure, Job, jobs_cover }
+import ./planning { Closure, Job, jobs_cover, never_overlap }
 import ./query
 import ./records { Record, Remedy }
 import ./rejection { Rejection }
@@ -33,6 +33,16 @@ pub fn Plan.make_jobs(self, all: [Record], window: Area, condition: Condition) -
         == (window.has(x, sector) and condition.holds(all, x, sector) and is_needed)
     }
   }
+
+  // Each job fits this plan's own closure, and is listed with no more minutes than that has.
+  claim if succeeds {
+    every job in result {
+      job.fits(@closure) and job.minutes(@closure) <= @closure.minutes
+    }
+  }
+
+  // No place is in two jobs, or in one twice.
+  claim if succeeds { never_overlap(result) }
 
   work = query.find(all, window, :both(condition, needs(@remedy)))
   if work.is_empty() {

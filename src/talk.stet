@@ -6,6 +6,7 @@ import net
 import time
 import server/listener { Connection }
 import server/rules
+import ./bands
 import ./listing { Listing }
 import ./names { Name }
 import ./plans { Plan, PlanId, PlannedJob }
@@ -163,7 +164,7 @@ fn list_areas(edit connection: Connection, search: Search) {
     }
   }
 
-  reply.finish(edit connection, "OK {count} {found.sum(band => band.surface())}")
+  reply.finish(edit connection, "OK {count} {bands.surface_of(found.value)}")
 }
 
 fn add_plan(edit connection: Connection, search: Search, plan: Plan) {
