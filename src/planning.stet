@@ -1,5 +1,10 @@
 // Groups surface into jobs, each of which is one stretch of tunnel and fits one closure.
-import ./bands { Band, are_in_order, covers, place_count }
+part proofs/planning
+
+import ./bands { Band, are_in_order, covers, place_count, places_at }
+import ./schedules {
+  has_no_long_gap, is_night, is_one_night, is_schedule, may_end_at, places_between,
+}
 import ./surface { Area, Distance, Length, Sector, Span, sector_count }
 
 pub const max_minutes = 1_000_000
@@ -116,8 +121,34 @@ pub fn plan(work: [Band], closure: Closure, max_jobs: Size) -> List<Job> fails T
 
   claim if succeeds { never_overlap(result) }
 
+  // **Jobs are as few as can be.** They're a schedule, and no schedule has fewer nights. Planning
+  // gives up only if every schedule has too many.
+  claim if succeeds {
+    every job in result { is_night(work, job.span(), closure) }
+  }
+
+  claim every nights: [Span] {
+    if is_schedule(nights, work, closure) {
+      if succeeds { result.size <= nights.size } else { nights.size > max_jobs }
+    }
+  }
+
+  claim if succeeds { result.size <= max_jobs }
+
   var jobs = List<Job>(), rest = Rest { index: 0, start: 0 }
   while rest.index < work.size {
+    // Every schedule has started as many nights by now, and needs another if any work is left.
+    invariant every nights: [Span] {
+      if is_schedule(nights, work, closure) {
+        jobs.size <= nights.size
+          and if rest.index < work.size {
+            jobs.size < nights.count(night => night.start <= rest.next(work))
+          }
+      }
+    }
+
+    invariant jobs.size <= max_jobs and rest.splits_only_large(work, closure)
+    invariant every job in jobs { is_night(work, job.span(), closure) }
     invariant every job in jobs {
       fits(job.bands, closure) and every band in job.bands { band.span.end <= rest.start }
     }
@@ -127,7 +158,21 @@ pub fn plan(work: [Band], closure: Closure, max_jobs: Size) -> List<Job> fails T
     }
 
     if jobs.size == max_jobs { fail TooManyJobs {} }
-    jobs.push(next_job(work, edit rest, closure))
+    spec earlier = rest
+    spec job_start = rest.next(work)
+    job = next_job(work, edit rest, closure)
+    proof job_has_its_places(job.bands, work, earlier, rest)
+    prove every nights: [Span] {
+      if is_schedule(nights, work, closure) and rest.index < work.size {
+        nights.count(night => night.start <= job_start)
+          < nights.count(night => night.start <= rest.next(work))
+      }
+    } by {
+      another_night_starts(nights, job.bands, work, rest, closure)
+    }
+
+    proof job_is_night(job, work, rest, closure)
+    jobs.push(job)
   }
 
   prove every job in jobs { job.fits(closure) } by { bands.surfaces_add_up(job.bands) }
@@ -145,6 +190,11 @@ spec fn Rest.is_in(self, work: [Band]) -> Bool {
     }
 }
 
+// Where the work that has no job yet begins.
+spec fn Rest.next(self, work: [Band]) -> Int {
+  if @index < work.size { max(@start, work[@index].span.start) } else { @start }
+}
+
 fn next_job(work: [Band], edit rest: Rest, closure: Closure) -> Job {
   proved require are_in_order(work) and rest.is_in(work) and rest.index < work.size
   claim rest.is_in(work) and rest.start > old rest.start
@@ -158,6 +208,13 @@ fn next_job(work: [Band], edit rest: Rest, closure: Closure) -> Job {
       == (old rest.start <= x < rest.start and covers(work, x, sector))
   }
 
+  // These make the job a night of a schedule, and one that can't take any more.
+  claim result.bands[0].span.start == (old rest).next(work)
+  claim result.bands[result.bands.size - 1].span.end == rest.start
+  claim has_no_long_gap(work, (old rest).next(work), rest.start, closure)
+  claim if (old rest).splits_only_large(work, closure) { rest.splits_only_large(work, closure) }
+  claim if rest.index < work.size { has_reason_to_stop(result.bands, work, rest, closure) }
+
   job_start = max(rest.start, work[rest.index].span.start)
   var taken = List<Band>(), room = closure.capacity()
   while rest.index < work.size {
@@ -165,6 +222,17 @@ fn next_job(work: [Band], edit rest: Rest, closure: Closure) -> Job {
       rest == old rest
     } else {
       taken[0].span.start == job_start and taken[taken.size - 1].span.end == rest.start
+    }
+
+    invariant if taken.size > 0
+        and rest.index < work.size
+        and rest.start <= work[rest.index].span.start {
+      rest.index > 0 and work[rest.index - 1].span.end == rest.start
+    }
+
+    invariant has_no_long_gap(work, job_start, rest.start, closure)
+    invariant if (old rest).splits_only_large(work, closure) {
+      rest.splits_only_large(work, closure)
     }
 
     invariant room >= 0 and room == closure.capacity() - taken.sum(band => band.surface())

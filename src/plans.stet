@@ -1,12 +1,13 @@
 // A planning session. It's saved, so that its jobs can be recorded after the night's work.
-import ./bands { covers }
+import ./bands { covers, has_a_place }
 import ./conditions { Condition }
 import ./names { Name }
 import ./planning { Closure, Job, jobs_cover, never_overlap }
 import ./query
 import ./records { Record, Remedy }
 import ./rejection { Rejection }
-import ./surface { Area, Distance, Sector }
+import ./schedules { is_schedule }
+import ./surface { Area, Distance, Sector, Span }
 
 // These let a whole plan be saved, or recorded, in one change.
 const max_jobs = 10_000
@@ -23,14 +24,25 @@ pub data PlannedJob { job: Job, done: Moment? = none }
 // damage that was observed in between.
 pub data Completion { job: Int, time: Moment }
 
+// Whether a place is one that was asked for, and has one of the plan's defects open.
+spec fn Plan.needs_work(
+  self,
+  all: [Record],
+  window: Area,
+  condition: Condition,
+  x: Distance,
+  sector: Sector,
+) -> Bool {
+  has_defect = (@remedy is not :leak and records.is_open(all, :crack, x, sector))
+    or (@remedy is not :crack and records.is_open(all, :leak, x, sector))
+  window.has(x, sector) and condition.holds(all, x, sector) and has_defect
+}
+
 pub fn Plan.make_jobs(self, all: [Record], window: Area, condition: Condition) -> List<Job> {
   // Crews are sent to all of the matching surface that needs this remedy, and to nothing else.
   claim if succeeds {
     every x: Distance, sector: Sector {
-      spec is_needed = (@remedy is not :leak and records.is_open(all, :crack, x, sector))
-        or (@remedy is not :crack and records.is_open(all, :leak, x, sector))
-      jobs_cover(result, x, sector)
-        == (window.has(x, sector) and condition.holds(all, x, sector) and is_needed)
+      jobs_cover(result, x, sector) == @needs_work(all, window, condition, x, sector)
     }
   }
 
@@ -44,9 +56,33 @@ pub fn Plan.make_jobs(self, all: [Record], window: Area, condition: Condition) -
   // No place is in two jobs, or in one twice.
   claim if succeeds { never_overlap(result) }
 
+  // A client is told that nothing needs repair exactly when that's so.
+  claim (fails Rejection { reason: :nothing, .. })
+    == every x: Distance, sector: Sector { not @needs_work(all, window, condition, x, sector) }
+
+  // No schedule has fewer nights, and the only other reason to refuse is one of the two limits.
+  spec needed = query.find(all, window, :both(condition, needs(@remedy)))
+  claim every nights: [Span] {
+    if is_schedule(nights, needed, @closure) {
+      if succeeds {
+        result.size <= nights.size
+      } else {
+        needed.is_empty()
+          or nights.size > 10_000
+          or (planning.plan(needed, @closure, 10_000) returns jobs
+            and jobs.sum(job => job.areas().size) > 50_000)
+      }
+    }
+  }
+
   work = query.find(all, window, :both(condition, needs(@remedy)))
   if work.is_empty() {
     fail Rejection(:nothing, "no matching surface needs that repair")
+  }
+
+  proof has_a_place(work[0])
+  prove any sector: Sector {
+    @needs_work(all, window, condition, work[0].span.start, sector)
   }
 
   jobs = planning.plan(work, @closure, max_jobs) catch _ { fail too_large() }

@@ -33,3 +33,8 @@ pub proof fn surfaces_add_up(bands: [Band]) {
     band_adds_its_surface(bands, surface.max_distance)
   }
 }
+
+// A band is never empty.
+pub proof fn has_a_place(band: Band) {
+  claim any sector: Sector { band.has(band.span.start, sector) }
+}
