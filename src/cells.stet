@@ -3,8 +3,8 @@ part proofs/cells
 
 import ./names { Name }
 import ./profile { Profile, value_at }
-import ./records { Defect, Fact, Record }
-import ./surface { Distance, Sector }
+import ./records { Defect, Fact, Record, overlapping }
+import ./surface { Distance, Sector, Span }
 
 // Only the latest times matter, so the order in which damage and repairs arrive doesn't.
 data History { observed: Moment? = none, repaired: Moment? = none }

@@ -3,7 +3,7 @@ import ./bands { Band, Ring, are_in_order, covers, empty_ring }
 import ./cells
 import ./conditions { Condition }
 import ./profile { Profile, value_at }
-import ./records { Defect, Record }
+import ./records { Defect, Record, overlapping }
 import ./surface { Arc, Area, Distance, Sector, Span, sector_count }
 
 pub fn find(all: [Record], window: Area, condition: Condition) -> List<Band> {
@@ -73,6 +73,28 @@ fn bands_in(rings: Profile<Ring>, window: Span) -> List<Band> {
   }
 
   found
+}
+
+// The server gives the overlay only the records that overlap a span, which changes no answer there.
+pub proof fn distant_records_change_nothing(
+  all: [Record],
+  span: Span,
+  condition: Condition,
+  x: Distance,
+  sector: Sector,
+) {
+  require span.has(x)
+  claim condition.holds(overlapping(all, span), x, sector) == condition.holds(all, x, sector)
+
+  cells.overlapping_say_the_same(all, span, x, sector)
+  match condition {
+    :negated(inner) => distant_records_change_nothing(all, span, inner, x, sector)
+    :both(a, b) | :either(a, b) => {
+      distant_records_change_nothing(all, span, a, x, sector)
+      distant_records_change_nothing(all, span, b, x, sector)
+    }
+    :open(_) | :observed(_) | :repaired | :lined_with(_) => {}
+  }
 }
 
 // ## What a repair must never do

@@ -2,7 +2,7 @@
 import bytes { Bytes }
 import time
 import ./names { Name }
-import ./surface { Area, Distance, Sector }
+import ./surface { Area, Distance, Sector, Span }
 
 pub type Defect = crack | leak
 
@@ -41,6 +41,10 @@ pub Record is Shown {
 
 // ## What the records say about one centimeter of one sector
 // These define the words of a query, for its claims. `records` is in the order of the commits.
+
+pub spec fn overlapping(records: [Record], span: Span) -> [Record] {
+  records.filter(it => it.area.span.start < span.end and span.start < it.area.span.end)
+}
 
 pub spec fn Record.shows(self, defect: Defect, x: Distance, sector: Sector) -> Bool {
   @fact == :damage(defect) and @area.has(x, sector)

@@ -1,9 +1,11 @@
 // The saved data, and the rules that every change to it has to follow.
+part proofs/state
+
 import server/saved_state
 import server/store
 import ./names { Name }
 import ./plans { Completion, Plan, PlanId, PlannedJob }
-import ./records { Record }
+import ./records { Record, overlapping }
 import ./rejection { Rejection }
 import ./surface { Distance, Length, Span }
 
@@ -17,7 +19,9 @@ pub data Tunnel { length: Length }
 // records. A record of scale n is at most 2^n cm long, so those that reach a span start near it.
 type RecordKey = (Name, Int, Distance, Int)
 
-const max_scale = scale_of(surface.max_distance)
+type RecordTable = store.Table<RecordKey, Record>
+
+const max_scale = 27  // enough for surface.max_distance
 
 pub type State {
   pub readonly tunnels: store.Table<Name, Tunnel> = store.Table(),
@@ -43,6 +47,11 @@ pub State is saved_state.Stored {
     // A repair that was dated ahead would hide whatever is observed until that date.
     are_past = after.records.all_new_values(before.records, it => it.time, time => time <= tx.now)
     tx.guard_rule("no record is dated in the future", are_past)
+
+    // A record that was saved under any other key would be missed by `records_in`.
+    if not tx.skips_proof {
+      proved require if has_histories(before.records) { has_histories(after.records) }
+    }
   }
 }
 
@@ -71,8 +80,41 @@ fn State.tunnel(self, name: Name) -> Tunnel {
 
 // ## Records
 
+// Whether `history` is all of a tunnel's records, in the order that they were committed.
+spec fn is_history(history: [Record], table: RecordTable, tunnel: Name) -> Bool {
+  table.count_in(:under(tunnel)) == history.size
+    and (every number, record in history { table.row(key_of(tunnel, record, number)) == record })
+    and every key: RecordKey {
+      if key.0 == tunnel and table.row(key) is not none {
+        0 <= key.3 < history.size and key == key_of(tunnel, history[key.3], key.3)
+      }
+    }
+}
+
+// Whether every saved record has its place in a history.
+spec fn has_histories(table: RecordTable) -> Bool {
+  every tunnel: Name {
+    any history: [Record] { is_history(history, table, tunnel) }
+  }
+}
+
+pub proof fn histories_start_empty(tunnel: Name) {
+  claim is_history([], State {}.records, tunnel) and has_histories(State {}.records)
+}
+
 // If this fails, discard the State, since some of the records may have been added.
 pub fn State.commit(edit self, tunnel: Name, records: [Record], now: Moment) {
+  // The records go at the end of their tunnel's history, and no other tunnel's changes.
+  claim if succeeds {
+    every name: Name, history: [Record] {
+      if is_history(history, old @records, name) {
+        is_history(if name == tunnel { history + records } else { history }, @records, name)
+      }
+    }
+  }
+
+  claim if succeeds and has_histories(old @records) { has_histories(@records) }
+
   _ = @tunnel(tunnel)
   count = @records.count_under(tunnel)
   if count + records.size > max_records_per_tunnel {
@@ -80,23 +122,63 @@ pub fn State.commit(edit self, tunnel: Name, records: [Record], now: Moment) {
   }
 
   for index, record in records {
-    span = @span_in(tunnel, record.area.span)
+    invariant every name: Name, history: [Record] {
+      if is_history(history, old @records, name) {
+        is_history(
+          if name == tunnel { history + records[..index] } else { history },
+          @records,
+          name,
+        )
+      }
+    }
+
+    _ = @span_in(tunnel, record.area.span)
     if record.time > now { fail Rejection(:future, "{record.time} hasn't come yet") }
-    @records.insert((tunnel, scale_of(span.length()), span.start, count + index), record)
+    @records.insert(key_of(tunnel, record, count + index), record)
   }
 }
 
 // Returns the records that overlap a span, in the order that they were committed.
 pub fn State.records_in(self, tunnel: Name, span: Span) -> List<Record> {
+  claim every history: [Record] {
+    if is_history(history, @records, tunnel) { result == overlapping(history, span) }
+  }
+
   var found = List<(Int, Record)>()
-  for scale in 0..=max_scale {
+  for scale in 0..max_scale + 1 {
+    invariant every history: [Record] {
+      if is_history(history, @records, tunnel) {
+        are_picked(found, history) and every number, record in history {
+          has_number(found, number)
+            == (record.area.span.overlaps(span) and scale_of(record.area.span.length()) < scale)
+        }
+      }
+    }
+
     for row in @records_near(tunnel, span, scale) {
+      invariant every history: [Record] {
+        if is_history(history, @records, tunnel) {
+          are_picked(found, history) and every number, record in history {
+            has_number(found, number)
+              == (record.area.span.overlaps(span)
+                and scale_of(record.area.span.length()) <= scale
+                and not _rest.rows_left().has(key_of(tunnel, record, number)))
+          }
+        }
+      }
+
       record = row.value()
       if record.area.span.overlaps(span) { found.push((row.key().3, record)) }
     }
   }
 
   found.sort_by_int(((number, _)) => number)
+  prove every history: [Record] {
+    if is_history(history, @records, tunnel) { found.map(it => it.1) == overlapping(history, span) }
+  } by {
+    picked_in_order(found, history, span)
+  }
+
   found.map(((_, record)) => record)
 }
 
@@ -109,11 +191,34 @@ pub fn State.count_near(self, tunnel: Name, span: Span) -> Int {
 
 // Returns the records of one scale that start where they could overlap a span.
 fn State.records_near(self, tunnel: Name, span: Span, scale: Int) -> store.Iter<RecordKey, Record> {
+  require 0 <= scale <= max_scale
+  claim every key: RecordKey {
+    result.rows_left().has(key)
+      == (@records.row(key) is not none
+        and key.0 == tunnel
+        and key.1 == scale
+        and span.start - (1 << scale) <= key.2 < span.end)
+  }
+
   earliest: Distance = max(span.start - (1 << scale), 0)
-  @records.all().from((tunnel, scale, earliest)).before((tunnel, scale, span.end))
+  proof keys_sort_by_start(tunnel, scale, earliest)
+  proof keys_sort_by_start(tunnel, scale, span.end)
+  @records.all()
+    .under((tunnel, scale))
+    .from((tunnel, scale, earliest))
+    .before((tunnel, scale, span.end))
+}
+
+fn key_of(tunnel: Name, record: Record, number: Int) -> RecordKey {
+  span = record.area.span
+  (tunnel, scale_of(span.length()), span.start, number)
 }
 
 fn scale_of(length: Length) -> Int {
+  claim 0 <= result <= max_scale and length <= 1 << result
+  claim never panics
+  claim terminates
+
   var scale = 0
   while (1 << scale) < length { scale += 1 }
   scale

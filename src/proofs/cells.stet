@@ -76,3 +76,24 @@ proof fn cell_sums_up(all: [Record], x: Distance, sector: Sector) {
   repaired_is_latest(all, :leak, x, sector)
   lining_is_current(all, x, sector)
 }
+
+proof fn cell_needs_only_overlapping(all: [Record], span: Span, x: Distance, sector: Sector) {
+  require span.has(x)
+  claim cell_at(overlapping(all, span), x, sector) == cell_at(all, x, sector)
+
+  if all.size > 0 {
+    cell_needs_only_overlapping(all[..all.size - 1], span, x, sector)
+  }
+}
+
+// The records that overlap a span say the same about a place in it as all of them do.
+pub proof fn overlapping_say_the_same(all: [Record], span: Span, x: Distance, sector: Sector) {
+  require span.has(x)
+  claim any cell: Cell {
+    cell.sums_up(all, x, sector) and cell.sums_up(overlapping(all, span), x, sector)
+  }
+
+  cell_needs_only_overlapping(all, span, x, sector)
+  cell_sums_up(all, x, sector)
+  cell_sums_up(overlapping(all, span), x, sector)
+}
