@@ -24,6 +24,18 @@ pub data PlannedJob { job: Job, done: Moment? = none }
 // damage that was observed in between.
 pub data Completion { job: Int, time: Moment }
 
+// A plan that's ready to be saved. Only this module can make one.
+pub type Draft { pub readonly plan: Plan, pub readonly jobs: List<Job> }
+  claim never_overlap(@jobs) and every job in @jobs { job.fits(@plan.closure) }
+
+pub fn Plan.draft(self, all: [Record], window: Area, condition: Condition) -> Draft {
+  claim if @make_jobs(all, window, condition) returns jobs {
+    succeeds and result.plan == self and result.jobs == jobs
+  }
+
+  Draft { plan: self, jobs: @make_jobs(all, window, condition) }
+}
+
 // Whether a place is one that was asked for, and has one of the plan's defects open.
 spec fn Plan.needs_work(
   self,

@@ -4,7 +4,7 @@ part proofs/state
 import server/saved_state
 import server/store
 import ./names { Name }
-import ./plans { Completion, Plan, PlanId, PlannedJob }
+import ./plans { Completion, Draft, Plan, PlanId, PlannedJob }
 import ./records { Record, overlapping }
 import ./rejection { Rejection }
 import ./surface { Distance, Length, Span }
@@ -36,17 +36,47 @@ pub State is store.Tables
 pub const database = saved_state.Database<State>.new()
 
 pub State is saved_state.Stored {
-  // This runs after every change, and nothing is saved if a rule is broken.
+  // This runs after every change, and nothing is saved if a rule is broken. It's also proved that
+  // no request can break one.
   fn rules(before: State, after: State, edit tx: saved_state.Tx) {
     tunnels_are_fixed = after.tunnels.all_old_rows(before.tunnels, _ => false)
-    tx.guard_rule("a tunnel is never changed or removed", tunnels_are_fixed)
+    kept_tunnels = tx.keeps_rule("a tunnel is never changed or removed", tunnels_are_fixed)
+    proved require kept_tunnels
 
     records_are_fixed = after.records.all_old_rows(before.records, _ => false)
-    tx.guard_rule("a record is never changed or removed", records_are_fixed)
+    kept_records = tx.keeps_rule("a record is never changed or removed", records_are_fixed)
+    proved require kept_records
 
     // A repair that was dated ahead would hide whatever is observed until that date.
     are_past = after.records.all_new_values(before.records, it => it.time, time => time <= tx.now)
-    tx.guard_rule("no record is dated in the future", are_past)
+    kept_past = tx.keeps_rule("no record is dated in the future", are_past)
+    proved require kept_past
+
+    // If a number were used again, a crew could record its night's work against another plan.
+    plans_are_fixed = before.plans_made <= after.plans_made
+      and after.plans.all_changes(before.plans, (id, was, plan) => {
+        plan is none or (was is none and before.plans_made < Int(id) <= after.plans_made)
+      })
+
+    kept_plans =
+      tx.keeps_rule("a plan never changes, and its number isn't used again", plans_are_fixed)
+    proved require kept_plans
+
+    jobs_are_fixed = after.jobs.all_changes(
+      before.jobs,
+      (key, old_job, new_job) => match (old_job, new_job) {
+        (some(was), some(planned)) =>
+          planned.job == was.job and (was.done is none or planned.done == was.done)
+        (none, some(planned)) =>
+          planned.done is none and after.plans.has(key.0) and not before.plans.has(key.0)
+        (_, none) => not after.plans.has(key.0)
+      },
+    )
+    kept_jobs = tx.keeps_rule(
+      "a job comes and goes with its plan, and keeps its areas and time",
+      jobs_are_fixed,
+    )
+    proved require kept_jobs
 
     // A record that was saved under any other key would be missed by `records_in`.
     if not tx.skips_proof {
@@ -102,6 +132,13 @@ pub proof fn histories_start_empty(tunnel: Name) {
   claim is_history([], State {}.records, tunnel) and has_histories(State {}.records)
 }
 
+spec fn only_adds(before: RecordTable, after: RecordTable, now: Moment) -> Bool {
+  after.has_same_origin(before) and every key: RecordKey {
+    identical(after.row(key), before.row(key))
+      or (before.row(key) is none and after.row(key) is some(record) and record.time <= now)
+  }
+}
+
 // If this fails, discard the State, since some of the records may have been added.
 pub fn State.commit(edit self, tunnel: Name, records: [Record], now: Moment) {
   // The records go at the end of their tunnel's history, and no other tunnel's changes.
@@ -113,6 +150,8 @@ pub fn State.commit(edit self, tunnel: Name, records: [Record], now: Moment) {
     }
   }
 
+  // No saved record changes, and none is added from the future.
+  claim only_adds(old @records, @records, now)
   claim if succeeds and has_histories(old @records) { has_histories(@records) }
 
   _ = @tunnel(tunnel)
@@ -131,6 +170,8 @@ pub fn State.commit(edit self, tunnel: Name, records: [Record], now: Moment) {
         )
       }
     }
+
+    invariant only_adds(old @records, @records, now)
 
     _ = @span_in(tunnel, record.area.span)
     if record.time > now { fail Rejection(:future, "{record.time} hasn't come yet") }
@@ -226,15 +267,21 @@ fn scale_of(length: Length) -> Int {
 
 // ## Plans
 
-pub fn State.add_plan(edit self, plan: Plan, jobs: [PlannedJob]) -> PlanId {
+pub fn State.add_plan(edit self, draft: Draft) -> PlanId {
+  claim fails == (old @plans.size() >= 1_000)
+  claim if succeeds {
+    @plans.row(result) == draft.plan
+      and every index, job in draft.jobs { @jobs.row((result, index + 1)) == PlannedJob { job } }
+  }
+
   if @plans.size() >= max_open_plans {
     fail Rejection(:full, "the limit is {max_open_plans} plans, so close one")
   }
 
   @plans_made += 1
   id = PlanId(@plans_made)
-  @plans.insert(id, plan)
-  for index, job in jobs { @jobs.insert((id, index + 1), job) }
+  @plans.insert(id, draft.plan)
+  for index, job in draft.jobs { @jobs.insert((id, index + 1), PlannedJob { job }) }
   id
 }
 
@@ -250,13 +297,13 @@ pub fn State.record_jobs(edit self, id: PlanId, completions: [Completion], now: 
   plan = @plan(id)
   var repairs = List<Record>()
   for completion in completions {
-    edit planned = @jobs.get_to_edit((id, completion.job))
+    planned = @jobs.get((id, completion.job))
       else fail Rejection(:missing, "plan {id} has no job {completion.job}")
     if planned.done is not none {
       fail Rejection(:done, "job {completion.job} is already done")
     }
 
-    planned.done = completion.time
+    @jobs.put((id, completion.job), PlannedJob { ..planned, done: completion.time })
     repairs.append(plan.repairs_for(planned.job, completion.time))
   }
 
@@ -268,5 +315,5 @@ pub fn State.record_jobs(edit self, id: PlanId, completions: [Completion], now: 
 pub fn State.close_plan(edit self, id: PlanId) {
   _ = @plan(id)
   @plans.remove(id)
-  for key in @jobs.all().under(id).keys() { @jobs.remove(key) }
+  _ = @jobs.remove_range(:under(id))
 }

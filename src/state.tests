@@ -1,3 +1,4 @@
+import ./planning
 import ./surface { Area }
 
 fn crack(span: Span, time: Moment = Moment.epoch()) -> Record {
@@ -28,24 +29,66 @@ test "a record of any length is found from its first and last centimeters, and n
   }
 }
 
-// Returns whether the rules allow this edit to a State that has one crack, under the key `saved`.
+const night = planning.Closure { minutes: 60, setup: 0, rate: 1, reach: 1, gap: 0 }
+
+// Tunnel w has one crack, and plan 1 has two jobs for it, of which the first is done.
+fn state_with_plan() -> State {
+  record = crack(Span { start: 0, end: 2 })
+  var state = state_with([record])
+  plan = Plan { tunnel: "w", remedy: :crack, closure: night }
+  id = state.add_plan(plan.draft([record], record.area, :open(:crack)))
+  _ = state.record_jobs(id, [Completion { job: 1, time: Moment.epoch() }], Moment.epoch())
+  state
+}
+
+// Returns whether the rules allow this edit to that State. The crack has the key `saved`.
 fn is_allowed(make_edit: fn(edit State, RecordKey)) -> Bool {
-  before = state_with([crack(Span { start: 0, end: 1 })])
+  before = state_with_plan()
   var after = copy before, tx = saved_state.fake_tx("", Moment.epoch())
-  make_edit(edit after, ("w", 0, 0, 0))
+  make_edit(edit after, ("w", 1, 0, 0))
   saved_state.run_rules(before, after, edit tx)
   tx.broken_rule is none
 }
 
 test "the store refuses to lose or change a record, or to save one from the future" {
   span = Span { start: 0, end: 1 }
-  expect is_allowed((state, _) => state.records.put(("w", 0, 0, 1), crack(span)))
+  expect is_allowed((state, _) => state.records.put(("w", 0, 0, 2), crack(span)))
   expect not is_allowed((state, _) => state.tunnels.remove("w"))
   expect not is_allowed((state, saved) => state.records.remove(saved))
   expect not is_allowed(
     (state, saved) => state.records.put(saved, crack(span, Moment.epoch() - 1s))
   )
   expect not is_allowed((state, _) => {
-    state.records.put(("w", 0, 0, 1), crack(span, Moment.epoch() + 1ms))
+    state.records.put(("w", 0, 0, 2), crack(span, Moment.epoch() + 1ms))
   })
+}
+
+test "the store refuses to change a plan, or to use its number again" {
+  (id, next) = (PlanId(1), PlanId(2))
+  plan = state_with_plan().plan(id)
+  expect is_allowed((state, _) => state.close_plan(id))
+  expect is_allowed((state, _) => {
+    state.plans_made = 2
+    state.plans.put(next, plan)
+  })
+
+  expect not is_allowed((state, _) => state.plans.put(id, Plan { ..plan, tunnel: "v" }))
+  expect not is_allowed((state, _) => state.plans.put(each(PlanId(0), next), plan))
+  expect not is_allowed((state, _) => state.plans_made = 0)
+}
+
+test "the store refuses to change a job's areas or its time, or to add or drop one by itself" {
+  id = PlanId(1)
+  [done, planned] = state_with_plan().jobs_of(id) else panic("the plan has two jobs")
+  expect is_allowed((state, _) => {
+    _ = state.record_jobs(id, [Completion { job: 2, time: Moment.epoch() }], Moment.epoch())
+  })
+
+  expect not is_allowed((state, _) => state.jobs.put((id, 2), PlannedJob { job: done.job }))
+  expect not is_allowed((state, _) => {
+    state.jobs.put((id, 1), PlannedJob { ..done, done: each<Moment?>(none, Moment.epoch() - 1s) })
+  })
+
+  expect not is_allowed((state, _) => state.jobs.put(each((id, 3), (PlanId(2), 1)), planned))
+  expect not is_allowed((state, _) => state.jobs.remove((id, 2)))
 }

@@ -168,12 +168,9 @@ fn list_areas(edit connection: Connection, search: Search) {
 }
 
 fn add_plan(edit connection: Connection, search: Search, plan: Plan) {
-  jobs = examine(search, (records, window) => {
-    plan.make_jobs(records, window, search.condition).map(job => PlannedJob { job })
-  })
-
-  id = database.change(rules.no_caller(), (state, _) => state.add_plan(plan, jobs.value))
-  list_jobs(edit connection, id, plan, jobs.value)
+  draft = examine(search, (records, window) => plan.draft(records, window, search.condition))
+  id = database.change(rules.no_caller(), (state, _) => state.add_plan(draft.value))
+  list_jobs(edit connection, id, plan, draft.jobs.map(job => PlannedJob { job }))
 }
 
 fn list_plans(edit connection: Connection) {
