@@ -117,6 +117,7 @@ fn too_large() -> Rejection {
 // Returns the records of a job that has been done.
 pub fn Plan.repairs_for(self, job: Job, time: Moment) -> List<Record> {
   // They're for the plan's defects, at the time given, and on exactly the job's surface.
+  claim result.size == job.areas().size
   claim every record in result { record.fact == :repair(@remedy) and record.time == time }
   claim every x: Distance, sector: Sector {
     (any record in result { record.area.has(x, sector) }) == covers(job.bands, x, sector)

@@ -1,13 +1,15 @@
 // The saved data, and the rules that every change to it has to follow.
-part proofs/state
+part state_terms, proofs/state
 
 import server/saved_state
 import server/store
+import ./bands { covers }
 import ./names { Name }
+import ./planning { Job }
 import ./plans { Completion, Draft, Plan, PlanId, PlannedJob }
 import ./records { Record, overlapping }
 import ./rejection { Rejection }
-import ./surface { Distance, Length, Span }
+import ./surface { Distance, Length, Sector, Span }
 
 const max_tunnels = 10_000
 const max_records_per_tunnel = 1_000_000
@@ -18,8 +20,6 @@ pub data Tunnel { length: Length }
 // A record's key is its tunnel, its scale, where it starts, and its number among the tunnel's
 // records. A record of scale n is at most 2^n cm long, so those that reach a span start near it.
 type RecordKey = (Name, Int, Distance, Int)
-
-type RecordTable = store.Table<RecordKey, Record>
 
 const max_scale = 27  // enough for surface.max_distance
 
@@ -78,9 +78,11 @@ pub State is saved_state.Stored {
     )
     proved require kept_jobs
 
-    // A record that was saved under any other key would be missed by `records_in`.
+    // These are only proved, since checking them would read every row. `records_in` relies on the
+    // first.
     if not tx.skips_proof {
       proved require if has_histories(before.records) { has_histories(after.records) }
+      proved require if before.are_jobs_sound() { after.are_jobs_sound() }
     }
   }
 }
@@ -110,47 +112,16 @@ fn State.tunnel(self, name: Name) -> Tunnel {
 
 // ## Records
 
-// Whether `history` is all of a tunnel's records, in the order that they were committed.
-spec fn is_history(history: [Record], table: RecordTable, tunnel: Name) -> Bool {
-  table.count_in(:under(tunnel)) == history.size
-    and (every number, record in history { table.row(key_of(tunnel, record, number)) == record })
-    and every key: RecordKey {
-      if key.0 == tunnel and table.row(key) is not none {
-        0 <= key.3 < history.size and key == key_of(tunnel, history[key.3], key.3)
-      }
-    }
-}
-
-// Whether every saved record has its place in a history.
-spec fn has_histories(table: RecordTable) -> Bool {
-  every tunnel: Name {
-    any history: [Record] { is_history(history, table, tunnel) }
-  }
-}
-
-pub proof fn histories_start_empty(tunnel: Name) {
-  claim is_history([], State {}.records, tunnel) and has_histories(State {}.records)
-}
-
-spec fn only_adds(before: RecordTable, after: RecordTable, now: Moment) -> Bool {
-  after.has_same_origin(before) and every key: RecordKey {
-    identical(after.row(key), before.row(key))
-      or (before.row(key) is none and after.row(key) is some(record) and record.time <= now)
-  }
-}
-
 // If this fails, discard the State, since some of the records may have been added.
 pub fn State.commit(edit self, tunnel: Name, records: [Record], now: Moment) {
-  // The records go at the end of their tunnel's history, and no other tunnel's changes.
+  // Records are accepted exactly when they should be, and are then added to the tunnel's history.
+  claim succeeds == (old self).can_commit(records, tunnel, now)
+  claim if succeeds { appends(old @records, @records, tunnel, records) }
   claim if succeeds {
-    every name: Name, history: [Record] {
-      if is_history(history, old @records, name) {
-        is_history(if name == tunnel { history + records } else { history }, @records, name)
-      }
-    }
+    every record in records { has_record(@records, tunnel, record) }
   }
 
-  // No saved record changes, and none is added from the future.
+  // The store's rules need these.
   claim only_adds(old @records, @records, now)
   claim if succeeds and has_histories(old @records) { has_histories(@records) }
 
@@ -161,16 +132,8 @@ pub fn State.commit(edit self, tunnel: Name, records: [Record], now: Moment) {
   }
 
   for index, record in records {
-    invariant every name: Name, history: [Record] {
-      if is_history(history, old @records, name) {
-        is_history(
-          if name == tunnel { history + records[..index] } else { history },
-          @records,
-          name,
-        )
-      }
-    }
-
+    invariant appends(old @records, @records, tunnel, records[..index])
+    invariant every earlier in records[..index] { has_record(@records, tunnel, earlier) }
     invariant only_adds(old @records, @records, now)
 
     _ = @span_in(tunnel, record.area.span)
@@ -294,9 +257,39 @@ pub fn State.jobs_of(self, id: PlanId) -> List<PlannedJob> { @jobs.all().under(i
 // Marks jobs as done and commits their repairs, and returns how many records that added. If this
 // fails, discard the State.
 pub fn State.record_jobs(edit self, id: PlanId, completions: [Completion], now: Moment) -> Int {
+  // Just these jobs are marked as done, each with its own time.
+  claim if succeeds { marks_done(old @jobs, @jobs, id, completions) }
+
+  // Their repairs, and no other records, are added to the plan's tunnel.
+  claim if succeeds {
+    @plans.row(id) is some(plan) and any repairs: [Record] {
+      repairs.size == result
+        and are_repairs_of(repairs, plan, old @jobs, id, completions)
+        and appends(old @records, @records, plan.tunnel, repairs)
+    }
+  }
+
+  // It's refused only if a job isn't there to be done, or a commit of those repairs would be.
+  claim if succeeds { are_waiting(old @jobs, id, completions) }
+  claim if fails and @plans.row(id) is some(plan) and are_waiting(old @jobs, id, completions) {
+    any repairs: [Record] {
+      are_repairs_of(repairs, plan, old @jobs, id, completions)
+        and not (old self).can_commit(repairs, plan.tunnel, now)
+    }
+  }
+
+  // The store's rules need these.
+  claim only_adds(old @records, @records, now)
+  claim if succeeds and has_histories(old @records) { has_histories(@records) }
+  claim if succeeds and (old self).are_jobs_sound() { @are_jobs_sound() }
+
   plan = @plan(id)
   var repairs = List<Record>()
-  for completion in completions {
+  for index, completion in completions {
+    invariant are_waiting(old @jobs, id, completions[..index])
+    invariant marks_done(old @jobs, @jobs, id, completions[..index])
+    invariant are_repairs_of(repairs, plan, old @jobs, id, completions[..index])
+
     planned = @jobs.get((id, completion.job))
       else fail Rejection(:missing, "plan {id} has no job {completion.job}")
     if planned.done is not none {

@@ -1,4 +1,3 @@
-import ./planning
 import ./surface { Area }
 
 fn crack(span: Span, time: Moment = Moment.epoch()) -> Record {
