@@ -3,6 +3,7 @@ import tasks
 import server/scenarios {
   checkpoint, close, power_loss, send_sigterm, set_disk_fault, start, write_bytes,
 }
+import ./model { Day, Entry, Kind, Patch, Term }
 import ./turns
 
 with scenarios
@@ -265,6 +266,14 @@ test "a plan takes only the surface that's in its window, meets its condition an
   })
 }
 
+test "a request that's cut off partway through its line isn't run" {
+  with_plan(() => {
+    expect write_bytes("a", "CLOSE 1", 1s).bytes().is_empty()  // It could have been "CLOSE 12".
+    close("a")
+    expect send("b", "JOBS 1") == two_jobs
+  })
+}
+
 test "a closed plan is gone, and its number isn't used again" {
   with_plan(() => {
     expect send("a", "CLOSE 1") == "OK"
@@ -338,6 +347,32 @@ test "when clients record the same job at once, it's recorded once" {
   })
 }
 
+test "when a plan is closed as a job is recorded, its repairs are saved only if that's confirmed" {
+  with_plan(() => {
+    replies = simulate(only: [], () => tasks.map_index(2, i => {
+      if i == 0 { record("crew", ["DONE 2 {tuesday}"]) } else { send("planner", "CLOSE 1") }
+    }))
+
+    repairs = send("a", "RECORDS w all").count("REPAIR")
+    expect replies[1] == "OK"
+    expect (replies[0], repairs) == ("OK 1", 1)
+      or (replies[0], repairs) == ("ERR missing there's no plan 1", 0)
+  })
+}
+
+test "whatever fails, a plan is saved with all of its jobs or not at all" {
+  with_plan(() => {
+    reply = simulate(() => send("writer", "PLAN w all all crack {night} unrepaired"))
+
+    (jobs, whole) = (send("reader", "JOBS 2"), two_jobs.replace("OK 1 2", "OK 2 2"))
+    expect if jobs == whole {
+      not reply.starts_with("ERR down")
+    } else {
+      jobs == "ERR missing there's no plan 2" and not reply.contains("JOB")
+    }
+  })
+}
+
 test "whatever fails, jobs and their repairs are recorded together or not at all" {
   with_plan(() => {
     reply = simulate(() => record("writer", ["DONE 1 {tuesday}", "DONE 2 {tuesday}"]))
@@ -346,6 +381,166 @@ test "whatever fails, jobs and their repairs are recorded together or not at all
     was_saved = jobs == two_jobs.replace("planned", "done {tuesday}") and cracks == "OK 0 0"
     was_dropped = jobs == two_jobs and cracks.ends_with("OK 3 260")
     expect (was_saved and not reply.starts_with("ERR down")) or (was_dropped and reply != "OK 3")
+  })
+}
+
+// ## The whole server against a model
+// The proofs end where requests are parsed and replies are written, and this covers the rest.
+
+type Side = Int where 0 <= it <= 1  // which of two tunnels
+type Small = Int where 1 <= it <= 3
+type Repair = Kind where it.command == "REPAIR"
+data Report { kind: Kind, patch: Patch, day: Day }
+data Night { rate: Small, reach: Small, gap: Small }
+
+type Step =
+  | commit(Side, Report, Report)
+  | query(Side, Patch, Term)
+  | plan(Side, Patch, Term, Repair, Night)
+  | record(plan: Small, job: Small, day: Day)
+  | close(plan: Small)
+  | crash
+
+type Steps = List<Step> where it.size <= 12
+
+// `listing` is a job's lines, as JOBS should give them.
+data ModelJob { listing: Text, is_done: Bool = false }
+data ModelPlan { side: Side, repair: Repair, jobs: List<ModelJob> }
+
+type Model {
+  entries: [List<Entry>; 2] = [[], []],
+  plans: Map<Int, ModelPlan> = Map(),
+  plans_made: Int = 0,
+  restarts: Int = 0,
+}
+
+const tunnels: List<Text> = ["w", "w-2"]
+
+fn Model.send(self, request: Str) -> Text { send("client-{@restarts}", request) }
+
+fn Model.commit(edit self, side: Side, reports: [Report]) {
+  entries = reports.map(it => Entry { kind: it.kind, area: it.patch.area(), day: it.day })
+  body = entries.map(it => it.line()).join("\n")
+  expect @send("COMMIT {tunnels[side]}\n{body}\nEND") == "OK {entries.size}"
+  @entries[side].append(entries)
+}
+
+fn Model.query(self, side: Side, area: Str, term: Term) {
+  reply = @send("QUERY {tunnels[side]} {area} {term.text()}")
+  places = model.matching(term, @entries[side], area)
+  expect model.places_listed(reply).sorted() == places
+  expect reply.lines().last() == "OK {model.areas_in(reply).size} {places.size}"
+}
+
+fn Model.plan(edit self, side: Side, area: Str, term: Term, repair: Repair, settings: Night) {
+  Night { rate, reach, gap } = settings
+  closure = "closure=17 setup=5 rate={rate} reach={reach} gap={gap - 1}"
+  reply = @send("PLAN {tunnels[side]} {area} {repair.ends} {closure} {term.text()}")
+  defect: Term = match repair.ends {
+    "crack" => :cracked
+    "leak" => :wet
+    else => :unrepaired
+  }
+
+  needed =
+    model.matching(term, @entries[side], area).filter(it => model.holds(defect, @entries[side], it))
+  expect model.places_listed(reply).sorted() == needed
+  if needed.is_empty() {
+    expect reply.starts_with("ERR nothing ")
+    return
+  }
+
+  var jobs = List<ModelJob>()
+  for lines in reply.split_text("JOB ").list()[1..] {
+    places = model.places_listed(lines)
+    xs = places.map(place => place.0).sorted()
+    (start, end) = (xs[0], xs[xs.size - 1] + 1)
+    minutes = 5 + places.size.ceil_div(rate)
+    expect minutes <= 17 and end - start <= reach
+    for i in 1..xs.size { expect xs[i] - xs[i - 1] <= gap }
+
+    areas = model.areas_in(lines).map(it => "AREA {it}\n").join("")
+    heading = "JOB {jobs.size + 1} {start}-{end} {places.size} {minutes} planned"
+    jobs.push(ModelJob { listing: "{heading}\n{areas}" })
+  }
+
+  @plans_made += 1
+  @plans[@plans_made] = ModelPlan { side, repair, jobs }
+  expect reply == @jobs_reply(@plans_made)
+}
+
+fn Model.jobs_reply(self, id: Int) -> Text {
+  jobs = @plans[id].jobs
+  "{jobs.map(job => copy job.listing).join("")}OK {id} {jobs.size}"
+}
+
+fn Model.record(edit self, id: Int, number: Int, day: Day) {
+  reply = @send("RECORD {id}\nDONE {number} {model.time_on(day)}\nEND")
+  if not @plans.has(id) or number > @plans[id].jobs.size {
+    expect reply.starts_with("ERR missing ")
+    return
+  }
+
+  ModelPlan { side, repair, jobs } = copy @plans[id]
+  job = jobs[number - 1]
+  if job.is_done {
+    expect reply.starts_with("ERR done ")
+    return
+  }
+
+  areas = model.areas_in(job.listing)
+  expect reply == "OK {areas.size}"
+  @entries[side].append(areas.map(area => Entry { kind: repair, area, day }))
+  listing = job.listing.replace("planned", "done {model.time_on(day)}")
+  @plans[id].jobs[number - 1] = ModelJob { listing, is_done: true }
+}
+
+fn Model.take_step(edit self, step: Step) {
+  match step {
+    :commit(side, first, second) => @commit(side, [first, second])
+    :query(side, patch, term) => @query(side, patch.area(), term)
+    :plan(side, patch, term, repair, settings) => @plan(side, patch.area(), term, repair, settings)
+    :record(id, job, day) => @record(id, job, day)
+    :close(id) => {
+      expect @send("CLOSE {id}")
+        == if @plans.has(id) { "OK" } else { "ERR missing there's no plan {id}" }
+      @plans.retain((other, _) => other != id)
+    }
+    :crash => {
+      power_loss()
+      start([])
+      @restarts += 1
+    }
+  }
+}
+
+fn Model.expect_same_data(self) {
+  for side in 0..2 {
+    lines = @entries[side].map(entry => "{entry.line()}\n")
+    expect @send("RECORDS {tunnels[side]} all") == "{lines.join("")}OK {lines.size}"
+    @query(side, "0-6 all", :unrepaired)
+  }
+
+  plans = @plans.map((id, plan) => "PLAN {id} {tunnels[plan.side]} {plan.repair.ends}\n")
+  expect @send("PLANS") == "{plans.join("")}OK {plans.size}"
+  for id in @plans.keys() { expect @send("JOBS {id}") == @jobs_reply(id) }
+}
+
+test "the server agrees with the model" (steps: Steps, repair: Repair, settings: Night) {
+  with_server(() => {
+    // Each tunnel starts with damage and a plan, so that most steps have something to act on.
+    var known = Model {}
+    for side in 0..2 {
+      expect known.send("TUNNEL {tunnels[side]} 6") == "OK"
+      known.commit(side, [
+        Report { kind: :crack, patch: Patch { a: side, b: 2, from: 9, to: 4 }, day: 1 },
+        Report { kind: :leak, patch: Patch { a: 4, b: 5, from: 12, to: 12 }, day: 2 },
+      ])
+      known.plan(side, "0-6 all", :unrepaired, repair, settings)
+    }
+
+    for step in steps { known.take_step(step) }
+    known.expect_same_data()
   })
 }
 

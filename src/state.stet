@@ -97,6 +97,15 @@ pub fn State.add_tunnel(edit self, name: Name, length: Length) {
 
 // Returns the span that a client asked for, which is the whole tunnel if it's none.
 pub fn State.span_in(self, tunnel: Name, asked: Span?) -> Span {
+  claim if @tunnels.row(tunnel) is some(found) {
+    match asked {
+      none => succeeds and result.start == 0 and result.end == found.length
+      some(given) => if given.end <= found.length { succeeds and result == given } else { fails }
+    }
+  } else {
+    fails
+  }
+
   length = @tunnel(tunnel).length
   span = asked else Span { start: 0, end: length }
   if span.end > length {
