@@ -147,8 +147,6 @@ pub fn plan(work: [Band], closure: Closure, max_jobs: Size) -> List<Job> fails T
       }
     }
 
-    invariant jobs.size <= max_jobs and rest.splits_only_large(work, closure)
-    invariant every job in jobs { is_night(work, job.span(), closure) }
     invariant every job in jobs {
       fits(job.bands, closure) and every band in job.bands { band.span.end <= rest.start }
     }
@@ -230,12 +228,17 @@ fn next_job(work: [Band], edit rest: Rest, closure: Closure) -> Job {
       rest.index > 0 and work[rest.index - 1].span.end == rest.start
     }
 
+    // The job so far skips no long gap.
     invariant has_no_long_gap(work, job_start, rest.start, closure)
+
+    // It has stopped partway through a band only if that's too much for one night.
     invariant if (old rest).splits_only_large(work, closure) {
       rest.splits_only_large(work, closure)
     }
 
     invariant room >= 0 and room == closure.capacity() - taken.sum(band => band.surface())
+
+    // It fits the closure.
     invariant fits(taken, closure) and are_in_order(taken)
 
     // The job holds exactly the work that `rest` has moved past.

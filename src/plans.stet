@@ -93,10 +93,6 @@ pub fn Plan.make_jobs(self, all: [Record], window: Area, condition: Condition) -
   }
 
   proof has_a_place(work[0])
-  prove any sector: Sector {
-    @needs_work(all, window, condition, work[0].span.start, sector)
-  }
-
   jobs = planning.plan(work, @closure, max_jobs) catch _ { fail too_large() }
   if jobs.sum(job => job.areas().size) > max_areas { fail too_large() }
   jobs

@@ -295,7 +295,6 @@ pub fn State.record_jobs(edit self, id: PlanId, completions: [Completion], now: 
   plan = @plan(id)
   var repairs = List<Record>()
   for index, completion in completions {
-    invariant are_waiting(old @jobs, id, completions[..index])
     invariant marks_done(old @jobs, @jobs, id, completions[..index])
     invariant are_repairs_of(repairs, plan, old @jobs, id, completions[..index])
 

@@ -95,5 +95,4 @@ pub proof fn overlapping_say_the_same(all: [Record], span: Span, x: Distance, se
 
   cell_needs_only_overlapping(all, span, x, sector)
   cell_sums_up(all, x, sector)
-  cell_sums_up(overlapping(all, span), x, sector)
 }

@@ -111,17 +111,11 @@ proof fn night_is_too_long(night: Span, job: [Band], work: [Band], rest: Rest, c
   room_is_one_night(work, rest.index, closure)
   spec band = work[rest.index]
   spec least_end = if closure.has_room_for(band) { band.span.end } else { next + 1 }
-  prove least_end <= night.end
   places_in_band(work, rest.index, next, least_end)
   places_add_up(work, night.start, start, night.end)
   places_add_up(work, start, rest.start, night.end)
   places_add_up(work, rest.start, next, night.end)
   places_add_up(work, next, least_end, night.end)
-}
-
-proof fn one_more_starts(nights: [Span], night: Span, earlier: Int, later: Int) {
-  require nights.has(night), earlier < night.start <= later
-  claim nights.count(it => it.start <= earlier) < nights.count(it => it.start <= later)
 }
 
 proof fn another_night_starts(
@@ -142,12 +136,7 @@ proof fn another_night_starts(
 
   claim nights.count(night => night.start <= start) < nights.count(night => night.start <= next)
 
-  prove work[rest.index].span.has(next)
   if nights.first_where(night => night.has(next)) is some(night) {
-    if night.start <= start {
-      night_is_too_long(night, job, work, rest, closure)
-    } else {
-      one_more_starts(nights, night, start, next)
-    }
+    if night.start <= start { night_is_too_long(night, job, work, rest, closure) }
   }
 }

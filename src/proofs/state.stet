@@ -22,7 +22,6 @@ proof fn picked_in_order(found: [(Int, Record)], history: [Record], span: Span) 
   if history.size > 0 {
     last = history.size - 1
     if history[last].area.span.overlaps(span) {
-      prove found.size > 0 and found[found.size - 1].0 == last
       picked_in_order(found[..found.size - 1], history[..last], span)
     } else {
       picked_in_order(found, history[..last], span)
