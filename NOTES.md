@@ -23,12 +23,15 @@
 4. Every job fits its closure, and a plan's jobs cover the surface to be repaired exactly once.
 5. What I commit together, or record together, is saved whole or not at all. Once I'm told that it's
    saved, it's never lost or changed.
+6. A job is done exactly when its repairs have been saved, in its plan's tunnel and with its own
+   time. A saved job's areas never change, and nor does that time.
 
 ## Other rules
 - A time is kept to the microsecond, and is listed in UTC with at least three decimal places.
 - A time in a leap second is rejected.
 - The same record may be committed twice. It's then listed twice, and counts twice toward the quota.
 - A blank line isn't a command or a record, and is rejected like any other such line.
+- A line that has no newline when the connection ends isn't run.
 - A request is cut off if it pauses for a minute, or takes more than 10 minutes to arrive.
 - A plan's jobs don't change when more records arrive, and two plans may cover the same surface.
 - A job is recorded whole. To record part of one, commit a `REPAIR` for that part.

@@ -108,22 +108,61 @@ and two from one address. One gets `ERR busy` if it has waited 30 seconds, and i
 turn lasts 10 minutes.
 
 ## What's proved, and what isn't
-Proved, for any records that the overlay is given:
-- The areas that it finds cover exactly the surface that meets the condition, and none of it twice.
+### Proved
+**Records**
+- A commit is accepted exactly when its tunnel exists and has room, and each record is inside it and
+  not in the future. It adds those records to that tunnel, in order, and none to any other.
+- Fetching a span's records gives all that overlap it and no others, in the order committed. Leaving
+  out the rest changes no answer in that span.
+
+**Queries**
+- The areas that are found cover exactly the surface that meets the condition, and none of it twice.
+  Their surface is the number of places that they cover.
 - A repair changes nothing about what's cracked or wet outside its own area.
 - Damage is found wherever no repair is dated later than it, in whatever order they were sent.
-- If a plan is made, its jobs cover exactly the matching surface that needs its repair, and don't
-  overlap. Each is within the closure's time, reach and gap. Counting a job's surface, from which
-  its time comes, is only tested, and so is that a plan is refused only when it should be.
-- The repairs that are made for a job cover exactly its surface, for the plan's defects, at the time
-  given.
+- An arc is read, and written, as the sectors that lie clockwise between its two hours. An arc or a
+  span that's written reads back as the same place.
 
-Checked on every write, which isn't saved otherwise: no tunnel or record is changed or removed, and
-no record is dated in the future.
+**Plans**
+- A plan's jobs cover exactly the matching surface that needs its repair, and don't overlap.
+- Every saved job is within its own plan's time, reach and gap. Its surface is the number of places
+  that it covers, and its minutes are the fewest in which to set up and repair them.
+- No plan could have fewer jobs, if each takes all of the work in one stretch of tunnel, and a
+  uniform stretch is split only when it's too much for one night.
+- The planner refuses only if nothing needs the repair, if every such plan has over 10,000 jobs, or
+  if its own has over 50,000 areas. The store then refuses only if it already has 1,000 plans.
 
-Only tested:
-- Parsing requests, fetching a span's records for the overlay, and writing replies.
-- That a `COMMIT` or a `RECORD` is saved whole or not at all, and is kept once it's confirmed,
-  through simulated crashes, power cuts and disk faults.
+**Recording**
+- A `RECORD` marks just the jobs that it names as done, each with its own time. The records that it
+  adds are repairs in the plan's tunnel, for the plan's defects, on exactly those jobs' surface and
+  at those times.
+- It's refused if a job is missing, done already or named twice, and otherwise only if a commit of
+  those repairs would be.
+- Every job that's done has its repairs saved.
+
+**Every request,** including any that's added later, keeps these rules. They're also checked on each
+write, which isn't saved otherwise.
+- No tunnel or record is changed or removed, and no record is dated in the future.
+- A plan never changes, and its number is never used again.
+- A job is added and removed only with its plan. Its areas never change, and nor does its time once
+  it's done.
+
+### Where the proofs stop
+- They start from a parsed request, and end at the values that a reply is written from. The code in
+  src/talk.stet, which passes values from each proved part to the next, is only tested. So are
+  splitting lines into words, parsing conditions, times and settings, numbering the jobs in a
+  listing, and writing replies. One test compares the whole server with a separate model.
+- They're about calls that return, and don't rule out a panic, or running out of memory or time.
+- They take the store's word for what its tables do. A request that they accept still fails if it
+  can't be saved, or gets `ERR busy`.
+- Three facts are proved of a new server and of every change, and aren't checked when it starts or
+  writes: each record is filed where a fetch will find it, each job fits, and a done job has its
+  repairs. So they hold for data that only this server has written.
+
+### Only tested
+- That a `COMMIT`, a `PLAN` or a `RECORD` is saved whole or not at all, and is kept once it's
+  confirmed, through simulated crashes, power cuts and disk faults.
 - That a job is recorded only once, and that no query sees half a commit, when clients act at once.
-- The quotas, and that slow clients don't hold up small requests.
+- That a query's areas aren't cut where nothing changes.
+- That the quotas on tunnels, lines and a plan's size are enforced, and that slow clients don't hold
+  up small requests.
