@@ -48,6 +48,7 @@ Connect with any client that sends lines of text. Here `>` marks the lines that 
 ## The protocol
 A reply is any number of listed lines, and then one that starts with `OK` or `ERR`. If the
 connection ends before that line, the list is incomplete, and a write may or may not have been saved.
+It may also still be on its way to disk, and show up a moment later.
 
 | Request | Lists | Ends with |
 |-|-|-|

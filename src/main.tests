@@ -1,7 +1,7 @@
 // These tests run the real main on a simulated network, disk and clock.
 import tasks
 import server/scenarios {
-  checkpoint, close, power_loss, send_sigterm, set_disk_fault, start, write_bytes,
+  checkpoint, close, power_loss, send_sigterm, set_disk_fault, start, wait, write_bytes,
 }
 import ./model { Day, Entry, Kind, Patch, Term }
 import ./turns
@@ -373,15 +373,26 @@ test "whatever fails, a plan is saved with all of its jobs or not at all" {
   })
 }
 
-test "whatever fails, jobs and their repairs are recorded together or not at all" {
-  with_plan(() => {
-    reply = simulate(() => record("writer", ["DONE 1 {tuesday}", "DONE 2 {tuesday}"]))
+fn record_both_jobs() -> Text { record("writer", ["DONE 1 {tuesday}", "DONE 2 {tuesday}"]) }
 
-    (jobs, cracks) = (send("reader", "JOBS 1"), send("reader", "QUERY w all all cracked"))
-    was_saved = jobs == two_jobs.replace("planned", "done {tuesday}") and cracks == "OK 0 0"
-    was_dropped = jobs == two_jobs and cracks.ends_with("OK 3 260")
-    expect (was_saved and not reply.starts_with("ERR down")) or (was_dropped and reply != "OK 3")
-  })
+fn expect_both_jobs_or_neither(reply: Str) {
+  // A write that got no reply may still be on its way to disk, and land between these two reads.
+  if reply.is_empty() { wait(5s) }
+
+  (jobs, cracks) = (send("reader", "JOBS 1"), send("reader", "QUERY w all all cracked"))
+  was_saved = jobs == two_jobs.replace("planned", "done {tuesday}") and cracks == "OK 0 0"
+  was_dropped = jobs == two_jobs and cracks.ends_with("OK 3 260")
+  expect (was_saved and not reply.starts_with("ERR down")) or (was_dropped and reply != "OK 3")
+}
+
+test "whatever fails, jobs and their repairs are recorded together or not at all" {
+  with_plan(() => expect_both_jobs_or_neither(simulate(record_both_jobs)))
+}
+
+test "jobs and their repairs stay together if the connection is reset during a slow save" {
+  faults = "random_fault(step, 1), random_fault(step, 2), random_fault(step, 4), "
+    + "order(4266108288), dice(813363987868)"
+  with_plan(() => expect_both_jobs_or_neither(simulate(replay: faults, record_both_jobs)))
 }
 
 // ## The whole server against a model
