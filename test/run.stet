@@ -1,4 +1,5 @@
-// Runs the built server on real sockets, with each request and each quota at its largest.
+// Runs the built server on real sockets and the real clock, and with each request and each quota at
+// its largest.
 import exec
 import net
 import settings
@@ -12,19 +13,20 @@ const body_lines = 50_000
 
 fn main() {
   port = settings.port("PORT") else panic("PORT isn't set")
-  with_server(port, () => {
+  with_server(port, "present", () => report_as_it_happens(port))
+  with_server(port, "largest", () => {
     var client = Client(port)
     plan_and_record_most_jobs(edit client)
     fill_tunnel(edit client)
     fill_quotas(edit client)
   })
 
-  with_server(port, () => read_full_tunnel(port))
+  with_server(port, "largest", () => read_full_tunnel(port))
 }
 
-fn with_server<E>(port: net.Port, work: fn() fails E) {
+fn with_server<E>(port: net.Port, folder: Str, work: fn() fails E) {
   program = Env.get("PROGRAM") else panic("PROGRAM isn't set")
-  command = exec.any_program(program, ["--listen", "127.0.0.1:{port}"])
+  command = exec.any_program(program, ["--listen", "127.0.0.1:{port}", "--data", folder])
   :started(server) = exec.start(command, exec.Start { output: :pipe, error: :inherit })
     else panic("the server didn't start")
   if Exec.stream(server, :output)?.next() is none { panic("the server didn't start") }
@@ -54,6 +56,15 @@ fn Client.check(edit self, request: Str, ending: Str, listed: Int = 0) {
   }
 
   panic("the server closed the connection before {ending}")
+}
+
+// Here a request can arrive within the millisecond that it was stamped in, as it can't in a scene.
+fn report_as_it_happens(port: net.Port) {
+  var client = Client(port)
+  client.check("TUNNEL w 200", "OK")
+  for _ in 0..200 {
+    client.check("COMMIT w\nCRACK 0-5 1-2 {Clock.now()}\nEND", "OK 1")
+  }
 }
 
 // Returns a commit with a crack at the start of each meter, 10 cm long and two sectors wide.
