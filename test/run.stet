@@ -58,13 +58,28 @@ fn Client.check(edit self, request: Str, ending: Str, listed: Int = 0) {
   panic("the server closed the connection before {ending}")
 }
 
-// Here a request can arrive within the millisecond that it was stamped in, as it can't in a scene.
+// A time that has passed is accepted on every line that has one, however recent it is. Here a
+// request can arrive within the millisecond that it was stamped in, as it can't in a scene.
 fn report_as_it_happens(port: net.Port) {
+  rounds = 100
   var client = Client(port)
-  client.check("TUNNEL w 200", "OK")
-  for _ in 0..200 {
-    client.check("COMMIT w\nCRACK 0-5 1-2 {Clock.now()}\nEND", "OK 1")
+  client.check("TUNNEL w 100000", "OK")
+  client.check(cracks(0, rounds * 5), "OK {rounds * 5}")
+  client.check("PLAN w all all crack {night} cracked", "OK 1 {rounds}", listed: rounds * 6)
+
+  for job in 1..=rounds {
+    client.check("RECORD 1\nDONE {job} {just_now()}\nEND", "OK 5")
+    for (kind, last) in [("CRACK", ""), ("LEAK", ""), ("REPAIR", "leak"), ("LINING", "brick")] {
+      older = "LEAK 0-5 all {monday}"
+      client.check("COMMIT w\n{older}\n{kind} 0-5 all {just_now()} {last}\n{older}\nEND", "OK 3")
+    }
   }
+}
+
+// Returns the present time, after a pause that may end at any point in a millisecond.
+fn just_now() -> Moment {
+  _ = Timer.sleep(1us * Random.below(1_000))
+  Clock.now()
 }
 
 // Returns a commit with a crack at the start of each meter, 10 cm long and two sectors wide.
