@@ -3,6 +3,7 @@
 import cores
 import error
 import net
+import tasks
 import time
 import server/listener { Connection }
 import server/rules
@@ -142,6 +143,7 @@ fn list_tunnels(edit connection: Connection) {
 
 fn commit(edit connection: Connection, tunnel: Name) {
   records = read_body(edit connection, protocol.parse_record)
+  let_store_catch_up(records.map(record => record.time))
   database.change(rules.no_caller(), (state, tx) => state.commit(tunnel, records, tx.now))
   connection.send("OK {records.size}\n")
 }
@@ -198,6 +200,7 @@ fn list_jobs(edit connection: Connection, id: PlanId, plan: Plan, jobs: [Planned
 
 fn record_jobs(edit connection: Connection, id: PlanId) {
   completions = read_body(edit connection, protocol.parse_completion)
+  let_store_catch_up(completions.map(completion => completion.time))
   count =
     database.change(rules.no_caller(), (state, tx) => state.record_jobs(id, completions, tx.now))
   connection.send("OK {count}\n")
@@ -206,6 +209,13 @@ fn record_jobs(edit connection: Connection, id: PlanId) {
 fn close_plan(edit connection: Connection, id: PlanId) {
   database.change(rules.no_caller(), (state, _) => state.close_plan(id))
   connection.send("OK\n")
+}
+
+// The store's clock counts whole milliseconds, so it would take a time from earlier in the present
+// one for the future.
+fn let_store_catch_up(times: [Moment]) {
+  store_time = Clock.now().round_down(1ms)
+  if times.any(when => when > store_time) { _ = tasks.sleep(1ms) }
 }
 
 // ## Long work
