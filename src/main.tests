@@ -557,15 +557,27 @@ test "the server agrees with the model" (steps: Steps, repair: Repair, settings:
 
 // ## Large and slow requests
 
+// Makes tunnel w large, and has clients that stop reading take all of this address's turns.
+fn take_every_turn() {
+  count = turns.max_small_read + 1
+  expect commit("setup", List.filled_by(count, _ => "CRACK 0-5 1-2 {monday}")) == "OK {count}"
+  for name in ["stalled-1", "stalled-2"] { _ = write_bytes(name, "RECORDS w all\n", 0s) }
+}
+
 test "clients that stop reading large replies hold up only large requests, and not for long" {
   with_tunnel(() => {
-    count = turns.max_small_read + 1
-    expect commit("a", List.filled_by(count, _ => "CRACK 0-5 1-2 {monday}")) == "OK {count}"
-    for name in ["stalled-1", "stalled-2"] { _ = write_bytes(name, "RECORDS w all\n", 0s) }
+    take_every_turn()
 
     expect send("a", "QUERY w 100-200 all cracked") == "OK 0 0"
     expect write_bytes("a", "QUERY w all all cracked\n", 40s).bytes().starts_with("ERR busy ")
     expect write_bytes("a", "QUERY w all all cracked\n", 40s).bytes() == "AREA 0-5 1-2\nOK 1 5\n"
+  })
+}
+
+test "a commit is confirmed without waiting for a large query that was sent after it" {
+  with_tunnel(() => {
+    take_every_turn()
+    expect send("a", "COMMIT w\nLEAK 0-5 all {monday}\nEND\nQUERY w all all wet") == "OK 1"
   })
 }
 
