@@ -581,6 +581,28 @@ test "a commit is confirmed without waiting for a large query that was sent afte
   })
 }
 
+test "no reply waits for a later request, whether that needs the disk or a turn" {
+  (first, reply) = each<(Text, Text)>(
+    ("COMMIT w\nLEAK 0-5 all {monday}\nEND", "OK 1"),
+    ("JOBS 1", two_jobs),
+    ("CLOSE 9", "ERR missing there's no plan 9"),
+  )
+  (second, is_large) = each<(Text, Bool)>(
+    ("TUNNEL x 5", false),
+    ("COMMIT w\nLEAK 0-5 all {monday}\nEND", false),
+    ("PLAN w all all leak {night} wet", false),
+    ("RECORD 1\nDONE 1 {tuesday}\nEND", false),
+    ("CLOSE 1", false),
+    ("RECORDS w all", true),
+    ("QUERY w all all wet", true),
+    ("PLAN w all all leak {night} wet", true),
+  )
+  with_plan(() => {
+    if is_large { take_every_turn() } else { set_disk_fault(:slow(1s)) }
+    expect send("a", "{first}\n{second}") == reply
+  })
+}
+
 test "a body that trickles in is cut off in the end, and saves nothing" {
   with_tunnel(() => {
     expect send("slow", "COMMIT w") == ""
