@@ -46,6 +46,9 @@ pub fn handle_connection(edit connection: Connection) {
         listener.EndReason(reason) => fail reason
       }
     }
+
+    // If the next request has arrived, this reply would otherwise wait for it to be answered.
+    connection.flush()
   }
 }
 
