@@ -111,6 +111,7 @@ turn lasts 10 minutes.
 ## What's proved, and what isn't
 ### Proved
 **Records**
+- A tunnel is added, with the length given, unless its name is taken or there are already 10,000.
 - A commit is accepted exactly when its tunnel exists and has room, and each record is inside it and
   not in the future. It adds those records to that tunnel, in order, and none to any other.
 - Fetching a span's records gives all that overlap it and no others, in the order committed. Leaving
@@ -132,6 +133,8 @@ turn lasts 10 minutes.
   uniform stretch is split only when it's too much for one night.
 - The planner refuses only if nothing needs the repair, if every such plan has over 10,000 jobs, or
   if its own has over 50,000 areas. The store then refuses only if it already has 1,000 plans.
+- A plan is saved with just the jobs that the planner made, and they're fetched in the order of
+  their numbers. A plan can be closed if it exists. Saving or closing one changes no other.
 
 **Recording**
 - A `RECORD` marks just the jobs that it names as done, each with its own time. The records that it
@@ -165,5 +168,5 @@ write, which isn't saved otherwise.
   confirmed, through simulated crashes, power cuts and disk faults.
 - That a job is recorded only once, and that no query sees half a commit, when clients act at once.
 - That a query's areas aren't cut where nothing changes.
-- That the quotas on tunnels, lines and a plan's size are enforced, and that slow clients don't hold
-  up small requests.
+- That the quotas on lines and on a plan's size are enforced, and that slow clients don't hold up
+  small requests.

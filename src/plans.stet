@@ -31,6 +31,8 @@ pub type Draft { pub readonly plan: Plan, pub readonly jobs: List<Job> }
 pub fn Plan.draft(self, all: [Record], window: Area, condition: Condition) -> Draft {
   claim if @make_jobs(all, window, condition) returns jobs {
     succeeds and result.plan == self and result.jobs == jobs
+  } else {
+    fails
   }
 
   Draft { plan: self, jobs: @make_jobs(all, window, condition) }

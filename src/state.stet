@@ -90,6 +90,9 @@ pub State is saved_state.Stored {
 // ## Tunnels
 
 pub fn State.add_tunnel(edit self, name: Name, length: Length) {
+  claim fails == (old @tunnels.row(name) is not none or old @tunnels.size() >= 10_000)
+  claim if succeeds { @tunnels.row(name) == Tunnel { length } }
+
   if @tunnels.has(name) { fail Rejection(:exists, "there's already a tunnel {name}") }
   if @tunnels.size() >= max_tunnels { fail Rejection(:full, "the limit is {max_tunnels} tunnels") }
   @tunnels.insert(name, Tunnel { length })
@@ -246,6 +249,15 @@ pub fn State.add_plan(edit self, draft: Draft) -> PlanId {
       and every index, job in draft.jobs { @jobs.row((result, index + 1)) == PlannedJob { job } }
   }
 
+  // It has no other jobs, and no other plan changes.
+  claim if succeeds and (old self).are_jobs_sound() {
+    every number: Int {
+      if @jobs.row((result, number)) is not none { 1 <= number <= draft.jobs.size }
+    }
+  }
+
+  claim if succeeds { @keeps_other_plans(old self, result) }
+
   if @plans.size() >= max_open_plans {
     fail Rejection(:full, "the limit is {max_open_plans} plans, so close one")
   }
@@ -261,7 +273,15 @@ pub fn State.plan(self, id: PlanId) -> Plan {
   @plans.get(id) else fail Rejection(:missing, "there's no plan {id}")
 }
 
-pub fn State.jobs_of(self, id: PlanId) -> List<PlannedJob> { @jobs.all().under(id).values() }
+pub fn State.jobs_of(self, id: PlanId) -> List<PlannedJob> {
+  // A job is listed under the number that records it.
+  claim every index, planned in result { @jobs.row((id, index + 1)) == planned }
+  claim @jobs.row((id, result.size + 1)) is none
+
+  var found = List<PlannedJob>()
+  while @jobs.get((id, found.size + 1)) is some(planned) { found.push(planned) }
+  found
+}
 
 // Marks jobs as done and commits their repairs, and returns how many records that added. If this
 // fails, discard the State.
@@ -314,6 +334,9 @@ pub fn State.record_jobs(edit self, id: PlanId, completions: [Completion], now: 
 
 // The repairs that were recorded from the plan stay.
 pub fn State.close_plan(edit self, id: PlanId) {
+  claim succeeds == (old @plans.row(id) is not none)
+  claim @plans.row(id) is none and @keeps_other_plans(old self, id)
+
   _ = @plan(id)
   @plans.remove(id)
   _ = @jobs.remove_range(:under(id))

@@ -54,6 +54,16 @@ spec fn State.can_commit(self, records: [Record], name: Name, now: Moment) -> Bo
 
 // ## Jobs
 
+// Whether every plan but this one is as it was, along with its jobs.
+spec fn State.keeps_other_plans(self, before: State, id: PlanId) -> Bool {
+  (every other: PlanId {
+    other == id or identical(@plans.row(other), before.plans.row(other))
+  })
+    and every key: JobKey {
+      key.0 == id or identical(@jobs.row(key), before.jobs.row(key))
+    }
+}
+
 // Whether each job is there, isn't done yet, and is named once.
 spec fn are_waiting(jobs: JobTable, id: PlanId, completions: [Completion]) -> Bool {
   (every completion in completions {
