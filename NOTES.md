@@ -12,7 +12,16 @@
 - **What fits a closure?** The spec has no measure of work. Here the planner gives a closure's
   minutes, the time to set up, a rate of work and the length of tunnel that a crew can reach.
 - **Who may connect, and can a mistaken record be withdrawn?** The spec has neither sign-in nor
-  withdrawal, so the server has neither.
+  withdrawal, so the server has neither. Any caller can record a repair, close another's plan, or
+  fill a tunnel's million records, after which it takes no more damage or repairs.
+- **Should a job be refused if it's dated no later than the damage that it was planned for?** Here
+  it's marked as done for good, and the damage stays open. Refusing it would catch a mistyped year.
+- **Does a `crack,leak` job repair both defects on all of its surface?** Here it does. So it also
+  closes a leak that was observed between the planning and the work, where the plan had found only
+  a crack. It could instead close just the defects that the plan found in each place.
+- **Does "streams" mean that the first areas have to come at once?** Here they come when the whole
+  query has been worked out, which can take a minute in a full tunnel. Working a stretch at a time
+  would send them sooner and need less memory, but areas would have to be joined across stretches.
 
 ## Rules that must always hold
 1. A query gives me exactly the surface that meets my condition: nothing missing, nothing extra and

@@ -103,10 +103,13 @@ The server keeps 10,000 tunnels of up to 1,000 km, a million records in each if 
 1,000 plans. A line has up to 4,096 bytes, a condition 200 words, a body 50,000 lines, and a plan
 10,000 jobs and 50,000 areas.
 
-A query is worked out before its first area is sent. Over a million records, that took 8 to 25
-seconds and up to 600 MB. So requests that read more than about 10,000 records run three at a time,
+A query is worked out before its first area is sent. Over a million records, that took 8 to 60
+seconds and up to 700 MB. So requests that read more than about 10,000 records run three at a time,
 and two from one address. One gets `ERR busy` if it has waited 30 seconds, and is cut off if its
-turn lasts 10 minutes.
+turn lasts 10 minutes. It's worked out to the end even if its client has left.
+
+All of the data is kept in memory, and the largest plans take over 1 MB each. If memory runs short,
+a write gets `ERR down`, and a large query's connection is reset.
 
 ## What's proved, and what isn't
 ### Proved
@@ -167,6 +170,8 @@ write, which isn't saved otherwise.
 - That a `COMMIT`, a `PLAN` or a `RECORD` is saved whole or not at all, and is kept once it's
   confirmed, through simulated crashes, power cuts and disk faults.
 - That a job is recorded only once, and that no query sees half a commit, when clients act at once.
+- That the present time isn't taken for the future. The proofs go by the time that the store gives.
+- That a reply doesn't wait for a request that was sent after it.
 - That a query's areas aren't cut where nothing changes.
 - That the quotas on lines and on a plan's size are enforced, and that slow clients don't hold up
   small requests.
