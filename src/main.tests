@@ -395,6 +395,40 @@ test "jobs and their repairs stay together if the connection is reset during a s
   with_plan(() => expect_both_jobs_or_neither(simulate(replay: faults, record_both_jobs)))
 }
 
+// ## What a job is planned for
+
+// Starts the server with these records in a tunnel t, which is 50 m long.
+fn with_damage(lines: [Text], scenario: fn()) {
+  with_server(() => {
+    expect send("setup", "TUNNEL t 5000") == "OK"
+    report(lines)
+    scenario()
+  })
+}
+
+fn report(lines: [Text]) {
+  expect send("inspector", "COMMIT t\n{lines.join("\n")}\nEND") == "OK {lines.size}"
+}
+
+fn on(day: Str) -> Text { "2026-{day}T00:00:00Z" }
+
+fn plan_for(defects: Str, condition: Str = "unrepaired") -> Text {
+  settings = "closure=240 setup=60 rate=5 reach=2000 gap=300"
+  send("planner", "PLAN t all all {defects} {settings} {condition}")
+}
+
+test "a job doesn't close a leak that was reported after it was planned" {
+  with_damage(["CRACK 100-200 1-2 {on("03-01")}"], () => {
+    listing = plan_for("crack,leak")
+    report(["LEAK 100-200 1-2 {on("04-01")}"])
+    expect send("a", "JOBS 1") == listing
+
+    expect record("a", ["DONE 1 {on("05-01")}"]) == "OK 1"
+    expect send("a", "QUERY t all all wet") == "AREA 100-200 1-2\nOK 1 100"
+    expect send("a", "QUERY t all all cracked") == "OK 0 0"
+  })
+}
+
 // ## The whole server against a model
 // The proofs end where requests are parsed and replies are written, and this covers the rest.
 
