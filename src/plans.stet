@@ -4,7 +4,7 @@ import ./conditions { Condition }
 import ./names { Name }
 import ./planning { Closure, Job, jobs_cover, never_overlap }
 import ./query
-import ./records { Record, Remedy }
+import ./records { Defect, Record, Remedy }
 import ./rejection { Rejection }
 import ./schedules { is_schedule }
 import ./surface { Area, Distance, Sector, Span }
@@ -122,4 +122,24 @@ pub fn Plan.repairs_for(self, job: Job, time: Moment) -> List<Record> {
   }
 
   job.areas().map(area => Record { fact: :repair(@remedy), area, time })
+}
+
+// ## What recording a job must never do
+
+// A crew is sent only for what its plan found, so its job mustn't count as a repair of anything
+// else.
+pub proof fn job_repairs_only_what_was_open(
+  plan: Plan,
+  all: [Record],
+  window: Area,
+  condition: Condition,
+  time: Moment,
+) {
+  claim if plan.make_jobs(all, window, condition) returns jobs {
+    every job in jobs, defect: Defect, x: Distance, sector: Sector {
+      if (any repair in plan.repairs_for(job, time) { repair.mends(defect, x, sector) }) {
+        records.is_open(all, defect, x, sector)
+      }
+    }
+  }
 }
