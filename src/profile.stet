@@ -99,6 +99,52 @@ pub fn overlay<A: Copy + Owned + Equal, B: Copy + Owned + Equal, T: Copy + Owned
   Profile { steps }
 }
 
+// Neighbors that come out equal are joined.
+pub fn map<A: Copy + Owned + Equal, T: Copy + Owned + Equal>(
+  source: Profile<A>,
+  convert: pure fn(A) -> T,
+) -> Profile<T> {
+  claim every x: Distance {
+    value_at(source.steps, x) is some(a) and value_at(result.steps, x) == some(convert(a))
+  }
+
+  overlay(source, constant(true), (value, _) => convert(value))
+}
+
+pub data Piece<T> { span: Span, value: T }
+
+// Cuts a span wherever a step starts. This doesn't read the steps outside it.
+pub fn pieces_in<T: Copy + Owned + Equal>(source: Profile<T>, span: Span) -> List<Piece<T>> {
+  claim every x: Distance {
+    result.count(piece => piece.span.has(x)) == if span.has(x) { 1 } else { 0 }
+  }
+
+  claim every piece in result, x: Distance {
+    if piece.span.has(x) { value_at(source.steps, x) == some(piece.value) }
+  }
+
+  var pieces = List<Piece<T>>(), start = span.start
+  var index = source.steps.partition_point(step => step.start <= span.start) - 1
+  while start < span.end {
+    invariant span.start <= start <= span.end
+    invariant if start < span.end {
+      0 <= index < source.steps.size and source.steps[index].start <= start < source.end_of(index)
+    }
+
+    invariant every x: Distance {
+      pieces.count(piece => piece.span.has(x)) == if span.start <= x < start { 1 } else { 0 }
+    }
+
+    proof step_holds(source.steps, index)
+    end = min(source.end_of(index), span.end)
+    pieces.push(Piece { span: Span { start, end }, value: source.steps[index].value })
+    start = end
+    index += 1
+  }
+
+  pieces
+}
+
 // Returns where a step ends. The last one goes on past the end of any tunnel.
 pub fn Profile.end_of(self, index: Size) -> Int {
   if index + 1 < @steps.size { @steps[index + 1].start } else { surface.max_distance + 1 }
