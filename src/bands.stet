@@ -7,6 +7,15 @@ pub type Ring = [Bool; sector_count]  // Whether each sector is included.
 
 pub const empty_ring: Ring = [false; sector_count]
 
+pub fn with_sector<T: Plain>(
+  take ring: [T; sector_count],
+  sector: Sector,
+  value: T,
+) -> [T; sector_count] {
+  ring[sector] = value
+  ring
+}
+
 // A stretch of tunnel, in which the same sectors are included throughout.
 pub data Band { span: Span, ring: Ring } where ring.has(true)
 
@@ -54,7 +63,7 @@ pub fn Band.areas(self) -> List<Area> {
   arcs_of(@ring).map(arc => Area { span: @span, arc })
 }
 
-fn arcs_of(ring: Ring) -> List<Arc> {
+pub fn arcs_of(ring: Ring) -> List<Arc> {
   claim every sector: Sector {
     result.count(arc => arc.has(sector)) == if ring[sector] { 1 } else { 0 }
   }

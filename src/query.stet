@@ -1,5 +1,5 @@
 // Finds the surface that meets a condition.
-import ./bands { Band, Ring, are_in_order, covers, empty_ring }
+import ./bands { Band, Ring, are_in_order, covers, empty_ring, with_sector }
 import ./cells
 import ./conditions { Condition }
 import ./profile { Profile, value_at }
@@ -42,12 +42,7 @@ fn matching_rings(all: [Record], arc: Arc, condition: Condition) -> Profile<Ring
   rings
 }
 
-fn with_sector(take ring: Ring, sector: Sector, is_included: Bool) -> Ring {
-  ring[sector] = is_included
-  ring
-}
-
-fn bands_in(rings: Profile<Ring>, window: Span) -> List<Band> {
+pub fn bands_in(rings: Profile<Ring>, window: Span) -> List<Band> {
   claim every x: Distance, sector: Sector {
     covers(result, x, sector)
       == (window.has(x) and value_at(rings.steps, x) is some(ring) and ring[sector])
