@@ -16,9 +16,8 @@
   fill a tunnel's million records, after which it takes no more damage or repairs.
 - **Should a job be refused if it's dated no later than the damage that it was planned for?** Here
   it's marked as done for good, and the damage stays open. Refusing it would catch a mistyped year.
-- **Does a `crack,leak` job repair both defects on all of its surface?** Here it does. So it also
-  closes a leak that was observed between the planning and the work, where the plan had found only
-  a crack. It could instead close just the defects that the plan found in each place.
+- **Does a change of defects along the tunnel cut the other areas at that distance?** Here it cuts
+  all of the job's areas there, all the way around the ring, as a change in the surface does.
 - **Does "streams" mean that the first areas have to come at once?** Here they come when the whole
   query has been worked out, which can take a minute in a full tunnel. Working a stretch at a time
   would send them sooner and need less memory, but areas would have to be joined across stretches.
@@ -33,7 +32,8 @@
 5. What I commit together, or record together, is saved whole or not at all. Once I'm told that it's
    saved, it's never lost or changed.
 6. A job is done exactly when its repairs have been saved, in its plan's tunnel and with its own
-   time. A saved job's areas never change, and nor does that time.
+   time. A saved job's areas and their defects never change, and nor does that time.
+7. Recording a job closes only the defects that it lists, and only where it lists them.
 
 ## Other rules
 - A time is kept to the microsecond, and is listed in UTC with at least three decimal places.
@@ -43,5 +43,9 @@
 - A line that has no newline when the connection ends isn't run.
 - A request is cut off if it pauses for a minute, or takes more than 10 minutes to arrive.
 - A plan's jobs don't change when more records arrive, and two plans may cover the same surface.
+- A plan is made from the records as they were when its turn began. What's committed while it's
+  being worked out counts as committed after it.
+- A plan that was saved before areas had defects keeps its areas, and lists and repairs all of the
+  plan's defects on each.
 - A job is recorded whole. To record part of one, commit a `REPAIR` for that part.
 - A closure is rejected unless it has time to repair 1 cm of the whole ring.

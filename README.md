@@ -29,11 +29,11 @@ Connect with any client that sends lines of text. Here `>` marks the lines that 
     OK 4 1150
     > PLAN north all all crack,leak closure=240 setup=60 rate=5 reach=2000 gap=300 wet and cracked
     JOB 1 1200-1350 400 140 planned
-    AREA 1200-1300 11-2
-    AREA 1300-1350 1-2
-    AREA 1300-1350 11-12
+    AREA 1200-1300 11-2 crack,leak
+    AREA 1300-1350 1-2 crack,leak
+    AREA 1300-1350 11-12 crack,leak
     JOB 2 1350-1600 750 210 planned
-    AREA 1350-1600 11-2
+    AREA 1350-1600 11-2 crack,leak
     OK 1 2
     > RECORD 1
     > DONE 1 2026-04-06T03:30:00Z
@@ -59,7 +59,7 @@ It may also still be on its way to disk, and show up a moment later.
 | `QUERY tunnel span arc condition` | `AREA span arc`, from the portal on | `OK count surface` |
 | `PLAN tunnel span arc defects settings condition` | the new plan, as `JOBS` does | `OK plan jobs` |
 | `PLANS` | `PLAN plan tunnel defects` | `OK count` |
-| `JOBS plan` | `JOB job span surface minutes status`, each with its areas | `OK plan jobs` |
+| `JOBS plan` | `JOB job span surface minutes status`, each with its `AREA span arc defects` lines | `OK plan jobs` |
 | `RECORD plan`, then `DONE job time` lines, then `END` | | `OK repairs` |
 | `CLOSE plan`, which forgets it and keeps its repairs | | `OK` |
 
@@ -94,6 +94,10 @@ portal, and splits a uniform stretch between nights only if it's too much for on
 | `reach=N` | the longest job, in centimeters |
 | `gap=N` | the longest stretch inside a job with nothing to repair, in centimeters |
 
+Each of a job's areas lists those of the plan's defects that were open on all of it when the plan
+was made, so areas are also cut wherever those change. They're listed from the portal on, and then
+by their first hour, with 12 before 1. `RECORD` adds one `REPAIR` for each, for its defects alone.
+
 An error is `ERR reason detail`, and changes nothing unless its reason is `unsure`. That and `down`
 mean that the store failed, `long` is for a long line, and src/rejection.stet explains the rest. The
 server closes the connection after `unknown` or `long`, and after 30 idle minutes.
@@ -101,7 +105,7 @@ server closes the connection after `unknown` or `long`, and after 30 idle minute
 ## Limits
 The server keeps 10,000 tunnels of up to 1,000 km, a million records in each if memory allows, and
 1,000 plans. A line has up to 4,096 bytes, a condition 200 words, a body 50,000 lines, and a plan
-10,000 jobs and 50,000 areas.
+10,000 jobs and 50,000 areas as listed.
 
 A query is worked out before its first area is sent. Over a million records, that took 8 to 60
 seconds and up to 700 MB. So requests that read more than about 10,000 records run three at a time,

@@ -227,10 +227,10 @@ const night = "closure=240 setup=90 rate=2 reach=1000 gap=100"
 
 const two_jobs = """
   JOB 1 100-260 140 160 planned
-  AREA 100-150 11-1
-  AREA 220-260 3-4
+  AREA 100-150 11-1 crack
+  AREA 220-260 3-4 crack
   JOB 2 5000-5010 120 150 planned
-  AREA 5000-5010 all
+  AREA 5000-5010 all crack
   OK 1 2
   """
 
@@ -261,7 +261,7 @@ test "a plan survives a power failure, and repairs nothing by itself" {
 test "a plan takes only the surface that's in its window, meets its condition and needs its repair" {
   with_plan(() => {
     expect send("a", "PLAN w 0-165 12-6 crack,leak {night} not cracked")
-      == "JOB 1 150-165 15 98 planned\nAREA 150-165 12-1\nOK 2 1"
+      == "JOB 1 150-165 15 98 planned\nAREA 150-165 12-1 leak\nOK 2 1"
     expect send("a", "PLAN w all all leak {night} not wet").starts_with("ERR nothing ")
   })
 }
@@ -419,7 +419,8 @@ fn plan_for(defects: Str, condition: Str = "unrepaired") -> Text {
 
 test "a job doesn't close a leak that was reported after it was planned" {
   with_damage(["CRACK 100-200 1-2 {on("03-01")}"], () => {
-    listing = plan_for("crack,leak")
+    listing = "JOB 1 100-200 100 80 planned\nAREA 100-200 1-2 crack\nOK 1 1"
+    expect plan_for("crack,leak") == listing
     report(["LEAK 100-200 1-2 {on("04-01")}"])
     expect send("a", "JOBS 1") == listing
 
@@ -427,6 +428,66 @@ test "a job doesn't close a leak that was reported after it was planned" {
     expect send("a", "QUERY t all all wet") == "AREA 100-200 1-2\nOK 1 100"
     expect send("a", "QUERY t all all cracked") == "OK 0 0"
   })
+}
+
+fn crack_and_leak() -> List<Text> {
+  ["CRACK 100-300 1-3 {on("03-01")}", "LEAK 200-400 2-4 {on("03-01")}"]
+}
+
+test "each area is listed and repaired with its own defects" {
+  with_damage(crack_and_leak(), () => {
+    expect plan_for("crack,leak") == """
+      JOB 1 100-400 700 200 planned
+      AREA 100-200 1-3 crack
+      AREA 200-300 1-2 crack
+      AREA 200-300 2-3 crack,leak
+      AREA 200-300 3-4 leak
+      AREA 300-400 2-4 leak
+      OK 1 1
+      """
+    expect record("a", ["DONE 1 {on("05-01")}"]) == "OK 5"
+    expect send("a", "RECORDS t all") == """
+      CRACK 100-300 1-3 2026-03-01T00:00:00.000Z
+      LEAK 200-400 2-4 2026-03-01T00:00:00.000Z
+      REPAIR 100-200 1-3 2026-05-01T00:00:00.000Z crack
+      REPAIR 200-300 1-2 2026-05-01T00:00:00.000Z crack
+      REPAIR 200-300 2-3 2026-05-01T00:00:00.000Z crack,leak
+      REPAIR 200-300 3-4 2026-05-01T00:00:00.000Z leak
+      REPAIR 300-400 2-4 2026-05-01T00:00:00.000Z leak
+      OK 7
+      """
+    expect send("a", "QUERY t all all unrepaired") == "OK 0 0"
+  })
+}
+
+test "an area lists the plan's open defects, whichever the condition names" {
+  with_damage(crack_and_leak(), () => {
+    expect plan_for("crack,leak", "cracked") == """
+      JOB 1 100-300 400 140 planned
+      AREA 100-200 1-3 crack
+      AREA 200-300 1-2 crack
+      AREA 200-300 2-3 crack,leak
+      OK 1 1
+      """
+    expect plan_for("leak") == "JOB 1 200-400 400 140 planned\nAREA 200-400 2-4 leak\nOK 2 1"
+  })
+}
+
+fn crack_then_leak() -> List<Text> {
+  ["CRACK 0-300 1-3 {on("03-01")}", "LEAK 300-600 1-3 {on("03-10")}"]
+}
+
+const crack_then_leak_jobs = """
+  JOB 1 0-450 900 240 planned
+  AREA 0-300 1-3 crack
+  AREA 300-450 1-3 leak
+  JOB 2 450-600 300 120 planned
+  AREA 450-600 1-3 leak
+  OK 1 2
+  """
+
+test "a change of defects doesn't move the end of a job" {
+  with_damage(crack_then_leak(), () => expect plan_for("crack,leak") == crack_then_leak_jobs)
 }
 
 // ## The whole server against a model
@@ -504,7 +565,8 @@ fn Model.plan(edit self, side: Side, area: Str, term: Term, repair: Repair, sett
     expect minutes <= 17 and end - start <= reach
     for i in 1..xs.size { expect xs[i] - xs[i - 1] <= gap }
 
-    areas = model.areas_in(lines).map(it => "AREA {it}\n").join("")
+    to_repair = needed.filter(place => start <= place.0 < end)
+    areas = model.job_areas(to_repair, repair, @entries[side]).map(it => "AREA {it}\n").join("")
     heading = "JOB {jobs.size + 1} {start}-{end} {places.size} {minutes} planned"
     jobs.push(ModelJob { listing: "{heading}\n{areas}" })
   }
@@ -526,7 +588,7 @@ fn Model.record(edit self, id: Int, number: Int, day: Day) {
     return
   }
 
-  ModelPlan { side, repair, jobs } = copy @plans[id]
+  ModelPlan { side, jobs, .. } = copy @plans[id]
   job = jobs[number - 1]
   if job.is_done {
     expect reply.starts_with("ERR done ")
@@ -535,7 +597,7 @@ fn Model.record(edit self, id: Int, number: Int, day: Day) {
 
   areas = model.areas_in(job.listing)
   expect reply == "OK {areas.size}"
-  @entries[side].append(areas.map(area => Entry { kind: repair, area, day }))
+  @entries[side].append(areas.map(area => model.repair_of(area, day)))
   listing = job.listing.replace("planned", "done {model.time_on(day)}")
   @plans[id].jobs[number - 1] = ModelJob { listing, is_done: true }
 }

@@ -37,7 +37,7 @@ fn pair_in(word: Str) -> (Int, Int) {
 }
 
 pub fn places_in(area: Str) -> List<Place> {
-  [span, arc] = area.words().list() else panic("{area} isn't an area")
+  [span, arc, ..] = area.words().list() else panic("{area} isn't an area")
   (start, end) = pair_in(span)
   (from, to) = if arc == "all" { (1, 1) } else { pair_in(arc) }
   var places = List<Place>(), hour = from
@@ -48,7 +48,7 @@ pub fn places_in(area: Str) -> List<Place> {
   }
 }
 
-// Returns the areas that a reply lists.
+// Returns the areas that a reply lists. A job's end with their defects.
 pub fn areas_in(reply: Str) -> List<Text> {
   reply.lines().filter_map(line => line.strip_prefix("AREA ").map(area => "{area}"))
 }
@@ -88,4 +88,48 @@ pub fn holds(term: Term, entries: [Entry], place: Place) -> Bool {
 
 pub fn matching(term: Term, entries: [Entry], area: Str) -> List<Place> {
   places_in(area).filter(place => holds(term, entries, place)).sorted()
+}
+
+// ## Jobs
+
+// Returns those of a plan's defects that are open in a place, as they're written in a reply.
+fn open_defects(repair: Kind, entries: [Entry], place: Place) -> Text {
+  var names = List<Text>()
+  if repair.ends.contains("crack") and holds(:cracked, entries, place) { names.push("crack") }
+  if repair.ends.contains("leak") and holds(:wet, entries, place) { names.push("leak") }
+  names.join(",")
+}
+
+// Returns the areas of a job that has these places, in order and with their defects.
+pub fn job_areas(places: [Place], repair: Kind, entries: [Entry]) -> List<Text> {
+  hours = [12, 1, 2, 3, 4, 5, 6, 7, 8, 9, 10, 11]
+  rings = List.filled_by(6, x => hours.map(hour => {
+    if places.has((x, hour)) { open_defects(repair, entries, (x, hour)) } else { "" }
+  }))
+
+  var areas = List<Text>(), start = 0
+  for end in 1..=rings.size {
+    ring = rings[start]
+    if end < rings.size and rings[end] == ring { continue }
+
+    cuts = List.filled_by(12, i => i).filter(i => ring[i] != ring[(i + 11) % 12])
+    if cuts.is_empty() and ring[0] != "" { areas.push("{start}-{end} all {ring[0]}") }
+    for at, cut in cuts {
+      next = cuts[(at + 1) % cuts.size]
+      if ring[cut] != "" {
+        areas.push("{start}-{end} {hours[cut]}-{hours[next]} {ring[cut]}")
+      }
+    }
+
+    start = end
+  }
+
+  areas
+}
+
+// Returns the record that one of a job's areas becomes.
+pub fn repair_of(listed: Str, day: Day) -> Entry {
+  (area, defects) = listed.cut_last(' ')
+  kind = Kind.all.first_where(it => defects == it.ends) else panic("{listed} has no defects")
+  Entry { kind, area, day }
 }

@@ -2,8 +2,8 @@
 import ./bands { covers, has_a_place }
 import ./conditions { Condition }
 import ./names { Name }
+import ./needs { Target, is_needed, lists }
 import ./planning { Closure, Job, jobs_cover, never_overlap }
-import ./query
 import ./records { Defect, Record, Remedy }
 import ./rejection { Rejection }
 import ./schedules { is_schedule }
@@ -17,16 +17,25 @@ pub type PlanId = distinct Int  // These count from 1, and are never used again.
 
 pub data Plan { tunnel: Name, remedy: Remedy, closure: Closure }
 
-// `done` is when the work was done, once that has been recorded.
-pub data PlannedJob { job: Job, done: Moment? = none }
+// What a plan found in one job's stretch of tunnel, when it was made.
+pub data Findings { targets: List<Target> }
+
+pub data PlannedJob {
+  job: Job,
+  done: Moment? = none,        // When the work was done, once that has been recorded.
+  findings: Findings? = none,  // This is none only for a job that an earlier version saved.
+}
 
 // Each job has its own time. If jobs from several nights shared the last one, that would hide the
 // damage that was observed in between.
 pub data Completion { job: Int, time: Moment }
 
 // A plan that's ready to be saved. Only this module can make one.
-pub type Draft { pub readonly plan: Plan, pub readonly jobs: List<Job> }
-  claim never_overlap(@jobs) and every job in @jobs { job.fits(@plan.closure) }
+pub type Draft { pub readonly plan: Plan, pub readonly jobs: List<PlannedJob> }
+  claim never_overlap(@jobs.map(it => it.job))
+  claim every planned in @jobs {
+    planned.job.fits(@plan.closure) and planned.done is none and planned.findings is not none
+  }
 
 pub fn Plan.draft(self, all: [Record], window: Area, condition: Condition) -> Draft {
   claim if @make_jobs(all, window, condition) returns jobs {
@@ -52,30 +61,49 @@ spec fn Plan.needs_work(
   window.has(x, sector) and condition.holds(all, x, sector) and has_defect
 }
 
-pub fn Plan.make_jobs(self, all: [Record], window: Area, condition: Condition) -> List<Job> {
+spec fn Plan.is_found(self, found: Findings, job: Job, all: [Record]) -> Bool {
+  every x: Distance, sector: Sector, remedy: Remedy {
+    lists(found.targets, remedy, x, sector)
+        == (covers(job.bands, x, sector) and is_needed(remedy, @remedy, all, x, sector))
+      and found.targets.count(target => target.area.has(x, sector)) <= 1
+  }
+}
+
+pub fn Plan.make_jobs(self, all: [Record], window: Area, condition: Condition) -> List<PlannedJob> {
   // Crews are sent to all of the matching surface that needs this remedy, and to nothing else.
   claim if succeeds {
     every x: Distance, sector: Sector {
-      jobs_cover(result, x, sector) == @needs_work(all, window, condition, x, sector)
+      jobs_cover(result.map(it => it.job), x, sector)
+        == @needs_work(all, window, condition, x, sector)
+    }
+  }
+
+  // A job lists each of its places once, with just those of the plan's defects that are open there.
+  claim if succeeds {
+    every planned in result {
+      planned.done is none
+        and planned.findings is some(found)
+        and @is_found(found, planned.job, all)
     }
   }
 
   // Each job fits this plan's own closure, and is listed with no more minutes than that has.
   claim if succeeds {
-    every job in result {
-      job.fits(@closure) and job.minutes(@closure) <= @closure.minutes
+    every planned in result {
+      planned.job.fits(@closure) and planned.job.minutes(@closure) <= @closure.minutes
     }
   }
 
   // No place is in two jobs, or in one twice.
-  claim if succeeds { never_overlap(result) }
+  claim if succeeds { never_overlap(result.map(it => it.job)) }
 
   // A client is told that nothing needs repair exactly when that's so.
   claim (fails Rejection { reason: :nothing, .. })
     == every x: Distance, sector: Sector { not @needs_work(all, window, condition, x, sector) }
 
   // No schedule has fewer nights, and the only other reason to refuse is one of the two limits.
-  spec needed = query.find(all, window, :both(condition, needs(@remedy)))
+  spec surveyed = needs.find(all, window.arc, condition, @remedy)
+  spec needed = surveyed.bands_in(window.span)
   claim every nights: [Span] {
     if is_schedule(nights, needed, @closure) {
       if succeeds {
@@ -84,44 +112,67 @@ pub fn Plan.make_jobs(self, all: [Record], window: Area, condition: Condition) -
         needed.is_empty()
           or nights.size > 10_000
           or (planning.plan(needed, @closure, 10_000) returns jobs
-            and jobs.sum(job => job.areas().size) > 50_000)
+            and jobs.sum(job => surveyed.count_targets(job.span())) > 50_000)
       }
     }
   }
 
-  work = query.find(all, window, :both(condition, needs(@remedy)))
+  found = needs.find(all, window.arc, condition, @remedy)
+  work = found.bands_in(window.span)
   if work.is_empty() {
     fail Rejection(:nothing, "no matching surface needs that repair")
   }
 
   proof has_a_place(work[0])
   jobs = planning.plan(work, @closure, max_jobs) catch _ { fail too_large() }
-  if jobs.sum(job => job.areas().size) > max_areas { fail too_large() }
-  jobs
-}
-
-fn needs(remedy: Remedy) -> Condition {
-  match remedy {
-    :crack => :open(:crack)
-    :leak => :open(:leak)
-    :both => :either(:open(:crack), :open(:leak))
-  }
+  if jobs.sum(job => found.count_targets(job.span())) > max_areas { fail too_large() }
+  jobs.map(job => PlannedJob { job, findings: Findings { targets: found.targets_in(job.span()) } })
 }
 
 fn too_large() -> Rejection {
   Rejection(:full, "the limit is {max_jobs} jobs and {max_areas} areas, so plan a shorter span")
 }
 
-// Returns the records of a job that has been done.
-pub fn Plan.repairs_for(self, job: Job, time: Moment) -> List<Record> {
-  // They're for the plan's defects, at the time given, and on exactly the job's surface.
-  claim result.size == job.areas().size
-  claim every record in result { record.fact == :repair(@remedy) and record.time == time }
-  claim every x: Distance, sector: Sector {
-    (any record in result { record.area.has(x, sector) }) == covers(job.bands, x, sector)
+// ## Saved jobs
+
+// Whether a job lists a place, with exactly the defects of `remedy`.
+pub spec fn Plan.lists(
+  self,
+  planned: PlannedJob,
+  remedy: Remedy,
+  x: Distance,
+  sector: Sector,
+) -> Bool {
+  match planned.findings {
+    some(found) => lists(found.targets, remedy, x, sector)
+    none => remedy == @remedy and covers(planned.job.bands, x, sector)
+  }
+}
+
+// Returns the areas that a job is listed and recorded with.
+pub fn Plan.targets_of(self, planned: PlannedJob) -> List<Target> {
+  claim every x: Distance, sector: Sector, remedy: Remedy {
+    lists(result, remedy, x, sector) == @lists(planned, remedy, x, sector)
   }
 
-  job.areas().map(area => Record { fact: :repair(@remedy), area, time })
+  match planned.findings {
+    some(found) => found.targets
+    none => planned.job.areas().map(area => Target { area, remedy: @remedy })
+  }
+}
+
+// Returns the records of a job that has been done.
+pub fn Plan.repairs_for(self, planned: PlannedJob, time: Moment) -> List<Record> {
+  // There's one for each listed area, for that area's defects alone, and at the time given.
+  claim result.size == @targets_of(planned).size
+  claim every record in result { record.fact is :repair(_) and record.time == time }
+  claim every x: Distance, sector: Sector, remedy: Remedy {
+    (any record in result {
+      record.fact == :repair(remedy) and record.area.has(x, sector)
+    }) == @lists(planned, remedy, x, sector)
+  }
+
+  @targets_of(planned).map(it => Record { fact: :repair(it.remedy), area: it.area, time })
 }
 
 // ## What recording a job must never do
@@ -136,8 +187,8 @@ pub proof fn job_repairs_only_what_was_open(
   time: Moment,
 ) {
   claim if plan.make_jobs(all, window, condition) returns jobs {
-    every job in jobs, defect: Defect, x: Distance, sector: Sector {
-      if (any repair in plan.repairs_for(job, time) { repair.mends(defect, x, sector) }) {
+    every planned in jobs, defect: Defect, x: Distance, sector: Sector {
+      if (any repair in plan.repairs_for(planned, time) { repair.mends(defect, x, sector) }) {
         records.is_open(all, defect, x, sector)
       }
     }

@@ -3,11 +3,9 @@ part state_terms, proofs/state
 
 import server/saved_state
 import server/store
-import ./bands { covers }
 import ./names { Name }
-import ./planning { Job }
 import ./plans { Completion, Draft, Plan, PlanId, PlannedJob }
-import ./records { Record, overlapping }
+import ./records { Record, Remedy, overlapping }
 import ./rejection { Rejection }
 import ./surface { Distance, Length, Sector, Span }
 
@@ -65,8 +63,9 @@ pub State is saved_state.Stored {
     jobs_are_fixed = after.jobs.all_changes(
       before.jobs,
       (key, old_job, new_job) => match (old_job, new_job) {
-        (some(was), some(planned)) =>
-          planned.job == was.job and (was.done is none or planned.done == was.done)
+        (some(was), some(planned)) => planned.job == was.job
+          and planned.findings == was.findings
+          and (was.done is none or planned.done == was.done)
         (none, some(planned)) =>
           planned.done is none and after.plans.has(key.0) and not before.plans.has(key.0)
         (_, none) => not after.plans.has(key.0)
@@ -246,7 +245,7 @@ pub fn State.add_plan(edit self, draft: Draft) -> PlanId {
   claim fails == (old @plans.size() >= 1_000)
   claim if succeeds {
     @plans.row(result) == draft.plan
-      and every index, job in draft.jobs { @jobs.row((result, index + 1)) == PlannedJob { job } }
+      and every index, planned in draft.jobs { @jobs.row((result, index + 1)) == planned }
   }
 
   // It has no other jobs, and no other plan changes.
@@ -265,7 +264,7 @@ pub fn State.add_plan(edit self, draft: Draft) -> PlanId {
   @plans_made += 1
   id = PlanId(@plans_made)
   @plans.insert(id, draft.plan)
-  for index, job in draft.jobs { @jobs.insert((id, index + 1), PlannedJob { job }) }
+  for index, planned in draft.jobs { @jobs.insert((id, index + 1), planned) }
   id
 }
 
@@ -325,7 +324,7 @@ pub fn State.record_jobs(edit self, id: PlanId, completions: [Completion], now: 
     }
 
     @jobs.put((id, completion.job), PlannedJob { ..planned, done: completion.time })
-    repairs.append(plan.repairs_for(planned.job, completion.time))
+    repairs.append(plan.repairs_for(planned, completion.time))
   }
 
   @commit(plan.tunnel, repairs, now)

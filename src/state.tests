@@ -1,4 +1,5 @@
 import ./surface { Area }
+import ./planning
 
 fn crack(span: Span, time: Moment = Moment.epoch()) -> Record {
   Record { fact: :damage(:crack), area: Area { span, arc: surface.whole_ring }, time }
@@ -83,7 +84,15 @@ test "the store refuses to change a job's areas or its time, or to add or drop o
     _ = state.record_jobs(id, [Completion { job: 2, time: Moment.epoch() }], Moment.epoch())
   })
 
-  expect not is_allowed((state, _) => state.jobs.put((id, 2), PlannedJob { job: done.job }))
+  expect not is_allowed((state, _) => state.jobs.put((id, 2), PlannedJob {
+    ..planned,
+    job: done.job,
+  }))
+
+  expect not is_allowed((state, _) => {
+    state.jobs.put((id, 2), PlannedJob { ..planned, findings: each(none, done.findings) })
+  })
+
   expect not is_allowed((state, _) => {
     state.jobs.put((id, 1), PlannedJob { ..done, done: each<Moment?>(none, Moment.epoch() - 1s) })
   })

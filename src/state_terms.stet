@@ -83,6 +83,7 @@ spec fn marks_done(
       before.row((id, completion.job)) is some(was)
         and after.row((id, completion.job)) is some(planned)
         and identical(planned.job, was.job)
+        and identical(planned.findings, was.findings)
         and planned.done == completion.time
     })
     and every key: JobKey {
@@ -91,8 +92,8 @@ spec fn marks_done(
     }
 }
 
-// Whether records repair the plan's defects on exactly these jobs' surface, each at its job's time.
-// There's one for each area that was listed.
+// Whether records repair exactly what these jobs list, and where they list it, each at its job's
+// time. There's one for each area that was listed.
 spec fn are_repairs_of(
   repairs: [Record],
   plan: Plan,
@@ -100,20 +101,22 @@ spec fn are_repairs_of(
   id: PlanId,
   completions: [Completion],
 ) -> Bool {
-  repairs.size == completions.sum(completion => area_count(jobs, (id, completion.job)))
-    and (every repair in repairs { repair.fact == :repair(plan.remedy) })
-    and every x: Distance, sector: Sector, time: Moment {
-      (any repair in repairs { repair.time == time and repair.area.has(x, sector) })
+  repairs.size == completions.sum(completion => area_count(plan, jobs, (id, completion.job)))
+    and (every repair in repairs { repair.fact is :repair(_) })
+    and every x: Distance, sector: Sector, remedy: Remedy, time: Moment {
+      (any repair in repairs {
+        repair.fact == :repair(remedy) and repair.time == time and repair.area.has(x, sector)
+      })
         == any completion in completions {
           completion.time == time
             and jobs.row((id, completion.job)) is some(planned)
-            and covers(planned.job.bands, x, sector)
+            and plan.lists(planned, remedy, x, sector)
         }
     }
 }
 
-spec fn area_count(jobs: JobTable, key: JobKey) -> Int {
-  if jobs.row(key) is some(planned) { planned.job.areas().size } else { 0 }
+spec fn area_count(plan: Plan, jobs: JobTable, key: JobKey) -> Int {
+  if jobs.row(key) is some(planned) { plan.targets_of(planned).size } else { 0 }
 }
 
 // Whether every saved job fits its plan's closure, and has its repairs saved if it's done.
@@ -122,18 +125,18 @@ spec fn State.are_jobs_sound(self) -> Bool {
     if @jobs.row(key) is some(planned) {
       @plans.row(key.0) is some(plan)
         and planned.job.fits(plan.closure)
-        and if planned.done is some(time) { is_repaired(@records, plan, planned.job, time) }
+        and if planned.done is some(time) { is_repaired(@records, plan, planned, time) }
     }
   }
 }
 
-spec fn is_repaired(table: RecordTable, plan: Plan, job: Job, time: Moment) -> Bool {
-  every x: Distance, sector: Sector {
-    if covers(job.bands, x, sector) {
+spec fn is_repaired(table: RecordTable, plan: Plan, planned: PlannedJob, time: Moment) -> Bool {
+  every x: Distance, sector: Sector, remedy: Remedy {
+    if plan.lists(planned, remedy, x, sector) {
       any key: RecordKey {
         key.0 == plan.tunnel
           and table.row(key) is some(record)
-          and record.fact == :repair(plan.remedy)
+          and record.fact == :repair(remedy)
           and record.time == time
           and record.area.has(x, sector)
       }

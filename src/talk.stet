@@ -175,7 +175,7 @@ fn list_areas(edit connection: Connection, search: Search) {
 fn add_plan(edit connection: Connection, search: Search, plan: Plan) {
   draft = examine(search, (records, window) => plan.draft(records, window, search.condition))
   id = database.change(rules.no_caller(), (state, _) => state.add_plan(draft.value))
-  list_jobs(edit connection, id, plan, draft.jobs.map(job => PlannedJob { job }))
+  list_jobs(edit connection, id, plan, draft.jobs)
 }
 
 fn list_plans(edit connection: Connection) {
@@ -195,7 +195,9 @@ fn list_jobs(edit connection: Connection, id: PlanId, plan: Plan, jobs: [Planned
     status: Text = if planned.done is some(when) { "done {time.format(when)}" } else { "planned" }
     minutes = job.minutes(plan.closure)
     reply.add(edit connection, "JOB {index + 1} {job.span()} {job.surface()} {minutes} {status}")
-    for area in job.areas() { reply.add(edit connection, "AREA {area}") }
+    for target in plan.targets_of(planned) {
+      reply.add(edit connection, "AREA {target.area} {target.remedy.word}")
+    }
   }
 
   reply.finish(edit connection, "OK {id} {jobs.size}")
