@@ -490,6 +490,34 @@ test "a change of defects doesn't move the end of a job" {
   with_damage(crack_then_leak(), () => expect plan_for("crack,leak") == crack_then_leak_jobs)
 }
 
+// The server wrote these files before areas had defects. They hold `crack_and_leak` in tunnel t,
+// and a plan for both.
+const old_files: [(Str, [u8])] = embed "../test/old-data/"
+
+fn with_old_data(scenario: fn()) {
+  paths = old_files.map(file => "data/{file.0}")
+  files = List.filled_by(paths.size, i => (paths[i][..], old_files[i].1))
+  scenarios.run(main, settings: ["--listen", "127.0.0.1:8090"], files: files, scenario)
+}
+
+test "a plan from before areas had defects keeps its areas, and has its defects on each" {
+  with_old_data(() => {
+    expect send("a", "JOBS 1") == """
+      JOB 1 100-400 700 200 planned
+      AREA 100-200 1-3 crack,leak
+      AREA 200-300 1-4 crack,leak
+      AREA 300-400 2-4 crack,leak
+      OK 1 1
+      """
+    expect record("a", ["DONE 1 {on("05-01")}"]) == "OK 3"
+
+    power_loss()
+    start([])
+    expect send("b", "RECORDS t all").count(" 2026-05-01T00:00:00.000Z crack,leak\n") == 3
+    expect send("b", "QUERY t all all unrepaired") == "OK 0 0"
+  })
+}
+
 // ## The whole server against a model
 // The proofs end where requests are parsed and replies are written, and this covers the rest.
 

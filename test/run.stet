@@ -14,6 +14,7 @@ const body_lines = 50_000
 fn main() {
   port = settings.port("PORT") else panic("PORT isn't set")
   with_server(port, "present", () => report_as_it_happens(port))
+  with_server(port, "mixed", () => plan_most_areas_in_one_job(port))
   with_server(port, "largest", () => {
     var client = Client(port)
     plan_and_record_most_jobs(edit client)
@@ -104,6 +105,23 @@ fn plan_and_record_most_jobs(edit client: Client) {
   done = List.filled_by(10_000, i => "DONE {i + 1} {tuesday}")
   client.check("RECORD 1\n{done.join("\n")}\nEND", "OK 50000")
   client.check("QUERY w all all cracked", "OK 0 0")
+}
+
+// A leak along half of each crack's width doubles the areas that are listed, and adds no surface.
+fn plan_most_areas_in_one_job(port: net.Port) {
+  var client = Client(port)
+  client.check("TUNNEL w 100000000", "OK")
+  client.check(cracks(0, 25_001), "OK 25001")
+  client.check(cracks(0, 25_000).replace("CRACK", "LEAK").replace("11-1", "12-1"), "OK 25000")
+
+  rest = "all crack,leak closure=1000 setup=0 rate=999 reach=9999999 gap=100 unrepaired"
+  client.check(
+    "PLAN w all {rest}",
+    "ERR full the limit is 10000 jobs and 50000 areas, so plan a shorter span",
+  )
+  client.check("PLAN w 0-2500000 {rest}", "OK 1 1", listed: 50_001)
+  client.check("RECORD 1\nDONE 1 {tuesday}\nEND", "OK 50000")
+  client.check("QUERY w all all unrepaired", "OK 1 20", listed: 1)
 }
 
 fn fill_tunnel(edit client: Client) {

@@ -1,0 +1,2 @@
+
+3027615132 2470 7 2 2065
