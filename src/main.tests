@@ -490,6 +490,25 @@ test "a change of defects doesn't move the end of a job" {
   with_damage(crack_then_leak(), () => expect plan_for("crack,leak") == crack_then_leak_jobs)
 }
 
+test "a job that's dated no later than its damage is refused, and can still be recorded" {
+  with_damage(["CRACK 100-200 1-2 {on("03-01")}"], () => {
+    listing = "JOB 1 100-200 100 80 planned\nAREA 100-200 1-2 crack\nOK 1 1"
+    expect plan_for("crack") == listing
+    send_sigterm()
+    start([])
+
+    refusal = "ERR early job 1 is for damage observed as late as 2026-03-01T00:00:00.000Z"
+    expect record("a", ["DONE 1 2025-05-01T00:00:00Z"]) == refusal
+    expect record("a", ["DONE 1 {on("03-01")}"]) == refusal
+    expect send("a", "JOBS 1") == listing
+    expect send("a", "RECORDS t all").ends_with("\nOK 1")
+
+    expect record("a", ["DONE 1 2026-03-01T00:00:00.000001Z"]) == "OK 1"
+    expect send("a", "QUERY t all all cracked") == "OK 0 0"
+    expect record("a", ["DONE 1 2025-05-01T00:00:00Z"]).starts_with("ERR done ")
+  })
+}
+
 // The server wrote these files before areas had defects. They hold `crack_and_leak` in tunnel t,
 // and a plan for both.
 const old_files: [(Str, [u8])] = embed "../test/old-data/"
