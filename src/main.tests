@@ -556,9 +556,10 @@ type Step =
 
 type Steps = List<Step> where it.size <= 12
 
-// `listing` is a job's lines, as JOBS should give them.
+// `listing` is a job's lines, as JOBS should give them, and `seen` is what was on record at
+// planning.
 data ModelJob { listing: Text, is_done: Bool = false }
-data ModelPlan { side: Side, repair: Repair, jobs: List<ModelJob> }
+data ModelPlan { side: Side, repair: Repair, seen: List<Entry>, jobs: List<ModelJob> }
 
 type Model {
   entries: [List<Entry>; 2] = [[], []],
@@ -619,7 +620,7 @@ fn Model.plan(edit self, side: Side, area: Str, term: Term, repair: Repair, sett
   }
 
   @plans_made += 1
-  @plans[@plans_made] = ModelPlan { side, repair, jobs }
+  @plans[@plans_made] = ModelPlan { side, repair, seen: @entries[side], jobs }
   expect reply == @jobs_reply(@plans_made)
 }
 
@@ -635,16 +636,25 @@ fn Model.record(edit self, id: Int, number: Int, day: Day) {
     return
   }
 
-  ModelPlan { side, jobs, .. } = copy @plans[id]
+  ModelPlan { side, seen, jobs, .. } = copy @plans[id]
   job = jobs[number - 1]
   if job.is_done {
     expect reply.starts_with("ERR done ")
     return
   }
 
-  areas = model.areas_in(job.listing)
-  expect reply == "OK {areas.size}"
-  @entries[side].append(areas.map(area => model.repair_of(area, day)))
+  repairs = model.areas_in(job.listing).map(area => model.repair_of(area, day))
+  latest = model.damage_under(repairs, seen).map(it => it.day).max() else panic("a job has damage")
+  would_leave_damage = model.leaves_damage_open(repairs, seen)
+  expect would_leave_damage == (day <= latest)
+  if would_leave_damage {
+    expect reply
+      == "ERR early job {number} is for damage observed as late as {model.time_on(latest)}"
+    return
+  }
+
+  expect reply == "OK {repairs.size}"
+  @entries[side].append(repairs)
   listing = job.listing.replace("planned", "done {model.time_on(day)}")
   @plans[id].jobs[number - 1] = ModelJob { listing, is_done: true }
 }

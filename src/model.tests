@@ -4,7 +4,7 @@
 pub type Place = (Int, Int)  // a centimeter, and the hour at which its sector starts
 pub type Centimeter = Int where 0 <= it < 6
 pub type Hour = Int where 1 <= it <= 12
-pub type Day = Int where 1 <= it <= 3  // With so few, times often tie.
+pub type Day = Int where 1 <= it <= 4  // With so few, times often tie.
 
 // It includes both `a` and `b`, and is the whole ring if its hours are the same.
 pub data Patch { a: Centimeter, b: Centimeter, from: Hour, to: Hour }
@@ -132,4 +132,21 @@ pub fn repair_of(listed: Str, day: Day) -> Entry {
   (area, defects) = listed.cut_last(' ')
   kind = Kind.all.first_where(it => defects == it.ends) else panic("{listed} has no defects")
   Entry { kind, area, day }
+}
+
+// Returns the damage that's of a repair's defect, and shares a place with that repair.
+pub fn damage_under(repairs: [Entry], entries: [Entry]) -> List<Entry> {
+  entries.filter(entry => repairs.any(repair => {
+    entry.kind is :crack | :leak
+      and repair.kind.ends.contains(entry.kind.name)
+      and places_in(repair.area).any(place => places_in(entry.area).has(place))
+  }))
+}
+
+// Whether a defect would still be open somewhere that one of these repairs is for it.
+pub fn leaves_damage_open(repairs: [Entry], entries: [Entry]) -> Bool {
+  after = entries + repairs
+  repairs.any(repair => {
+    places_in(repair.area).any(place => open_defects(repair.kind, after, place) != "")
+  })
 }
