@@ -19,6 +19,8 @@ pub Cell is Equal
 
 pub fn Cell.was_observed(self, defect: Defect) -> Bool { @history(defect).observed is not none }
 
+pub fn Cell.last_observed(self, defect: Defect) -> Moment? { @history(defect).observed }
+
 pub fn Cell.was_repaired(self) -> Bool { @crack.repaired is not none or @leak.repaired is not none }
 
 pub fn Cell.is_open(self, defect: Defect) -> Bool {
@@ -43,6 +45,9 @@ pub spec fn Cell.sums_up(self, all: [Record], x: Distance, sector: Sector) -> Bo
     and (every defect: Defect {
       @was_observed(defect) == records.was_observed(all, defect, x, sector)
         and @is_open(defect) == records.is_open(all, defect, x, sector)
+        and if @last_observed(defect) is some(time) {
+          records.was_last_observed(all, defect, x, sector, time)
+        }
     })
     and every name: Name {
       @is_lined_with(name) == records.is_lined_with(all, name, x, sector)
@@ -120,7 +125,7 @@ fn join_histories(a: History, b: History) -> History {
   History { observed: latest(a.observed, b.observed), repaired: latest(a.repaired, b.repaired) }
 }
 
-fn latest(a: Moment?, b: Moment?) -> Moment? {
+pub fn latest(a: Moment?, b: Moment?) -> Moment? {
   first = a else return b
   second = b else return a
   max(first, second)

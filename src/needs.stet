@@ -1,4 +1,5 @@
-// Works out which of a plan's defects are open in each place that meets its condition.
+// Works out which of a plan's defects are open in each place that meets its condition, and when
+// they were last observed.
 import arrays
 import ./bands { Band, are_in_order, covers, with_sector }
 import ./cells { Cell }
@@ -17,10 +18,31 @@ pub spec fn lists(targets: [Target], remedy: Remedy, x: Distance, sector: Sector
 
 type Remedies = [Remedy?; sector_count]  // What each sector needs, if anything.
 
-pub type Needs { remedies: Profile<Remedies> }
+// A job takes all of the work at each distance, so one time will do for the whole ring.
+pub type Needs { remedies: Profile<Remedies>, latest_damage: Profile<Moment?> }
+
+data Need { remedy: Remedy, latest_damage: Moment? }
 
 pub spec fn Needs.at(self, x: Distance, sector: Sector) -> Remedy? {
   if value_at(@remedies.steps, x) is some(ring) { ring[sector] } else { none }
+}
+
+// Whether a record is of a defect that needs repair in a place.
+pub spec fn Needs.is_for(self, record: Record, x: Distance, sector: Sector) -> Bool {
+  @at(x, sector) is some(remedy) and record.calls_for(remedy, x, sector)
+}
+
+// Whether the time at each distance is that of the latest record that a repair there is for.
+pub spec fn Needs.has_times_of(self, all: [Record]) -> Bool {
+  every x: Distance {
+    value_at(@latest_damage.steps, x) is some(latest)
+      and (every record in all, sector: Sector {
+        if @is_for(record, x, sector) { latest is some(time) and record.time <= time }
+      })
+      and if latest is some(time) {
+        any record in all, sector: Sector { @is_for(record, x, sector) and record.time == time }
+      }
+  }
 }
 
 // ## Finding what's needed
@@ -46,30 +68,55 @@ pub fn find(all: [Record], arc: Arc, condition: Condition, asked: Remedy) -> Nee
         and is_needed(remedy, asked, all, x, sector))
   }
 
-  var remedies = profile.constant<Remedies>([none; sector_count])
+  claim result.has_times_of(all)
+
+  var needs = Needs {
+    remedies: profile.constant<Remedies>([none; sector_count]),
+    latest_damage: profile.constant<Moment?>(none),
+  }
+
   for next in 0..sector_count {
+    invariant needs.has_times_of(all)
     invariant every x: Distance, sector: Sector, remedy: Remedy {
-      value_at(remedies.steps, x) is some(ring)
-        and (ring[sector] == remedy)
-          == (sector < next
-            and arc.has(sector)
-            and condition.holds(all, x, sector)
-            and is_needed(remedy, asked, all, x, sector))
+      (needs.at(x, sector) == remedy)
+        == (sector < next
+          and arc.has(sector)
+          and condition.holds(all, x, sector)
+          and is_needed(remedy, asked, all, x, sector))
     }
 
     if not arc.has(next) { continue }
     found = profile.map(cells.survey(all, next), cell => need_in(cell, condition, asked))
-    remedies = profile.overlay(remedies, found, (ring, need) => with_sector(ring, next, need))
+    needs = needs.with_needs(next, found)
   }
 
-  Needs { remedies }
+  needs
 }
 
-fn need_in(cell: Cell, condition: Condition, asked: Remedy) -> Remedy? {
+fn need_in(cell: Cell, condition: Condition, asked: Remedy) -> Need? {
   has_crack = asked.mends(:crack) and cell.is_open(:crack)
   has_leak = asked.mends(:leak) and cell.is_open(:leak)
   if not ((has_crack or has_leak) and condition.matches(cell)) { return none }
-  if not has_leak { :crack } else if not has_crack { :leak } else { :both }
+
+  (crack, leak) = (cell.last_observed(:crack), cell.last_observed(:leak))
+  if not has_leak { return Need { remedy: :crack, latest_damage: crack } }
+  if not has_crack { return Need { remedy: :leak, latest_damage: leak } }
+  Need { remedy: :both, latest_damage: cells.latest(crack, leak) }
+}
+
+fn Needs.with_needs(self, sector: Sector, found: Profile<Need?>) -> Needs {
+  Needs {
+    remedies: profile.overlay(
+      @remedies,
+      found,
+      (ring, need) => with_sector(ring, sector, need?.remedy),
+    ),
+    latest_damage: profile.overlay(
+      @latest_damage,
+      found,
+      (time, need) => cells.latest(time, need?.latest_damage),
+    ),
+  }
 }
 
 // ## Reading it
@@ -105,6 +152,27 @@ pub fn Needs.count_targets(self, span: Span) -> Int {
   claim result == @targets_in(span).size
 
   profile.pieces_in(@remedies, span).sum(piece => targets_of(piece).size)
+}
+
+// Returns when the defects that need repair in a span were last observed, or none if there are
+// none.
+pub fn Needs.latest_damage_in(self, span: Span) -> Moment? {
+  claim every all: [Record] {
+    if @has_times_of(all) {
+      (every record in all, x: Distance, sector: Sector {
+        if span.has(x) and @is_for(record, x, sector) {
+          result is some(time) and record.time <= time
+        }
+      })
+        and if result is some(time) {
+          any record in all, x: Distance, sector: Sector {
+            span.has(x) and @is_for(record, x, sector) and record.time == time
+          }
+        }
+    }
+  }
+
+  profile.pieces_in(@latest_damage, span).filter_map(piece => piece.value).max()
 }
 
 fn targets_of(piece: Piece<Remedies>) -> List<Target> {

@@ -35,3 +35,18 @@ test "a change of defects along the tunnel cuts every area there, and no band" {
 test "a defect that wasn't asked for is neither listed nor a reason to cut" {
   expect needs_of(["CRACK 0-9 1-3", "LEAK 4-20 2-4"], :crack).listed() == ["0-9 1-3 crack"]
 }
+
+test "the latest damage is of a defect that needs repair, where it needs it" {
+  all = [
+    "CRACK 0-9 1-2 2020-03-01T00:00:00Z",
+    "CRACK 5-9 1-2 2020-03-02T00:00:00Z",
+    "LEAK 0-9 1-2 2020-03-03T00:00:00Z",
+    "REPAIR 0-9 1-2 2020-03-04T00:00:00Z leak",
+    "CRACK 0-9 5-6 2020-03-05T00:00:00Z",  // This is outside the arc.
+  ].map(line => protocol.parse_record(line))
+  found = find(all, Arc.between(0, 3), conditions.parse(["unrepaired"]), :both)
+
+  expect found.latest_damage_in(Span { start: 0, end: 5 }) == all[0].time
+  expect found.latest_damage_in(Span { start: 0, end: 6 }) == all[1].time
+  expect found.latest_damage_in(Span { start: 9, end: 99 }) is none
+}

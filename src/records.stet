@@ -54,12 +54,30 @@ pub spec fn Record.mends(self, defect: Defect, x: Distance, sector: Sector) -> B
   @fact is :repair(remedy) and remedy.mends(defect) and @area.has(x, sector)
 }
 
+// Whether this is damage in a place, of a kind that a remedy is for.
+pub spec fn Record.calls_for(self, remedy: Remedy, x: Distance, sector: Sector) -> Bool {
+  @fact is :damage(defect) and remedy.mends(defect) and @area.has(x, sector)
+}
+
 pub spec fn Record.lines(self, x: Distance, sector: Sector) -> Bool {
   @fact is :lining(_) and @area.has(x, sector)
 }
 
 pub spec fn was_observed(records: [Record], defect: Defect, x: Distance, sector: Sector) -> Bool {
   any record in records { record.shows(defect, x, sector) }
+}
+
+pub spec fn was_last_observed(
+  records: [Record],
+  defect: Defect,
+  x: Distance,
+  sector: Sector,
+  time: Moment,
+) -> Bool {
+  (any record in records { record.shows(defect, x, sector) and record.time == time })
+    and every record in records {
+      if record.shows(defect, x, sector) { record.time <= time }
+    }
 }
 
 pub spec fn was_repaired(records: [Record], x: Distance, sector: Sector) -> Bool {

@@ -9,6 +9,7 @@ pub type Reason =
   | exists   // A tunnel already has that name.
   | nothing  // A plan would have no jobs.
   | done     // A job has been recorded already.
+  | early    // A job's time isn't later than all of the damage that it was planned for.
   | full     // It would go over a quota.
   | busy     // Too many other large requests are running.
 
