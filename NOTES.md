@@ -14,8 +14,6 @@
 - **Who may connect, and can a mistaken record be withdrawn?** The spec has neither sign-in nor
   withdrawal, so the server has neither. Any caller can record a repair, close another's plan, or
   fill a tunnel's million records, after which it takes no more damage or repairs.
-- **Should a job be refused if it's dated no later than the damage that it was planned for?** Here
-  it's marked as done for good, and the damage stays open. Refusing it would catch a mistyped year.
 - **Does a change of defects along the tunnel cut the other areas at that distance?** Here it cuts
   all of the job's areas there, all the way around the ring, as a change in the surface does.
 - **Does "streams" mean that the first areas have to come at once?** Here they come when the whole
@@ -34,6 +32,8 @@
 6. A job is done exactly when its repairs have been saved, in its plan's tunnel and with its own
    time. A saved job's areas and their defects never change, and nor does that time.
 7. Recording a job closes only the defects that it lists, and only where it lists them.
+8. Once a job is recorded, none of the damage that it was planned for is still open, unless its plan
+   was saved before areas had defects.
 
 ## Other rules
 - A time is kept to the microsecond, and is listed in UTC with at least three decimal places.
@@ -46,6 +46,7 @@
 - A plan is made from the records as they were when its turn began. What's committed while it's
   being worked out counts as committed after it.
 - A plan that was saved before areas had defects keeps its areas, and lists and repairs all of the
-  plan's defects on each.
+  plan's defects on each. Its jobs never get `ERR early`.
+- If several lines of a `RECORD` would get `missing`, `done` or `early`, the first of them decides.
 - A job is recorded whole. To record part of one, commit a `REPAIR` for that part.
 - A closure is rejected unless it has time to repair 1 cm of the whole ring.

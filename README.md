@@ -98,6 +98,11 @@ Each of a job's areas lists those of the plan's defects that were open on all of
 was made, so areas are also cut wherever those change. They're listed from the portal on, and then
 by their first hour, with 12 before 1. `RECORD` adds one `REPAIR` for each, for its defects alone.
 
+A job is planned for the damage that was then on record, of a defect that it lists, in a place where
+it lists it. If a `DONE` time isn't later than all of that damage, the whole `RECORD` gets
+`ERR early`, with the job's number and the time of its latest damage. Damage that was committed after
+the plan was made never causes that. A `REPAIR` in a `COMMIT` may have any past time.
+
 An error is `ERR reason detail`, and changes nothing unless its reason is `unsure`. That and `down`
 mean that the store failed, `long` is for a long line, and src/rejection.stet explains the rest. The
 server closes the connection after `unknown` or `long`, and after 30 idle minutes.

@@ -325,6 +325,7 @@ test "if one job is rejected, none is recorded" {
       ("DONE 3 {tuesday}", "ERR missing "),
       ("DONE 0 {tuesday}", "ERR missing "),
       ("DONE 1 {tuesday}", "ERR done "),
+      ("DONE 2 {monday}", "ERR early job 2 "),
       ("DONE 2 9999-01-01T00:00:00Z", "ERR future "),
       ("DONE 2", "ERR bad line 2: "),
     ] {
@@ -509,6 +510,61 @@ test "a job that's dated no later than its damage is refused, and can still be r
   })
 }
 
+test "one early job refuses the whole RECORD" {
+  with_damage(crack_then_leak(), () => {
+    expect plan_for("crack,leak") == crack_then_leak_jobs
+    expect record("a", ["DONE 2 {on("03-11")}", "DONE 1 {on("03-05")}"])
+      == "ERR early job 1 is for damage observed as late as 2026-03-10T00:00:00.000Z"
+    expect send("a", "JOBS 1") == crack_then_leak_jobs
+    expect record("a", ["DONE 2 {on("03-11")}", "DONE 1 {on("03-12")}"]) == "OK 3"
+  })
+}
+
+test "a job isn't early for another job's damage, or for a defect that it doesn't list" {
+  lines: List<Text> = [
+    "CRACK 100-200 1-2 {on("03-01")}",
+    "CRACK 1000-1100 1-2 {on("04-01")}",
+    "LEAK 100-200 1-2 {on("06-01")}",
+  ]
+  with_damage(lines, () => {
+    expect plan_for("crack") == """
+      JOB 1 100-200 100 80 planned
+      AREA 100-200 1-2 crack
+      JOB 2 1000-1100 100 80 planned
+      AREA 1000-1100 1-2 crack
+      OK 1 2
+      """
+    expect record("a", ["DONE 1 {on("03-15")}"]) == "OK 1"
+    expect record("a", ["DONE 2 {on("03-15")}"]).starts_with("ERR early job 2 ")
+  })
+}
+
+test "damage that's committed after the plan doesn't make a job early, and stays open" {
+  with_damage(["CRACK 100-200 1-2 {on("03-01")}"], () => {
+    expect plan_for("crack").ends_with("OK 1 1")
+    report(["CRACK 150-200 1-2 {on("06-01")}"])
+    expect record("a", ["DONE 1 {on("05-01")}"]) == "OK 1"
+    expect send("a", "QUERY t all all cracked") == "AREA 150-200 1-2\nOK 1 50"
+  })
+}
+
+test "when damage is committed as a plan is made, a job is held to it only if it lists it" {
+  with_damage(["CRACK 100-200 1-2 {on("03-01")}"], () => {
+    _ = simulate(
+      only: [],
+      () => tasks.all(
+        () => plan_for("crack,leak"),
+        () => report(["LEAK 100-200 1-2 {on("06-01")}"]),
+      ),
+    )
+
+    lists_leak = send("a", "JOBS 1").contains(" crack,leak\n")
+    reply = record("a", ["DONE 1 {on("05-01")}"])
+    expect if lists_leak { reply.starts_with("ERR early ") } else { reply == "OK 1" }
+    expect send("a", "QUERY t all all wet") == "AREA 100-200 1-2\nOK 1 100"
+  })
+}
+
 // The server wrote these files before areas had defects. They hold `crack_and_leak` in tunnel t,
 // and a plan for both.
 const old_files: [(Str, [u8])] = embed "../test/old-data/"
@@ -534,6 +590,13 @@ test "a plan from before areas had defects keeps its areas, and has its defects 
     start([])
     expect send("b", "RECORDS t all").count(" 2026-05-01T00:00:00.000Z crack,leak\n") == 3
     expect send("b", "QUERY t all all unrepaired") == "OK 0 0"
+  })
+}
+
+test "a job from before areas had defects is never early" {
+  with_old_data(() => {
+    expect record("a", ["DONE 1 2025-05-01T00:00:00Z"]) == "OK 3"
+    expect send("a", "QUERY t all all unrepaired").ends_with("OK 3 700")
   })
 }
 

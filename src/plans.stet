@@ -2,7 +2,7 @@
 import ./bands { covers, has_a_place }
 import ./conditions { Condition }
 import ./names { Name }
-import ./needs { Target, is_needed, lists }
+import ./needs { Needs, Target, is_needed, lists }
 import ./planning { Closure, Job, jobs_cover, never_overlap }
 import ./records { Defect, Record, Remedy }
 import ./rejection { Rejection }
@@ -18,7 +18,10 @@ pub type PlanId = distinct Int  // These count from 1, and are never used again.
 pub data Plan { tunnel: Name, remedy: Remedy, closure: Closure }
 
 // What a plan found in one job's stretch of tunnel, when it was made.
-pub data Findings { targets: List<Target> }
+pub data Findings {
+  targets: List<Target>,
+  latest_damage: Moment,  // When a target's defect was last observed on that target.
+}
 
 pub data PlannedJob {
   job: Job,
@@ -69,6 +72,20 @@ spec fn Plan.is_found(self, found: Findings, job: Job, all: [Record]) -> Bool {
   }
 }
 
+// Whether a record is damage of a defect that's listed, in a place where it's listed.
+spec fn Findings.are_for(self, record: Record) -> Bool {
+  any x: Distance, sector: Sector, remedy: Remedy {
+    lists(@targets, remedy, x, sector) and record.calls_for(remedy, x, sector)
+  }
+}
+
+spec fn Findings.has_time_of(self, all: [Record]) -> Bool {
+  (any record in all { @are_for(record) and record.time == @latest_damage })
+    and every record in all {
+      if @are_for(record) { record.time <= @latest_damage }
+    }
+}
+
 pub fn Plan.make_jobs(self, all: [Record], window: Area, condition: Condition) -> List<PlannedJob> {
   // Crews are sent to all of the matching surface that needs this remedy, and to nothing else.
   claim if succeeds {
@@ -79,11 +96,13 @@ pub fn Plan.make_jobs(self, all: [Record], window: Area, condition: Condition) -
   }
 
   // A job lists each of its places once, with just those of the plan's defects that are open there.
+  // It has the time of the latest damage that it's planned for.
   claim if succeeds {
     every planned in result {
       planned.done is none
         and planned.findings is some(found)
         and @is_found(found, planned.job, all)
+        and found.has_time_of(all)
     }
   }
 
@@ -126,7 +145,12 @@ pub fn Plan.make_jobs(self, all: [Record], window: Area, condition: Condition) -
   proof has_a_place(work[0])
   jobs = planning.plan(work, @closure, max_jobs) catch _ { fail too_large() }
   if jobs.sum(job => found.count_targets(job.span())) > max_areas { fail too_large() }
-  jobs.map(job => PlannedJob { job, findings: Findings { targets: found.targets_in(job.span()) } })
+  jobs.map(job => PlannedJob { job, findings: findings_in(found, job.span()) })
+}
+
+fn findings_in(found: Needs, span: Span) -> Findings {
+  latest_damage = found.latest_damage_in(span) else panic("a job has an open defect")
+  Findings { targets: found.targets_in(span), latest_damage }
 }
 
 fn too_large() -> Rejection {
@@ -147,6 +171,11 @@ pub spec fn Plan.lists(
     some(found) => lists(found.targets, remedy, x, sector)
     none => remedy == @remedy and covers(planned.job.bands, x, sector)
   }
+}
+
+// Whether a repair at this time would leave open some of the damage that the job was planned for.
+pub spec fn PlannedJob.is_early(self, time: Moment) -> Bool {
+  @findings is some(found) and time <= found.latest_damage
 }
 
 // Returns the areas that a job is listed and recorded with.
@@ -190,6 +219,25 @@ pub proof fn job_repairs_only_what_was_open(
     every planned in jobs, defect: Defect, x: Distance, sector: Sector {
       if (any repair in plan.repairs_for(planned, time) { repair.mends(defect, x, sector) }) {
         records.is_open(all, defect, x, sector)
+      }
+    }
+  }
+}
+
+// If a job's time isn't refused as early, none of the defects that it lists is left open.
+pub proof fn job_closes_what_it_lists(
+  plan: Plan,
+  all: [Record],
+  window: Area,
+  condition: Condition,
+  time: Moment,
+) {
+  claim if plan.make_jobs(all, window, condition) returns jobs {
+    every planned in jobs, remedy: Remedy, defect: Defect, x: Distance, sector: Sector {
+      if not planned.is_early(time)
+          and plan.lists(planned, remedy, x, sector)
+          and remedy.mends(defect) {
+        not records.is_open(all + plan.repairs_for(planned, time), defect, x, sector)
       }
     }
   }

@@ -1,6 +1,7 @@
 // The saved data, and the rules that every change to it has to follow.
 part state_terms, proofs/state
 
+import time
 import server/saved_state
 import server/store
 import ./names { Name }
@@ -297,7 +298,7 @@ pub fn State.record_jobs(edit self, id: PlanId, completions: [Completion], now: 
     }
   }
 
-  // It's refused only if a job isn't there to be done, or a commit of those repairs would be.
+  // It's refused only if a job can't be done at its time, or a commit of those repairs would be.
   claim if succeeds { are_waiting(old @jobs, id, completions) }
   claim if fails and @plans.row(id) is some(plan) and are_waiting(old @jobs, id, completions) {
     any repairs: [Record] {
@@ -321,6 +322,11 @@ pub fn State.record_jobs(edit self, id: PlanId, completions: [Completion], now: 
       else fail Rejection(:missing, "plan {id} has no job {completion.job}")
     if planned.done is not none {
       fail Rejection(:done, "job {completion.job} is already done")
+    }
+
+    if planned.findings is some(found) and completion.time <= found.latest_damage {
+      latest = time.format(found.latest_damage)
+      fail Rejection(:early, "job {completion.job} is for damage observed as late as {latest}")
     }
 
     @jobs.put((id, completion.job), PlannedJob { ..planned, done: completion.time })

@@ -33,7 +33,7 @@ const night = planning.Closure { minutes: 60, setup: 0, rate: 1, reach: 1, gap: 
 
 // Tunnel w has one crack, and plan 1 has two jobs for it, of which the first is done.
 fn state_with_plan() -> State {
-  record = crack(Span { start: 0, end: 2 })
+  record = crack(Span { start: 0, end: 2 }, Moment.epoch() - 1h)
   var state = state_with([record])
   plan = Plan { tunnel: "w", remedy: :crack, closure: night }
   id = state.add_plan(plan.draft([record], record.area, :open(:crack)))

@@ -64,10 +64,12 @@ spec fn State.keeps_other_plans(self, before: State, id: PlanId) -> Bool {
     }
 }
 
-// Whether each job is there, isn't done yet, and is named once.
+// Whether each job is there, isn't done yet, is dated after its damage, and is named once.
 spec fn are_waiting(jobs: JobTable, id: PlanId, completions: [Completion]) -> Bool {
   (every completion in completions {
-    jobs.row((id, completion.job)) is some(planned) and planned.done is none
+    jobs.row((id, completion.job)) is some(planned)
+      and planned.done is none
+      and not planned.is_early(completion.time)
   }) and every i in 0..completions.size, j in 0..i { completions[i].job != completions[j].job }
 }
 
@@ -119,13 +121,16 @@ spec fn area_count(plan: Plan, jobs: JobTable, key: JobKey) -> Int {
   if jobs.row(key) is some(planned) { plan.targets_of(planned).size } else { 0 }
 }
 
-// Whether every saved job fits its plan's closure, and has its repairs saved if it's done.
+// Whether every saved job fits its plan's closure, and if it's done, is dated after its damage and
+// has its repairs saved.
 spec fn State.are_jobs_sound(self) -> Bool {
   every key: JobKey {
     if @jobs.row(key) is some(planned) {
       @plans.row(key.0) is some(plan)
         and planned.job.fits(plan.closure)
-        and if planned.done is some(time) { is_repaired(@records, plan, planned, time) }
+        and if planned.done is some(time) {
+          not planned.is_early(time) and is_repaired(@records, plan, planned, time)
+        }
     }
   }
 }
