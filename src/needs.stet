@@ -139,18 +139,35 @@ pub fn Needs.targets_in(self, span: Span) -> List<Target> {
     lists(result, remedy, x, sector) == (span.has(x) and @at(x, sector) == remedy)
   }
 
+  claim result.size == @count_targets(span)
+
   // A crew is never given the same place twice.
   claim every x: Distance, sector: Sector {
     result.count(target => target.area.has(x, sector)) <= 1
   }
 
-  profile.pieces_in(@remedies, span).flat_map(piece => targets_of(piece))
+  pieces = profile.pieces_in(@remedies, span)
+  var targets = List<Target>()
+  for index, piece in pieces {
+    invariant targets.size == pieces[..index].sum(it => targets_of(it).size)
+    invariant every x: Distance, sector: Sector {
+      targets.count(target => target.area.has(x, sector))
+        <= pieces[..index].count(it => it.span.has(x))
+    }
+
+    invariant every x: Distance, sector: Sector, remedy: Remedy {
+      lists(targets, remedy, x, sector)
+        == ((any it in pieces[..index] { it.span.has(x) }) and @at(x, sector) == remedy)
+    }
+
+    targets.append(targets_of(piece))
+  }
+
+  targets
 }
 
 // A full tunnel can have millions of targets, and this doesn't hold them all at once.
 pub fn Needs.count_targets(self, span: Span) -> Int {
-  claim result == @targets_in(span).size
-
   profile.pieces_in(@remedies, span).sum(piece => targets_of(piece).size)
 }
 
@@ -172,7 +189,15 @@ pub fn Needs.latest_damage_in(self, span: Span) -> Moment? {
     }
   }
 
-  profile.pieces_in(@latest_damage, span).filter_map(piece => piece.value).max()
+  pieces = profile.pieces_in(@latest_damage, span)
+  prove every piece in pieces {
+    span.has(piece.span.start)
+      and value_at(@latest_damage.steps, piece.span.start) == some(piece.value)
+  } by {
+    prove piece.span.has(piece.span.start)
+  }
+
+  pieces.filter_map(piece => piece.value).max()
 }
 
 fn targets_of(piece: Piece<Remedies>) -> List<Target> {
@@ -184,10 +209,17 @@ fn targets_of(piece: Piece<Remedies>) -> List<Target> {
     result.count(target => target.area.has(x, sector)) <= if piece.span.has(x) { 1 } else { 0 }
   }
 
-  targets = Remedy.all.flat_map(remedy => {
-    arcs = bands.arcs_of(arrays.map(piece.value, need => need == remedy))
-    arcs.map(arc => Target { area: Area { span: piece.span, arc }, remedy })
-  })
-
+  targets = targets_for(piece, :crack) + targets_for(piece, :leak) + targets_for(piece, :both)
   targets.sorted_by(target => target.area.arc.first)
+}
+
+fn targets_for(piece: Piece<Remedies>, remedy: Remedy) -> List<Target> {
+  claim every target in result { target.remedy == remedy }
+  claim every x: Distance, sector: Sector {
+    result.count(target => target.area.has(x, sector))
+      == if piece.span.has(x) and piece.value[sector] == remedy { 1 } else { 0 }
+  }
+
+  arcs = bands.arcs_of(arrays.map(piece.value, need => need == remedy))
+  arcs.map(arc => Target { area: Area { span: piece.span, arc }, remedy })
 }

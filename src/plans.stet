@@ -121,34 +121,72 @@ pub fn Plan.make_jobs(self, all: [Record], window: Area, condition: Condition) -
     == every x: Distance, sector: Sector { not @needs_work(all, window, condition, x, sector) }
 
   // No schedule has fewer nights, and the only other reason to refuse is one of the two limits.
-  spec surveyed = needs.find(all, window.arc, condition, @remedy)
-  spec needed = surveyed.bands_in(window.span)
-  claim every nights: [Span] {
-    if is_schedule(nights, needed, @closure) {
-      if succeeds {
-        result.size <= nights.size
-      } else {
-        needed.is_empty()
-          or nights.size > 10_000
-          or (planning.plan(needed, @closure, 10_000) returns jobs
-            and jobs.sum(job => surveyed.count_targets(job.span())) > 50_000)
+  claim if needs.find(all, window.arc, condition, @remedy) returns surveyed {
+    spec needed = surveyed.bands_in(window.span)
+    every nights: [Span] {
+      if is_schedule(nights, needed, @closure) {
+        if succeeds {
+          result.size <= nights.size
+        } else {
+          needed.is_empty()
+            or nights.size > 10_000
+            or (planning.plan(needed, @closure, 10_000) returns jobs
+              and count_areas(jobs, surveyed) > 50_000)
+        }
       }
     }
   }
 
   found = needs.find(all, window.arc, condition, @remedy)
   work = found.bands_in(window.span)
+  prove every x: Distance, sector: Sector {
+    covers(work, x, sector) == @needs_work(all, window, condition, x, sector)
+  } by {
+    prove (found.at(x, sector) is not none)
+      == (found.at(x, sector) == Remedy.crack
+        or found.at(x, sector) == Remedy.leak
+        or found.at(x, sector) == Remedy.both)
+  }
+
   if work.is_empty() {
     fail Rejection(:nothing, "no matching surface needs that repair")
   }
 
   proof has_a_place(work[0])
   jobs = planning.plan(work, @closure, max_jobs) catch _ { fail too_large() }
-  if jobs.sum(job => found.count_targets(job.span())) > max_areas { fail too_large() }
-  jobs.map(job => PlannedJob { job, findings: findings_in(found, job.span()) })
+  if count_areas(jobs, found) > max_areas { fail too_large() }
+  prove every job in jobs, x: Distance {
+    if job.span().has(x) { window.span.has(x) }
+  } by {
+    has_a_place(job.bands[0])
+    has_a_place(job.bands[job.bands.size - 1])
+  }
+
+  prove every i in 0..jobs.size, x: Distance, sector: Sector {
+    covers(jobs[i].bands, x, sector) == (jobs[i].span().has(x) and found.at(x, sector) is not none)
+  } by {
+    planning.job_has_all_in_its_span(jobs, i)
+  }
+
+  planned = jobs.map(job => PlannedJob { job, findings: findings_in(found, job.span()) })
+  prove identical(planned.map(it => it.job), jobs)
+  planned
+}
+
+fn count_areas(jobs: [Job], found: Needs) -> Int {
+  jobs.sum(job => found.count_targets(job.span()))
 }
 
 fn findings_in(found: Needs, span: Span) -> Findings {
+  claim every x: Distance, sector: Sector, remedy: Remedy {
+    lists(result.targets, remedy, x, sector) == (span.has(x) and found.at(x, sector) == remedy)
+      and result.targets.count(target => target.area.has(x, sector)) <= 1
+  }
+
+  claim every all: [Record] {
+    if found.has_times_of(all) { result.has_time_of(all) }
+  }
+
   latest_damage = found.latest_damage_in(span) else panic("a job has an open defect")
   Findings { targets: found.targets_in(span), latest_damage }
 }
@@ -224,21 +262,49 @@ pub proof fn job_repairs_only_what_was_open(
   }
 }
 
-// If a job's time isn't refused as early, none of the defects that it lists is left open.
-pub proof fn job_closes_what_it_lists(
+// `all` is whatever is on record by the time that the job is recorded.
+pub proof fn job_closes_only_what_it_lists(
+  plan: Plan,
+  planned: PlannedJob,
+  all: [Record],
+  time: Moment,
+) {
+  claim every defect: Defect, x: Distance, sector: Sector {
+    if not plan.lists_defect(planned, defect, x, sector) {
+      records.is_open(all + plan.repairs_for(planned, time), defect, x, sector)
+        == records.is_open(all, defect, x, sector)
+    }
+  }
+}
+
+// Unless a job is early, a defect that it lists stays open only where it was reported again.
+// `later` is what was committed after the plan was made.
+pub proof fn job_closes_what_it_was_planned_for(
   plan: Plan,
   all: [Record],
   window: Area,
   condition: Condition,
+  later: [Record],
   time: Moment,
 ) {
   claim if plan.make_jobs(all, window, condition) returns jobs {
-    every planned in jobs, remedy: Remedy, defect: Defect, x: Distance, sector: Sector {
+    every planned in jobs, defect: Defect, x: Distance, sector: Sector {
       if not planned.is_early(time)
-          and plan.lists(planned, remedy, x, sector)
-          and remedy.mends(defect) {
-        not records.is_open(all + plan.repairs_for(planned, time), defect, x, sector)
+          and plan.lists_defect(planned, defect, x, sector)
+          and records.is_open(all + later + plan.repairs_for(planned, time), defect, x, sector) {
+        any record in later { record.shows(defect, x, sector) and record.time >= time }
       }
     }
   }
+}
+
+spec fn Plan.lists_defect(
+  self,
+  planned: PlannedJob,
+  defect: Defect,
+  x: Distance,
+  sector: Sector,
+) -> Bool {
+  @lists(planned, :both, x, sector)
+    or @lists(planned, if defect is :crack { :crack } else { :leak }, x, sector)
 }

@@ -36,5 +36,7 @@ pub proof fn surfaces_add_up(bands: [Band]) {
 
 // A band is never empty.
 pub proof fn has_a_place(band: Band) {
-  claim any sector: Sector { band.has(band.span.start, sector) }
+  claim any sector: Sector {
+    band.has(band.span.start, sector) and band.has(band.span.end - 1, sector)
+  }
 }

@@ -24,6 +24,14 @@ spec fn Rest.splits_only_large(self, work: [Band], closure: Closure) -> Bool {
   }
 }
 
+// No other job has any surface between a job's two ends.
+pub proof fn job_has_all_in_its_span(jobs: [Job], i: Int) {
+  require never_overlap(jobs), 0 <= i < jobs.size
+  claim every x: Distance, sector: Sector {
+    covers(jobs[i].bands, x, sector) == (jobs[i].span().has(x) and jobs_cover(jobs, x, sector))
+  }
+}
+
 // ## Counting places
 
 proof fn places_add_up(work: [Band], start: Int, middle: Int, end: Int) {
