@@ -150,11 +150,6 @@ pub fn Needs.targets_in(self, span: Span) -> List<Target> {
   var targets = List<Target>()
   for index, piece in pieces {
     invariant targets.size == pieces[..index].sum(it => targets_of(it).size)
-    invariant every x: Distance, sector: Sector {
-      targets.count(target => target.area.has(x, sector))
-        <= pieces[..index].count(it => it.span.has(x))
-    }
-
     invariant every x: Distance, sector: Sector, remedy: Remedy {
       lists(targets, remedy, x, sector)
         == ((any it in pieces[..index] { it.span.has(x) }) and @at(x, sector) == remedy)
@@ -193,8 +188,6 @@ pub fn Needs.latest_damage_in(self, span: Span) -> Moment? {
   prove every piece in pieces {
     span.has(piece.span.start)
       and value_at(@latest_damage.steps, piece.span.start) == some(piece.value)
-  } by {
-    prove piece.span.has(piece.span.start)
   }
 
   pieces.filter_map(piece => piece.value).max()

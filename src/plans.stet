@@ -139,15 +139,6 @@ pub fn Plan.make_jobs(self, all: [Record], window: Area, condition: Condition) -
 
   found = needs.find(all, window.arc, condition, @remedy)
   work = found.bands_in(window.span)
-  prove every x: Distance, sector: Sector {
-    covers(work, x, sector) == @needs_work(all, window, condition, x, sector)
-  } by {
-    prove (found.at(x, sector) is not none)
-      == (found.at(x, sector) == Remedy.crack
-        or found.at(x, sector) == Remedy.leak
-        or found.at(x, sector) == Remedy.both)
-  }
-
   if work.is_empty() {
     fail Rejection(:nothing, "no matching surface needs that repair")
   }

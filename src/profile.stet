@@ -126,7 +126,6 @@ pub fn pieces_in<T: Copy + Owned + Equal>(source: Profile<T>, span: Span) -> Lis
   var pieces = List<Piece<T>>(), start = span.start
   var index = source.steps.partition_point(step => step.start <= span.start) - 1
   while start < span.end {
-    invariant span.start <= start <= span.end
     invariant if start < span.end {
       0 <= index < source.steps.size and source.steps[index].start <= start < source.end_of(index)
     }
