@@ -334,6 +334,13 @@ pub fn State.record_jobs(edit self, id: PlanId, completions: [Completion], now: 
   }
 
   @commit(plan.tunnel, repairs, now)
+
+  // Without this, the proof that every job stays sound takes a long search.
+  prove every completion in completions {
+    @jobs.row((id, completion.job)) is some(planned)
+      and is_repaired(@records, plan, planned, completion.time)
+  }
+
   repairs.size
 }
 
