@@ -1,24 +1,8 @@
 # Notes
 
 ## Open questions about the spec
-- **Does a planning session record repairs that are done, or that are booked?** Here it records
-  repairs that are done, each with its own time. A plan is saved so that it's still there after the
-  night's work, and until then it closes no defect and reserves no surface.
-- **What does "unrepaired" mean where a repair has failed?** Here it means that a defect is open,
-  whether or not the place was ever repaired. "Wet" and "cracked" also describe the surface as it is
-  today.
-- **What if damage was observed at the very time of a repair?** Here it stays open, since a needless
-  visit does less harm than a missed defect.
-- **What fits a closure?** The spec has no measure of work. Here the planner gives a closure's
-  minutes, the time to set up, a rate of work and the length of tunnel that a crew can reach.
-- **Who may connect, and can a mistaken record be withdrawn?** The spec has neither sign-in nor
-  withdrawal, so the server has neither. Any caller can record a repair, close another's plan, or
-  fill a tunnel's million records, after which it takes no more damage or repairs.
 - **Does a change of defects along the tunnel cut the other areas at that distance?** Here it cuts
   all of the job's areas there, all the way around the ring, as a change in the surface does.
-- **Does "streams" mean that the first areas have to come at once?** Here they come when the whole
-  query has been worked out, which can take a minute in a full tunnel. Working a stretch at a time
-  would send them sooner and need less memory, but areas would have to be joined across stretches.
 
 ## Rules that must always hold
 1. A query gives me exactly the surface that meets my condition: nothing missing, nothing extra and
@@ -36,6 +20,7 @@
    was saved before areas had defects.
 
 ## Other rules
+- A plan closes no defect and reserves no surface until its jobs are recorded.
 - A time is kept to the microsecond, and is listed in UTC with at least three decimal places.
 - A time in a leap second is rejected.
 - The same record may be committed twice. It's then listed twice, and counts twice toward the quota.

@@ -117,7 +117,7 @@ seconds and up to 700 MB. So requests that read more than about 10,000 records r
 and two from one address. One gets `ERR busy` if it has waited 30 seconds, and is cut off if its
 turn lasts 10 minutes. It's worked out to the end even if its client has left.
 
-All of the data is kept in memory, and the largest plans take over 1 MB each. If memory runs short,
+All of the data is kept in memory, and the largest plans take about 2.5 MB each. If memory runs short,
 a write gets `ERR down`, and a large query's connection is reset.
 
 ## What's proved, and what isn't
@@ -139,6 +139,8 @@ a write gets `ERR down`, and a large query's connection is reset.
 
 **Plans**
 - A plan's jobs cover exactly the matching surface that needs its repair, and don't overlap.
+- A new job lists each of its places once, with just those of the plan's defects that are open
+  there. It keeps the time of the latest damage that it's planned for.
 - Every saved job is within its own plan's time, reach and gap. Its surface is the number of places
   that it covers, and its minutes are the fewest in which to set up and repair them.
 - No plan could have fewer jobs, if each takes all of the work in one stretch of tunnel, and a
@@ -150,18 +152,21 @@ a write gets `ERR down`, and a large query's connection is reset.
 
 **Recording**
 - A `RECORD` marks just the jobs that it names as done, each with its own time. The records that it
-  adds are repairs in the plan's tunnel, for the plan's defects, on exactly those jobs' surface and
-  at those times.
-- It's refused if a job is missing, done already or named twice, and otherwise only if a commit of
-  those repairs would be.
-- Every job that's done has its repairs saved.
+  adds are repairs in the plan's tunnel at those times, on exactly the surface that those jobs list,
+  and for just the defects that they list there. They close nothing else.
+- It's refused if a job is missing, done already, named twice or dated no later than its latest
+  damage, and otherwise only if a commit of those repairs would be.
+- A new job's repairs close all of the damage that it was planned for. A defect that it lists stays
+  open only where it was reported again after the plan, with a time no earlier than the job's.
+- Every job that's done has its repairs saved, and is dated after its latest damage. A job that was
+  saved before areas had defects has no such time.
 
 **Every request,** including any that's added later, keeps these rules. They're also checked on each
 write, which isn't saved otherwise.
 - No tunnel or record is changed or removed, and no record is dated in the future.
 - A plan never changes, and its number is never used again.
-- A job is added and removed only with its plan. Its areas never change, and nor does its time once
-  it's done.
+- A job is added and removed only with its plan. Its areas, their defects and the time of its
+  latest damage never change, and nor does its own time once it's done.
 
 ### Where the proofs stop
 - They start from a parsed request, and end at the values that a reply is written from. The code in
@@ -173,7 +178,7 @@ write, which isn't saved otherwise.
   can't be saved, or gets `ERR busy`.
 - Three facts are proved of a new server and of every change, and aren't checked when it starts or
   writes: each record is filed where a fetch will find it, each job fits, and a done job has its
-  repairs. So they hold for data that only this server has written.
+  repairs and isn't early. So they hold for data that only this server has written.
 
 ### Only tested
 - That a `COMMIT`, a `PLAN` or a `RECORD` is saved whole or not at all, and is kept once it's
@@ -181,6 +186,9 @@ write, which isn't saved otherwise.
 - That a job is recorded only once, and that no query sees half a commit, when clients act at once.
 - That the present time isn't taken for the future. The proofs go by the time that the store gives.
 - That a reply doesn't wait for a request that was sent after it.
-- That a query's areas aren't cut where nothing changes.
+- That a query's or a job's areas aren't cut where nothing changes, and the order of a job's.
+- That the limit of 50,000 areas is held against the right total, and that a job that's refused for
+  its time gets `ERR early` with the right detail.
+- That a plan which was saved before areas had defects still opens.
 - That the quotas on lines and on a plan's size are enforced, and that slow clients don't hold up
   small requests.
