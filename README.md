@@ -120,6 +120,26 @@ turn lasts 10 minutes. It's worked out to the end even if its client has left.
 All of the data is kept in memory, and the largest plans take about 2.5 MB each. If memory runs short,
 a write gets `ERR down`, and a large query's connection is reset.
 
+## Backups
+Everything is in the `--data` folder. Stop the server with SIGTERM and wait for it to exit, since a
+copy that's made while it writes may not be whole. Then run this, start the server again, and move
+the archive to another machine.
+
+    (umask 077; tar -czf backup.tar.gz data)
+
+To restore it, stop the server and set the present folder aside. With `DATA_THERE=1`, the server
+refuses to start if it finds no data.
+
+    mv data data.old && tar -xzf backup.tar.gz
+    DATA_THERE=1 tmp/main --listen 127.0.0.1:7400 --data data
+
+That loses whatever was saved after the backup. The numbers of the lost plans will be used again, so
+withdraw those plans from the crews. Take a backup before an upgrade too: a version from before
+areas had defects won't start once this one has saved a plan.
+
+The server can't see these backups, so it still warns at startup that it knows of none.
+`BACKUP_SENT=none` turns that warning off.
+
 ## What's proved, and what isn't
 ### Proved
 **Records**
