@@ -100,8 +100,8 @@ by their first hour, with 12 before 1. `RECORD` adds one `REPAIR` for each, for 
 
 A job is planned for the damage that was then on record, of a defect that it lists, in a place where
 it lists it. If a `DONE` time isn't later than all of that damage, the whole `RECORD` gets
-`ERR early`, with the job's number and the time of its latest damage. Damage that was committed after
-the plan was made never causes that. A `REPAIR` in a `COMMIT` may have any past time.
+`ERR early`, with the job's number and the time of its latest damage. Damage that was committed
+after the plan was made never causes that. A `REPAIR` in a `COMMIT` may have any past time.
 
 An error is `ERR reason detail`, and changes nothing unless its reason is `unsure`. That and `down`
 mean that the store failed, `long` is for a long line, and src/rejection.stet explains the rest. The
@@ -117,8 +117,8 @@ seconds and up to 700 MB. So requests that read more than about 10,000 records r
 and two from one address. One gets `ERR busy` if it has waited 30 seconds, and is cut off if its
 turn lasts 10 minutes. It's worked out to the end even if its client has left.
 
-All of the data is kept in memory, and the largest plans take about 2.5 MB each. If memory runs short,
-a write gets `ERR down`, and a large query's connection is reset.
+All of the data is kept in memory, and the largest plans take about 2.5 MB each. If memory runs
+short, a write gets `ERR down`, and a large query's connection is reset.
 
 ## Backups
 Everything is in the `--data` folder. Stop the server with SIGTERM and wait for it to exit, since a
