@@ -1,7 +1,6 @@
 // Works out which of a plan's defects are open in each place that meets its condition, and when
 // they were last observed.
-import arrays
-import ./bands { Band, are_in_order, covers, with_sector }
+import ./bands { Band, Ring, are_in_order, covers, with_sector }
 import ./cells { Cell }
 import ./conditions { Condition }
 import ./profile { Piece, Profile, value_at }
@@ -129,7 +128,10 @@ pub fn Needs.bands_in(self, span: Span) -> List<Band> {
 
   claim are_in_order(result)
 
-  query.bands_in(profile.map(@remedies, ring => arrays.map(ring, need => need is not none)), span)
+  query.bands_in(
+    profile.map(@remedies, ring => sectors_where(ring, need => need is not none)),
+    span,
+  )
 }
 
 // Returns the same surface, cut wherever the defects change. It's listed from the portal on, and
@@ -213,6 +215,14 @@ fn targets_for(piece: Piece<Remedies>, remedy: Remedy) -> List<Target> {
       == if piece.span.has(x) and piece.value[sector] == remedy { 1 } else { 0 }
   }
 
-  arcs = bands.arcs_of(arrays.map(piece.value, need => need == remedy))
+  arcs = bands.arcs_of(sectors_where(piece.value, need => need == remedy))
   arcs.map(arc => Target { area: Area { span: piece.span, arc }, remedy })
+}
+
+fn sectors_where(remedies: Remedies, is_included: pure fn(Remedy?) -> Bool) -> Ring {
+  claim every sector: Sector { result[sector] == is_included(remedies[sector]) }
+
+  var ring = bands.empty_ring
+  for sector in 0..sector_count { ring[sector] = is_included(remedies[sector]) }
+  ring
 }
