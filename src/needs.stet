@@ -205,6 +205,14 @@ fn targets_of(piece: Piece<Remedies>) -> List<Target> {
   }
 
   targets = targets_for(piece, :crack) + targets_for(piece, :leak) + targets_for(piece, :both)
+
+  // Without this, the proof that none is left out takes a long search.
+  prove every x: Distance, sector: Sector, remedy: Remedy {
+    if piece.span.has(x) and piece.value[sector] == remedy { lists(targets, remedy, x, sector) }
+  } by {
+    cases remedy
+  }
+
   targets.sorted_by(target => target.area.arc.first)
 }
 
