@@ -1,8 +1,9 @@
 # Notes
 
 ## Open questions about the spec
-- **Does a change of defects along the tunnel cut the other areas at that distance?** Here it cuts
-  all of the job's areas there, all the way around the ring, as a change in the surface does.
+- **Which error wins if a `COMMIT` has both a bad `WITHDRAW` and a record that can't be saved?** Here
+  `missing`, `withdrawn` and `held` come before `full`, `outside` and `future`, whatever the order
+  of the lines, as a `RECORD`'s errors about its jobs do.
 
 ## Rules that must always hold
 1. A query gives me exactly the surface that meets my condition: nothing missing, nothing extra and
@@ -13,11 +14,16 @@
 4. Every job fits its closure, and a plan's jobs cover the surface to be repaired exactly once.
 5. What I commit together, or record together, is saved whole or not at all. Once I'm told that it's
    saved, it's never lost or changed.
-6. A job is done exactly when its repairs have been saved, in its plan's tunnel and with its own
-   time. A saved job's areas and their defects never change, and nor does that time.
+6. A saved job is done exactly when it has its own repairs, none of them withdrawn, in its plan's
+   tunnel and with its own time. Only `UNDO` takes away that time. A saved job's areas and their
+   defects never change.
 7. Recording a job closes only the defects that it lists, and only where it lists them.
 8. Once a job is recorded, none of the damage that it was planned for is still open, unless its plan
    was saved before areas had defects.
+9. Every query and every new plan finds exactly what it would if the withdrawn records had never
+   been committed.
+10. The history loses nothing. A record's number and contents never change, and nor does its
+    withdrawal.
 
 ## Other rules
 - A plan closes no defect and reserves no surface until its jobs are recorded.
@@ -28,10 +34,17 @@
 - A line that has no newline when the connection ends isn't run.
 - A request is cut off if it pauses for a minute, or takes more than 10 minutes to arrive.
 - A plan's jobs don't change when more records arrive, and two plans may cover the same surface.
-- A plan is made from the records as they were when its turn began. What's committed while it's
-  being worked out counts as committed after it.
+- A plan is made from the records as they were when its turn began. What's committed or withdrawn
+  while it's being worked out counts as after it, so even the reply to `PLAN` may list a stale job.
 - A plan that was saved before areas had defects keeps its areas, and lists and repairs all of the
   plan's defects on each. Its jobs never get `ERR early`.
-- If several lines of a `RECORD` would get `missing`, `done` or `early`, the first of them decides.
+- If several lines of a `COMMIT` or a `RECORD` would get `missing`, `withdrawn`, `held`, `planned`,
+  `done` or `early`, the first of them decides. A malformed line comes before any of those.
+- A repair that `UNDO` has withdrawn gets `ERR withdrawn`, and not `ERR held`.
+- If a repair is one job's own, and also identical to a repair of a job that was recorded before
+  `UNDO` existed, `ERR held` names the job whose own it is. That job can still be undone.
+- A withdrawn crack or leak makes a job stale even if it was committed after the plan, even if
+  another record shows the same damage, and even if the job was done at the time and is undone later.
+- `WITHDRAW` and `UNDO` lines count toward the limit on a body's lines.
 - A job is recorded whole. To record part of one, commit a `REPAIR` for that part.
 - A closure is rejected unless it has time to repair 1 cm of the whole ring.
