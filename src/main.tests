@@ -600,6 +600,37 @@ test "a job from before areas had defects is never early" {
   })
 }
 
+// ## History
+
+// Returns a day as it's listed.
+fn listed(day: Str) -> Text { "2026-{day}T00:00:00.000Z" }
+
+test "each tunnel's records are numbered from 1 as they're saved, with those that RECORD adds" {
+  with_damage(["CRACK 1000-1100 1-2 {on("03-01")}", "LEAK 0-5000 all {on("02-01")}"], () => {
+    expect send("a", "TUNNEL w 5") == "OK"
+    expect commit("a", ["LINING 0-5 all {monday} brick"]) == "OK 1"
+    expect plan_for("crack").ends_with("OK 1 1")
+    expect record("a", ["DONE 1 {on("04-01")}"]) == "OK 1"
+
+    expect send("a", "HISTORY t all") == """
+      ENTRY 1 CRACK 1000-1100 1-2 {listed("03-01")}
+      ENTRY 2 LEAK 0-5000 all {listed("02-01")}
+      ENTRY 3 REPAIR 1000-1100 1-2 {listed("04-01")} crack
+      OK 3
+      """
+    expect send("a", "HISTORY t 0-1000") == "ENTRY 2 LEAK 0-5000 all {listed("02-01")}\nOK 1"
+    expect send("a", "HISTORY w all") == "ENTRY 1 LINING 0-5 all {monday} brick\nOK 1"
+  })
+}
+
+test "a history that can't be listed is told why" {
+  with_tunnel(() => {
+    expect send("a", "HISTORY w") == "ERR bad usage: HISTORY tunnel span"
+    expect send("a", "HISTORY w 0-10001").starts_with("ERR outside ")
+    expect send("a", "HISTORY x all").starts_with("ERR missing ")
+  })
+}
+
 // ## The whole server against a model
 // The proofs end where requests are parsed and replies are written, and this covers the rest.
 
@@ -810,6 +841,7 @@ test "no reply waits for a later request, whether that needs the disk or a turn"
     ("RECORD 1\nDONE 1 {tuesday}\nEND", false),
     ("CLOSE 1", false),
     ("RECORDS w all", true),
+    ("HISTORY w all", true),
     ("QUERY w all all wet", true),
     ("PLAN w all all leak {night} wet", true),
   )

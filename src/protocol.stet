@@ -16,6 +16,7 @@ pub type Request =
   | list_tunnels
   | commit(tunnel: Name)
   | list_records(tunnel: Name, span: Span?)
+  | list_history(tunnel: Name, span: Span?)
   | query(Search)
   | plan(search: Search, remedy: Remedy, closure: Closure)
   | list_plans
@@ -29,6 +30,7 @@ table Command | has_body: Bool | usage: Str {
   tunnels     | false          | "TUNNELS"
   commit      | true           | "COMMIT tunnel"
   records     | false          | "RECORDS tunnel span"
+  history     | false          | "HISTORY tunnel span"
   query       | false          | "QUERY tunnel span arc condition"
   plan        | false          | "PLAN tunnel span arc defects closure=N setup=N rate=N reach=N gap=N condition"
   plans       | false          | "PLANS"
@@ -48,6 +50,7 @@ pub fn parse_request(line: [u8]) -> Request {
     (:tunnels, []) => :list_tunnels
     (:commit, [tunnel]) => :commit(parse_name(tunnel))
     (:records, [tunnel, span]) => :list_records(parse_name(tunnel), parse_span_or_all(span))
+    (:history, [tunnel, span]) => :list_history(parse_name(tunnel), parse_span_or_all(span))
     (:query, [tunnel, span, arc, _, ..]) => :query(parse_search(tunnel, span, arc, words[4..]))
     (:plan, [tunnel, span, arc, defects, _, _, _, _, _, _, ..]) => :plan(
       parse_search(tunnel, span, arc, words[10..]),

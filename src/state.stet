@@ -4,6 +4,7 @@ part state_terms, proofs/state
 import time
 import server/saved_state
 import server/store
+import ./history { Entry }
 import ./names { Name }
 import ./plans { Completion, Draft, Plan, PlanId, PlannedJob }
 import ./records { Record, Remedy, overlapping }
@@ -16,8 +17,9 @@ const max_open_plans = 1_000
 
 pub data Tunnel { length: Length }
 
-// A record's key is its tunnel, its scale, where it starts, and its number among the tunnel's
-// records. A record of scale n is at most 2^n cm long, so those that reach a span start near it.
+// A record's key is its tunnel, its scale, where it starts, and its position in the tunnel's
+// history, which is one less than its number. A record of scale n is at most 2^n cm long, so those
+// that reach a span start near it.
 type RecordKey = (Name, Int, Distance, Int)
 
 const max_scale = 27  // enough for surface.max_distance
@@ -160,6 +162,22 @@ pub fn State.records_in(self, tunnel: Name, span: Span) -> List<Record> {
     if is_history(history, @records, tunnel) { result == overlapping(history, span) }
   }
 
+  found = @find_records(tunnel, span)
+  prove every history: [Record] {
+    if is_history(history, @records, tunnel) { found.map(it => it.1) == overlapping(history, span) }
+  } by {
+    picked_in_order(found, history, span)
+  }
+
+  found.map(((_, record)) => record)
+}
+
+pub fn State.history_in(self, tunnel: Name, span: Span) -> List<Entry> {
+  @find_records(tunnel, span).map(((position, record)) => Entry { number: position + 1, record })
+}
+
+// Returns each record that overlaps a span with its position in the history, in that order.
+fn State.find_records(self, tunnel: Name, span: Span) -> List<(Int, Record)> {
   var found = List<(Int, Record)>()
   for scale in 0..max_scale + 1 {
     invariant every history: [Record] {
@@ -188,14 +206,8 @@ pub fn State.records_in(self, tunnel: Name, span: Span) -> List<Record> {
     }
   }
 
-  found.sort_by_int(((number, _)) => number)
-  prove every history: [Record] {
-    if is_history(history, @records, tunnel) { found.map(it => it.1) == overlapping(history, span) }
-  } by {
-    picked_in_order(found, history, span)
-  }
-
-  found.map(((_, record)) => record)
+  found.sort_by_int(((position, _)) => position)
+  found
 }
 
 // Returns how many records `records_in` would look at, without reading them.

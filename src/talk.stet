@@ -8,6 +8,7 @@ import time
 import server/listener { Connection }
 import server/rules
 import ./bands
+import ./history { Entry }
 import ./listing { Listing }
 import ./names { Name }
 import ./plans { Plan, PlanId, PlannedJob }
@@ -85,6 +86,8 @@ fn respond(edit connection: Connection, line: [u8]) {
     :commit(tunnel) => commit(edit connection, tunnel)
     :list_records(tunnel, span) =>
       take_turn(tunnel, span, () => list_records(edit connection, tunnel, span))
+    :list_history(tunnel, span) =>
+      take_turn(tunnel, span, () => list_history(edit connection, tunnel, span))
     :query(search) =>
       take_turn(search.tunnel, search.span, () => list_areas(edit connection, search))
     :plan(search, remedy, closure) => {
@@ -157,6 +160,13 @@ fn list_records(edit connection: Connection, tunnel: Name, asked: Span?) {
   var reply = Listing()
   for record in records.value { reply.add(edit connection, "{record}") }
   reply.finish(edit connection, "OK {records.size}")
+}
+
+fn list_history(edit connection: Connection, tunnel: Name, asked: Span?) {
+  entries = read_history(tunnel, database.state().span_in(tunnel, asked))
+  var reply = Listing()
+  for entry in entries.value { reply.add(edit connection, "{entry}") }
+  reply.finish(edit connection, "OK {entries.size}")
 }
 
 fn list_areas(edit connection: Connection, search: Search) {
@@ -247,5 +257,11 @@ fn examine<T: Copy + Owned>(
 fn read_records(tunnel: Name, span: Span) -> Frozen<List<Record>> {
   state = database.state()
   cores.compute(() => Frozen.of(state.records_in(tunnel, span)))
+    else fail listener.EndReason.aborted
+}
+
+fn read_history(tunnel: Name, span: Span) -> Frozen<List<Entry>> {
+  state = database.state()
+  cores.compute(() => Frozen.of(state.history_in(tunnel, span)))
     else fail listener.EndReason.aborted
 }
