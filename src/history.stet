@@ -1,8 +1,22 @@
-// A tunnel's history is every record that was ever saved in it, numbered from 1 in that order.
+// A tunnel's history is every record that was ever saved in it, numbered from 1 in that order. One
+// that's withdrawn stays there for the auditors, and counts for nothing else.
+import time
+import ./names { Name }
 import ./records { Record }
 
-pub data Entry { number: Int, record: Record }
+// A record that a client asks to withdraw.
+pub data Mistake { number: Int, reason: Name }
+
+// `time` is the server's.
+pub data Withdrawal { time: Moment, reason: Name }
+
+pub data Entry { number: Int, record: Record, withdrawal: Withdrawal? }
 
 pub Entry is Shown {
-  fn text(self) -> Text { "ENTRY {@number} {@record}" }
+  fn text(self) -> Text {
+    match @withdrawal {
+      none => "ENTRY {@number} {@record}"
+      some(it) => "ENTRY {@number} {@record} withdrawn {time.format(it.time)} {it.reason}"
+    }
+  }
 }

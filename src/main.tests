@@ -1,5 +1,6 @@
 // These tests run the real main on a simulated network, disk and clock.
 import tasks
+import time
 import server/scenarios {
   checkpoint, close, power_loss, send_sigterm, set_disk_fault, start, wait, write_bytes,
 }
@@ -407,9 +408,9 @@ fn with_damage(lines: [Text], scenario: fn()) {
   })
 }
 
-fn report(lines: [Text]) {
-  expect send("inspector", "COMMIT t\n{lines.join("\n")}\nEND") == "OK {lines.size}"
-}
+fn try_report(lines: [Text]) -> Text { send("inspector", "COMMIT t\n{lines.join("\n")}\nEND") }
+
+fn report(lines: [Text]) { expect try_report(lines) == "OK {lines.size}" }
 
 fn on(day: Str) -> Text { "2026-{day}T00:00:00Z" }
 
@@ -628,6 +629,145 @@ test "a history that can't be listed is told why" {
     expect send("a", "HISTORY w") == "ERR bad usage: HISTORY tunnel span"
     expect send("a", "HISTORY w 0-10001").starts_with("ERR outside ")
     expect send("a", "HISTORY x all").starts_with("ERR missing ")
+  })
+}
+
+// ## Withdrawing
+
+fn withdraw(numbers: [Int]) -> Text { try_report(numbers.map(it => "WITHDRAW {it} typo")) }
+
+// Returns a reply with NOW in place of each withdrawal's time.
+fn without_times(reply: Str) -> Text {
+  lines = reply.lines().map(line => match line.cut_text(" withdrawn ") {
+    (entry, some(rest)) => "{entry} withdrawn NOW {rest.cut(' ').1 else panic("no reason")}"
+    (_, none) => "{line}"
+  })
+
+  lines.join("\n")
+}
+
+fn history(span: Str = "all") -> Text { without_times(send("auditor", "HISTORY t {span}")) }
+
+fn one_crack() -> List<Text> { ["CRACK 100-200 1-2 {on("03-01")}"] }
+
+fn two_cracks() -> List<Text> { one_crack() + ["CRACK 1000-1100 1-2 {on("03-01")}"] }
+
+test "a mistaken repair is withdrawn along with its correction, and stays in the history" {
+  with_damage(two_cracks() + ["REPAIR 100-2000 1-2 {on("04-01")} crack"], () => {
+    expect send("a", "QUERY t all all cracked") == "OK 0 0"
+    report(["WITHDRAW 3 typo", "REPAIR 100-200 1-2 {on("04-01")} crack"])
+    send_sigterm()
+    start([])
+
+    expect send("b", "QUERY t all all cracked") == "AREA 1000-1100 1-2\nOK 1 100"
+    expect send("b", "QUERY t all all ever-repaired") == "AREA 100-200 1-2\nOK 1 100"
+    expect send("b", "RECORDS t all") == """
+      CRACK 100-200 1-2 {listed("03-01")}
+      CRACK 1000-1100 1-2 {listed("03-01")}
+      REPAIR 100-200 1-2 {listed("04-01")} crack
+      OK 3
+      """
+    expect history("1000-1100") == """
+      ENTRY 2 CRACK 1000-1100 1-2 {listed("03-01")}
+      ENTRY 3 REPAIR 100-2000 1-2 {listed("04-01")} crack withdrawn NOW typo
+      OK 2
+      """
+  })
+}
+
+test "a withdrawal is listed with the server's time, which is the same after a power failure" {
+  with_damage(one_crack(), () => {
+    wait(1m)
+    before = Clock.now().round_down(1ms)
+    expect withdraw([1]) == "OK 1"
+    after = Clock.now()
+    reply = send("a", "HISTORY t all")
+    when = time.parse(reply.words().list()[7]) else panic("the entry has no time")
+    expect before <= when <= after
+
+    power_loss()
+    start([])
+    expect send("b", "HISTORY t all") == reply
+  })
+}
+
+test "a withdrawn record counts for nothing, and one that's like it still counts" {
+  lines: List<Text> = [
+    "LINING 0-5000 all {on("01-01")} brick",
+    "LINING 0-500 all {on("01-01")} rock",
+    "LEAK 0-100 all {on("03-01")}",
+    "LEAK 0-100 all {on("03-01")}",
+  ]
+  with_damage(lines, () => {
+    expect withdraw([2, 3]) == "OK 2"
+    expect send("a", "QUERY t all all wet and lining=brick") == "AREA 0-100 all\nOK 1 1200"
+    expect withdraw([4]) == "OK 1"
+    expect send("a", "QUERY t all all ever-wet") == "OK 0 0"
+    expect plan_for("leak").starts_with("ERR nothing ")
+
+    expect withdraw([1]) == "OK 1"
+    expect send("a", "TUNNEL w 5000") == "OK"
+    expect commit("a", [lines[2]]) == "OK 1"
+    expect send("a", "HISTORY w all") == "ENTRY 1 LEAK 0-100 all {listed("03-01")}\nOK 1"
+  })
+}
+
+test "a COMMIT that's refused withdraws nothing, and uses up no number" {
+  with_damage(one_crack(), () => {
+    outside: Text = "CRACK 100-6000 1-2 {on("03-01")}"
+    another: Text = "CRACK 300-400 1-2 {on("03-01")}"
+    expect try_report(["WITHDRAW 1 typo", outside]).starts_with("ERR outside ")
+    expect withdraw([1, 1]).starts_with("ERR withdrawn ")
+    expect try_report([another, "WITHDRAW 2 typo"]) == "ERR missing there's no record 2"
+    expect withdraw([0]).starts_with("ERR missing ")
+    for line in ["WITHDRAW 1", "WITHDRAW 1 Typo", "WITHDRAW one typo", "WITHDRAW 1 a typo"] {
+      expect try_report([line]).starts_with("ERR bad line 1: ")
+    }
+
+    expect send("a", "COMMIT x\nWITHDRAW 1 typo\nEND") == "ERR missing there's no tunnel x"
+    expect history() == "ENTRY 1 CRACK 100-200 1-2 {listed("03-01")}\nOK 1"
+
+    expect withdraw([1]) == "OK 1"
+    expect withdraw([1]) == "ERR withdrawn record 1 is already withdrawn"
+    report([another])
+    expect history("300-400") == "ENTRY 2 CRACK 300-400 1-2 {listed("03-01")}\nOK 1"
+  })
+}
+
+test "the first WITHDRAW that's refused decides the error" {
+  with_damage(one_crack(), () => {
+    expect withdraw([1, 1, 2]).starts_with("ERR withdrawn ")
+    expect withdraw([1, 2, 1]).starts_with("ERR missing ")
+    expect try_report(["CRACK 0-6000 1-2 {monday}", "WITHDRAW 2 typo"]).starts_with("ERR missing ")
+  })
+}
+
+test "when clients correct the same record at once, only one correction is saved" {
+  with_tunnel(() => {
+    expect commit("a", ["CRACK 0-500 1-2 {monday}"]) == "OK 1"
+    correction: List<Text> = ["WITHDRAW 1 typo", "CRACK 0-5 1-2 {monday}"]
+    replies = simulate(only: [], () => tasks.map_index(3, i => {
+      if i < 2 { commit("writer-{i}", correction) } else { send("reader", "RECORDS w all") }
+    }))
+
+    expect replies[..2].sorted() == ["ERR withdrawn record 1 is already withdrawn", "OK 2"]
+    expect replies[2].ends_with("\nOK 1")
+    expect send("a", "RECORDS w all") == "{correction[1]}\nOK 1"
+  })
+}
+
+test "whatever fails, a withdrawal and its correction are saved together or not at all" {
+  with_tunnel(() => {
+    (wrong, right) = ("CRACK 0-500 1-2 {monday}", "CRACK 0-5 1-2 {monday}")
+    expect commit("setup", [wrong]) == "OK 1"
+    reply = simulate(() => commit("writer", ["WITHDRAW 1 typo", right]))
+
+    entries = without_times(send("reader", "HISTORY w all"))
+    expect if entries == "ENTRY 1 {wrong} withdrawn NOW typo\nENTRY 2 {right}\nOK 2" {
+      not reply.starts_with("ERR down")
+    } else {
+      entries == "ENTRY 1 {wrong}\nOK 1" and reply != "OK 2"
+    }
   })
 }
 

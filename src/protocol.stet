@@ -1,6 +1,7 @@
 // Parses the lines that a client sends. README.md lists the commands.
 import time
 import ./conditions { Condition }
+import ./history { Mistake }
 import ./names { Name }
 import ./planning { Closure }
 import ./plans { Completion, PlanId }
@@ -23,6 +24,8 @@ pub type Request =
   | list_jobs(PlanId)
   | record_jobs(PlanId)
   | close_plan(PlanId)
+
+pub type CommitLine = add(Record) | withdraw(Mistake)
 
 // A body is more lines, up to one that says END.
 table Command | has_body: Bool | usage: Str {
@@ -72,7 +75,15 @@ pub fn has_body(line: [u8]) -> Bool {
 
 pub fn is_end_of_body(line: [u8]) -> Bool { line.trim() == "END" }
 
-// Parses a line of a COMMIT's body.
+pub fn parse_commit_line(line: [u8]) -> CommitLine {
+  if not has_first_word(line, "WITHDRAW") { return :add(parse_record(line)) }
+
+  text = line.utf8_lossy()
+  [_, number, reason] =
+    text.words().list() else fail Rejection(:bad, "expected WITHDRAW number reason")
+  :withdraw(Mistake { number: parse_record_number(number), reason: parse_name(reason) })
+}
+
 pub fn parse_record(line: [u8]) -> Record {
   text = line.utf8_lossy()
   words = text.words().list()
@@ -129,6 +140,10 @@ fn parse_setting(settings: [Str], name: Str, low: Int, high: Int) -> Int {
 
 // ## Words
 
+fn has_first_word(line: [u8], word: Str) -> Bool {
+  line.words().first() is some(first) and first == word
+}
+
 fn parse_command(words: [Str]) -> Command? {
   first = try words.first()
   Command.all.first_where(command => command.name.upper_ascii() == first)
@@ -140,6 +155,10 @@ fn parse_name(word: Str) -> Name {
 
 fn parse_number(word: Str) -> Int {
   word.parse_digits(10) else fail Rejection(:bad, "a plan or a job is named by its number")
+}
+
+fn parse_record_number(word: Str) -> Int {
+  word.parse_digits(10) else fail Rejection(:bad, "a record is named by its number in HISTORY")
 }
 
 fn parse_length(word: Str) -> Length {

@@ -1,10 +1,10 @@
 // The saved data, and the rules that every change to it has to follow.
-part state_terms, proofs/state
+part withdrawing, state_terms, proofs/state
 
 import time
 import server/saved_state
 import server/store
-import ./history { Entry }
+import ./history { Entry, Mistake, Withdrawal }
 import ./names { Name }
 import ./plans { Completion, Draft, Plan, PlanId, PlannedJob }
 import ./records { Record, Remedy, overlapping }
@@ -27,6 +27,7 @@ const max_scale = 27  // enough for surface.max_distance
 pub type State {
   pub readonly tunnels: store.Table<Name, Tunnel> = store.Table(),
   records: store.Table<RecordKey, Record> = store.Table(),
+  withdrawals: store.Table<(Name, Int), Withdrawal> = store.Table(),  // by the record's number
   pub readonly plans: store.Table<PlanId, Plan> = store.Table(),
   jobs: store.Table<(PlanId, Int), PlannedJob> = store.Table(),  // A plan's jobs count from 1.
   plans_made: Int = 0,
@@ -52,6 +53,17 @@ pub State is saved_state.Stored {
     are_past = after.records.all_new_values(before.records, it => it.time, time => time <= tx.now)
     kept_past = tx.keeps_rule("no record is dated in the future", are_past)
     proved require kept_past
+
+    // If an unused number were withdrawn, the record that later took it would be lost.
+    withdrawals_are_fixed = after.withdrawals.all_changes(before.withdrawals, (key, was, _) => {
+      was is none and 1 <= key.1 <= before.records.count_under(key.0)
+    })
+
+    kept_withdrawals = tx.keeps_rule(
+      "a withdrawal is of a saved record, and is never changed or removed",
+      withdrawals_are_fixed,
+    )
+    proved require kept_withdrawals
 
     // If a number were used again, a crew could record its night's work against another plan.
     plans_are_fixed = before.plans_made <= after.plans_made
@@ -156,13 +168,14 @@ pub fn State.commit(edit self, tunnel: Name, records: [Record], now: Moment) {
   }
 }
 
-// Returns the records that overlap a span, in the order that they were committed.
+// Returns the records that overlap a span and aren't withdrawn, in the order of their commits.
 pub fn State.records_in(self, tunnel: Name, span: Span) -> List<Record> {
   claim every history: [Record] {
     if is_history(history, @records, tunnel) { result == overlapping(history, span) }
   }
 
-  found = @find_records(tunnel, span)
+  var found = @find_records(tunnel, span)
+  found.retain(((position, _)) => not @withdrawals.has((tunnel, position + 1)))
   prove every history: [Record] {
     if is_history(history, @records, tunnel) { found.map(it => it.1) == overlapping(history, span) }
   } by {
@@ -173,7 +186,10 @@ pub fn State.records_in(self, tunnel: Name, span: Span) -> List<Record> {
 }
 
 pub fn State.history_in(self, tunnel: Name, span: Span) -> List<Entry> {
-  @find_records(tunnel, span).map(((position, record)) => Entry { number: position + 1, record })
+  @find_records(tunnel, span).map(((position, record)) => {
+    number = position + 1
+    Entry { number, record, withdrawal: @withdrawals.get((tunnel, number)) }
+  })
 }
 
 // Returns each record that overlaps a span with its position in the history, in that order.

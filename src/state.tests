@@ -31,13 +31,15 @@ test "a record of any length is found from its first and last centimeters, and n
 
 const night = planning.Closure { minutes: 60, setup: 0, rate: 1, reach: 1, gap: 0 }
 
-// Tunnel w has one crack, and plan 1 has two jobs for it, of which the first is done.
+// Tunnel w has one crack, and plan 1 has two jobs for it, of which the first is done. Tunnel v's
+// crack is withdrawn.
 fn state_with_plan() -> State {
   record = crack(Span { start: 0, end: 2 }, Moment.epoch() - 1h)
   var state = state_with([record])
   plan = Plan { tunnel: "w", remedy: :crack, closure: night }
   id = state.add_plan(plan.draft([record], record.area, :open(:crack)))
   _ = state.record_jobs(id, [Completion { job: 1, time: Moment.epoch() }], Moment.epoch())
+  state.withdraw("v", [Mistake { number: 1, reason: "wrong-tunnel" }], Moment.epoch())
   state
 }
 
@@ -61,6 +63,14 @@ test "the store refuses to lose or change a record, or to save one from the futu
   expect not is_allowed((state, _) => {
     state.records.put(("w", 0, 0, 2), crack(span, Moment.epoch() + 1ms))
   })
+}
+
+test "the store refuses to lose or change a withdrawal, or to save one for no record" {
+  typo = Withdrawal { time: Moment.epoch(), reason: "typo" }
+  expect is_allowed((state, _) => state.withdrawals.put(("w", 1), typo))
+  expect not is_allowed((state, _) => state.withdrawals.put(("w", each(0, 3)), typo))
+  expect not is_allowed((state, _) => state.withdrawals.put(("v", 1), typo))
+  expect not is_allowed((state, _) => state.withdrawals.remove(("v", 1)))
 }
 
 test "the store refuses to change a plan, or to use its number again" {

@@ -8,7 +8,7 @@ import time
 import server/listener { Connection }
 import server/rules
 import ./bands
-import ./history { Entry }
+import ./history { Entry, Mistake }
 import ./listing { Listing }
 import ./names { Name }
 import ./plans { Plan, PlanId, PlannedJob }
@@ -148,10 +148,21 @@ fn list_tunnels(edit connection: Connection) {
 }
 
 fn commit(edit connection: Connection, tunnel: Name) {
-  records = read_body(edit connection, protocol.parse_record)
+  var records = List<Record>(), mistakes = List<Mistake>()
+  for line in read_body(edit connection, protocol.parse_commit_line) {
+    match line {
+      :add(record) => records.push(record)
+      :withdraw(mistake) => mistakes.push(mistake)
+    }
+  }
+
   let_store_catch_up(records.map(record => record.time))
-  database.change(rules.no_caller(), (state, tx) => state.commit(tunnel, records, tx.now))
-  connection.send("OK {records.size}\n")
+  database.change(rules.no_caller(), (state, tx) => {
+    state.withdraw(tunnel, mistakes, tx.now)
+    state.commit(tunnel, records, tx.now)
+  })
+
+  connection.send("OK {records.size + mistakes.size}\n")
 }
 
 fn list_records(edit connection: Connection, tunnel: Name, asked: Span?) {
