@@ -4,6 +4,9 @@ import time
 import ./names { Name }
 import ./records { Record }
 
+// Records that were saved one after another. `end` is the number after the last.
+pub data Numbers { first: Int, end: Int }
+
 // A record that a client asks to withdraw.
 pub data Mistake { number: Int, reason: Name }
 

@@ -568,16 +568,16 @@ test "when damage is committed as a plan is made, a job is held to it only if it
 
 // The server wrote these files before areas had defects. They hold `crack_and_leak` in tunnel t,
 // and a plan for both.
-const old_files: [(Str, [u8])] = embed "../test/old-data/"
+const old_plan: [(Str, [u8])] = embed "../test/old-data/"
 
-fn with_old_data(scenario: fn()) {
+fn with_old_data(old_files: [(Str, [u8])], scenario: fn()) {
   paths = old_files.map(file => "data/{file.0}")
   files = List.filled_by(paths.size, i => (paths[i][..], old_files[i].1))
   scenarios.run(main, settings: ["--listen", "127.0.0.1:8090"], files: files, scenario)
 }
 
 test "a plan from before areas had defects keeps its areas, and has its defects on each" {
-  with_old_data(() => {
+  with_old_data(old_plan, () => {
     expect send("a", "JOBS 1") == """
       JOB 1 100-400 700 200 planned
       AREA 100-200 1-3 crack,leak
@@ -595,7 +595,7 @@ test "a plan from before areas had defects keeps its areas, and has its defects 
 }
 
 test "a job from before areas had defects is never early" {
-  with_old_data(() => {
+  with_old_data(old_plan, () => {
     expect record("a", ["DONE 1 2025-05-01T00:00:00Z"]) == "OK 3"
     expect send("a", "QUERY t all all unrepaired").ends_with("OK 3 700")
   })
@@ -768,6 +768,55 @@ test "whatever fails, a withdrawal and its correction are saved together or not 
     } else {
       entries == "ENTRY 1 {wrong}\nOK 1" and reply != "OK 2"
     }
+  })
+}
+
+// ## Repairs that are held
+
+test "a job's own repairs are held until its plan is closed, and no others are" {
+  with_damage(crack_then_leak(), () => {
+    expect plan_for("crack,leak") == crack_then_leak_jobs
+    expect record("a", ["DONE 2 {on("04-01")}", "DONE 1 {on("04-01")}"]) == "OK 3"
+    report(["REPAIR 300-450 1-3 {on("04-01")} leak"])  // This is just like record 5.
+    power_loss()
+    start([])
+
+    for (number, job) in [(3, 2), (4, 1), (5, 1)] {
+      reply = send("b", "COMMIT t\nWITHDRAW {number} typo\nWITHDRAW 7 typo\nEND")
+      expect reply == "ERR held record {number} is held by plan 1 job {job}"
+    }
+
+    expect send("b", "COMMIT t\nWITHDRAW 2 typo\nWITHDRAW 6 typo\nEND") == "OK 2"
+    expect send("b", "CLOSE 1") == "OK"
+    expect send("b", "COMMIT t\nWITHDRAW 4 typo\nEND") == "OK 1"
+    expect send("b", "QUERY t all all unrepaired") == "AREA 0-300 1-3\nOK 1 600"
+  })
+}
+
+// The server wrote these files before jobs knew their own repairs. They hold `two_cracks` in tunnel
+// t, and a plan for them whose first job was done on 04-01.
+const old_done_job: [(Str, [u8])] = embed "../test/old-data-done/"
+
+test "a job that an earlier version recorded holds every repair in its tunnel that's like its own" {
+  with_old_data(old_done_job, () => {
+    alike: Text = "REPAIR 100-200 1-2 {on("04-01")} crack"
+    report([
+      alike,
+      alike.replace("crack", "crack,leak"),
+      alike.replace("04-01", "04-02"),
+      alike.replace("1-2", "1-3"),
+      alike.replace("200", "201"),
+    ])
+    expect withdraw([3]) == "ERR held record 3 is held by plan 1 job 1"
+    expect withdraw([4]) == "ERR held record 4 is held by plan 1 job 1"
+    expect withdraw([5, 6, 7, 8]) == "OK 4"
+
+    expect send("a", "TUNNEL w 5000") == "OK"
+    expect commit("a", [alike, alike, alike]) == "OK 3"
+    expect commit("a", ["WITHDRAW 3 typo"]) == "OK 1"
+
+    expect send("a", "CLOSE 1") == "OK"
+    expect withdraw([3, 4]) == "OK 2"
   })
 }
 

@@ -1,6 +1,7 @@
 // A planning session. It's saved, so that its jobs can be recorded after the night's work.
 import ./bands { covers, has_a_place }
 import ./conditions { Condition }
+import ./history { Numbers }
 import ./names { Name }
 import ./needs { Needs, Target, is_needed, lists }
 import ./planning { Closure, Job, jobs_cover, never_overlap }
@@ -27,6 +28,7 @@ pub data PlannedJob {
   job: Job,
   done: Moment? = none,        // When the work was done, once that has been recorded.
   findings: Findings? = none,  // This is none only for a job that an earlier version saved.
+  repairs: Numbers? = none,    // Its own, while it's done, unless an earlier version recorded it.
 }
 
 // Each job has its own time. If jobs from several nights shared the last one, that would hide the

@@ -11,6 +11,7 @@ pub type Reason =
   | done       // A job has been recorded already.
   | early      // A job's time isn't later than all of the damage that it was planned for.
   | withdrawn  // A record has been withdrawn already.
+  | held       // A repair belongs to a job whose plan is open.
   | full       // It would go over a quota.
   | busy       // Too many other large requests are running.
 

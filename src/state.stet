@@ -4,7 +4,7 @@ part withdrawing, state_terms, proofs/state
 import time
 import server/saved_state
 import server/store
-import ./history { Entry, Mistake, Withdrawal }
+import ./history { Entry, Mistake, Numbers, Withdrawal }
 import ./names { Name }
 import ./plans { Completion, Draft, Plan, PlanId, PlannedJob }
 import ./records { Record, Remedy, overlapping }
@@ -24,12 +24,20 @@ type RecordKey = (Name, Int, Distance, Int)
 
 const max_scale = 27  // enough for surface.max_distance
 
+data JobIndexes { done: store.Index<PlanId> }
+
+JobIndexes is store.Indexes<JobKey, PlannedJob> {
+  fn add_keys(edit self, key: JobKey, planned: PlannedJob) {
+    if planned.done is not none { @done.add(key.0) }
+  }
+}
+
 pub type State {
   pub readonly tunnels: store.Table<Name, Tunnel> = store.Table(),
   records: store.Table<RecordKey, Record> = store.Table(),
   withdrawals: store.Table<(Name, Int), Withdrawal> = store.Table(),  // by the record's number
   pub readonly plans: store.Table<PlanId, Plan> = store.Table(),
-  jobs: store.Table<(PlanId, Int), PlannedJob> = store.Table(),  // A plan's jobs count from 1.
+  jobs: JobTable = store.Table(),  // A plan's jobs count from 1.
   plans_made: Int = 0,
 }
 
@@ -80,7 +88,7 @@ pub State is saved_state.Stored {
       (key, old_job, new_job) => match (old_job, new_job) {
         (some(was), some(planned)) => planned.job == was.job
           and planned.findings == was.findings
-          and (was.done is none or planned.done == was.done)
+          and (was.done is none or (planned.done == was.done and planned.repairs == was.repairs))
         (none, some(planned)) =>
           planned.done is none and after.plans.has(key.0) and not before.plans.has(key.0)
         (_, none) => not after.plans.has(key.0)
@@ -341,6 +349,7 @@ pub fn State.record_jobs(edit self, id: PlanId, completions: [Completion], now: 
   claim if succeeds and (old self).are_jobs_sound() { @are_jobs_sound() }
 
   plan = @plan(id)
+  count = @records.count_under(plan.tunnel)
   var repairs = List<Record>()
   for index, completion in completions {
     invariant marks_done(old @jobs, @jobs, id, completions[..index])
@@ -357,8 +366,10 @@ pub fn State.record_jobs(edit self, id: PlanId, completions: [Completion], now: 
       fail Rejection(:early, "job {completion.job} is for damage observed as late as {latest}")
     }
 
-    @jobs.put((id, completion.job), PlannedJob { ..planned, done: completion.time })
+    first = count + repairs.size + 1
     repairs.append(plan.repairs_for(planned, completion.time))
+    own = Numbers { first, end: count + repairs.size + 1 }
+    @jobs.put((id, completion.job), PlannedJob { ..planned, done: completion.time, repairs: own })
   }
 
   @commit(plan.tunnel, repairs, now)

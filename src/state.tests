@@ -107,6 +107,11 @@ test "the store refuses to change a job's areas or its time, or to add or drop o
     state.jobs.put((id, 1), PlannedJob { ..done, done: each<Moment?>(none, Moment.epoch() - 1s) })
   })
 
+  expect not is_allowed((state, _) => {
+    others = each<Numbers?>(none, Numbers { first: 1, end: 2 })
+    state.jobs.put((id, 1), PlannedJob { ..done, repairs: others })
+  })
+
   expect not is_allowed((state, _) => state.jobs.put(each((id, 3), (PlanId(2), 1)), planned))
   expect not is_allowed((state, _) => state.jobs.remove((id, 2)))
 }

@@ -2,7 +2,7 @@
 part of state
 
 type JobKey = (PlanId, Int)
-type JobTable = store.Table<JobKey, PlannedJob>
+type JobTable = store.Table<JobKey, PlannedJob, store.InMemory, JobIndexes>
 type RecordTable = store.Table<RecordKey, Record>
 
 // ## Records

@@ -5,14 +5,63 @@ part of state
 // discard the State.
 pub fn State.withdraw(edit self, tunnel: Name, mistakes: [Mistake], now: Moment) {
   _ = @tunnel(tunnel)
-  count = @records.count_under(tunnel)
+  if mistakes.is_empty() { return }
+
+  named = @records_numbered(tunnel, Set.of(mistakes.map(it => it.number)))
+  holds = @holds_in(tunnel)
   for mistake in mistakes {
     number = mistake.number
-    if not 1 <= number <= count { fail Rejection(:missing, "there's no record {number}") }
+    record = named.get(number) else fail Rejection(:missing, "there's no record {number}")
     if @withdrawals.has((tunnel, number)) {
       fail Rejection(:withdrawn, "record {number} is already withdrawn")
     }
 
+    if holds.job_for(number, record) is some((plan, job)) {
+      fail Rejection(:held, "record {number} is held by plan {plan} job {job}")
+    }
+
     @withdrawals.insert((tunnel, number), Withdrawal { time: now, reason: mistake.reason })
+  }
+}
+
+// This reads all of the tunnel's keys. Withdrawals are rare, and an index by number would make
+// every commit and every start about half as slow again.
+fn State.records_numbered(self, tunnel: Name, numbers: Set<Int>) -> Map<Int, Record> {
+  var found = Map<Int, Record>()
+  for row in @records.all().under(tunnel) {
+    number = row.key().3 + 1
+    if numbers.has(number) { found[number] = row.value() }
+  }
+
+  found
+}
+
+// ## Repairs that are held
+
+// The job that each repair in a tunnel belongs to, while its plan is open. A job that an earlier
+// version recorded doesn't know its repairs' numbers, so it holds every record that's like one.
+type Holds { by_number: Map<Int, JobKey> = Map(), by_contents: Map<Record, JobKey> = Map() }
+
+fn Holds.job_for(self, number: Int, record: Record) -> JobKey? {
+  @by_number.get(number) else @by_contents.get(record)
+}
+
+fn State.holds_in(self, tunnel: Name) -> Holds {
+  var holds = Holds {}
+  for (id, plan) in @plans.all().to_list() {
+    if plan.tunnel != tunnel { continue }
+    for (key, planned) in @jobs.all_with_key(it => it.done, id).to_list() {
+      holds.add(key, plan, planned)
+    }
+  }
+
+  holds
+}
+
+fn Holds.add(edit self, key: JobKey, plan: Plan, planned: PlannedJob) {
+  if planned.repairs is some(own) {
+    for number in own.first..own.end { @by_number[number] = key }
+  } else if planned.done is some(time) {
+    for repair in plan.repairs_for(planned, time) { @by_contents[repair] = key }
   }
 }

@@ -1,0 +1,2 @@
+
+1857044812 2844 8 2 2166
