@@ -820,6 +820,147 @@ test "a job that an earlier version recorded holds every repair in its tunnel th
   })
 }
 
+// ## Undoing a job
+
+fn first_job(plan: Int = 1) -> Text { send("a", "JOBS {plan}").lines()[0] }
+
+// Returns the number and the reason of each entry that's withdrawn.
+fn withdrawn_entries() -> List<Text> {
+  history().lines().filter(line => line.contains(" withdrawn ")).map(line => {
+    words = line.words().list()
+    "{words[1]} {words[words.size - 1]}"
+  })
+}
+
+test "a job's date is corrected by undoing it and recording it again" {
+  with_damage(one_crack(), () => {
+    expect plan_for("crack").ends_with("OK 1 1")
+    expect record("a", ["DONE 1 {on("06-01")}"]) == "OK 1"
+    report(["CRACK 150-200 1-2 {on("05-01")}"])
+    expect send("a", "QUERY t all all cracked") == "OK 0 0"
+    expect withdraw([2]) == "ERR held record 2 is held by plan 1 job 1"
+
+    expect record("a", ["UNDO 1 wrong-date", "DONE 1 {on("02-01")}"]).starts_with("ERR early ")
+    expect first_job() == "JOB 1 100-200 100 80 done {listed("06-01")}"
+    expect record("a", ["UNDO 1 wrong-date", "DONE 1 {on("04-01")}"]) == "OK 2"
+    expect first_job() == "JOB 1 100-200 100 80 done {listed("04-01")}"
+
+    expect send("a", "QUERY t all all cracked") == "AREA 150-200 1-2\nOK 1 50"
+    expect history().ends_with("\nOK 4")
+    expect withdrawn_entries() == ["2 wrong-date"]
+    expect withdraw([2]).starts_with("ERR withdrawn ")
+    expect withdraw([4]).starts_with("ERR held ")
+  })
+}
+
+test "undoing a job withdraws its own repairs, and no others that are like them" {
+  with_damage(one_crack(), () => {
+    expect plan_for("crack").ends_with("OK 1 1")
+    expect plan_for("crack").ends_with("OK 2 1")
+    for plan in 1..=2 {
+      expect send("a", "RECORD {plan}\nDONE 1 {on("04-01")}\nEND") == "OK 1"
+    }
+
+    report(["REPAIR 100-200 1-2 {on("04-01")} crack"])
+
+    expect record("a", ["UNDO 1 wrong-plan"]) == "OK 1"
+    expect withdrawn_entries() == ["2 wrong-plan"]
+    expect first_job() == "JOB 1 100-200 100 80 planned"
+    expect record("a", ["UNDO 1 wrong-plan"]).starts_with("ERR planned ")
+
+    expect withdraw([4]) == "OK 1"
+    expect send("a", "QUERY t all all cracked") == "OK 0 0"
+    expect withdraw([3]) == "ERR held record 3 is held by plan 2 job 1"
+    expect send("a", "CLOSE 2") == "OK"
+    expect withdraw([3]) == "OK 1"
+    expect send("a", "QUERY t all all cracked") == "AREA 100-200 1-2\nOK 1 100"
+  })
+}
+
+test "a job isn't early for withdrawn damage, and all of its repairs are undone together" {
+  with_damage(crack_and_leak() + ["CRACK 100-200 1-2 {on("06-01")}"], () => {
+    expect withdraw([3]) == "OK 1"
+    jobs = plan_for("crack,leak")
+    expect jobs.starts_with("JOB 1 100-400 700 200 planned\n") and jobs.count("AREA") == 5
+
+    expect record("a", ["DONE 1 {on("04-01")}", "UNDO 1 typo"]).starts_with("ERR planned ")
+    expect record("a", ["DONE 1 {on("04-01")}"]) == "OK 5"
+    expect record("a", ["UNDO 1 typo", "DONE 1 {on("04-02")}"]) == "OK 10"
+    expect history().ends_with("\nOK 13")
+    expect withdrawn_entries() == List.filled_by(6, i => "{i + 3} typo")
+    expect send("a", "RECORDS t all").ends_with("\nOK 7")
+  })
+}
+
+test "the first line that's refused decides a RECORD's error, and nothing is undone" {
+  with_plan(() => {
+    expect record("a", ["DONE 1 {tuesday}"]) == "OK 2"
+    (jobs, entries) = (send("a", "JOBS 1"), send("a", "HISTORY w all"))
+    (undo, redo) = ("UNDO 1 typo", "DONE 1 {wednesday}")
+    for (lines, reply) in [
+      ("{undo}\nUNDO 3 typo\nUNDO 2 typo", "ERR missing "),
+      ("{undo}\nUNDO 2 typo\nUNDO 3 typo", "ERR planned "),
+      ("{undo}\n{undo}", "ERR planned "),
+      ("{undo}\n{redo}\n{undo}", "ERR planned "),
+      ("{undo}\n{redo}\n{redo}", "ERR done "),
+      ("{redo}\n{undo}", "ERR done "),
+      ("DONE 2 {monday}\nUNDO 3 typo", "ERR early "),
+      ("{undo}\nDONE 1 9999-01-01T00:00:00Z", "ERR future "),
+      ("DONE 2 9999-01-01T00:00:00Z\nUNDO 3 typo", "ERR missing "),
+      ("{undo}\nUNDO 2", "ERR bad line 2: "),
+      ("UNDO 1 Typo", "ERR bad line 1: "),
+      ("WITHDRAW 1 typo", "ERR bad line 1: "),
+    ] {
+      expect record("a", [lines]).starts_with(reply)
+    }
+
+    expect (send("a", "JOBS 1"), send("a", "HISTORY w all")) == (jobs, entries)
+  })
+}
+
+test "a job that an earlier version recorded can't be undone" {
+  with_old_data(old_done_job, () => {
+    expect record("a", ["UNDO 1 typo", "DONE 1 {on("04-02")}"]).starts_with("ERR held ")
+    expect first_job() == "JOB 1 100-200 100 80 done {listed("04-01")}"
+  })
+}
+
+test "a job from before areas had defects can be undone, if this version recorded it" {
+  with_old_data(old_plan, () => {
+    expect record("a", ["DONE 1 {on("05-01")}"]) == "OK 3"
+    expect record("a", ["UNDO 1 typo"]) == "OK 3"
+    expect send("a", "QUERY t all all unrepaired").ends_with("OK 3 700")
+  })
+}
+
+test "when clients undo the same job at once, it's undone once" {
+  with_plan(() => {
+    expect record("a", ["DONE 1 {tuesday}"]) == "OK 2"
+    replies = simulate(only: [], () => tasks.map_index(3, i => {
+      if i < 2 { record("crew-{i}", ["UNDO 1 typo"]) } else { commit("b", ["WITHDRAW 5 typo"]) }
+    }))
+
+    expect replies[..2].sorted() == ["ERR planned job 1 has nothing to undo", "OK 2"]
+    expect replies[2].starts_with("ERR held ") or replies[2].starts_with("ERR withdrawn ")
+    expect send("a", "JOBS 1") == two_jobs
+  })
+}
+
+test "whatever fails, a job is undone and recorded again together or not at all" {
+  with_plan(() => {
+    expect record("setup", ["DONE 2 {wednesday}"]) == "OK 1"
+    reply = simulate(() => record("writer", ["UNDO 2 wrong-date", "DONE 2 {tuesday}"]))
+    if reply.is_empty() { wait(5s) }  // It may still be on its way to disk.
+
+    was_saved = send("reader", "JOBS 1").contains("150 done {tuesday}\n")
+    when = if was_saved { tuesday } else { wednesday }
+    expect send("reader", "JOBS 1") == two_jobs.replace("150 planned", "150 done {when}")
+    expect send("reader", "RECORDS w 5000-5010")
+      == "CRACK 5000-5010 all {monday}\nREPAIR 5000-5010 all {when} crack\nOK 2"
+    expect if was_saved { not reply.starts_with("ERR down") } else { reply != "OK 2" }
+  })
+}
+
 // ## The whole server against a model
 // The proofs end where requests are parsed and replies are written, and this covers the rest.
 

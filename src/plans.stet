@@ -35,6 +35,23 @@ pub data PlannedJob {
 // damage that was observed in between.
 pub data Completion { job: Int, time: Moment }
 
+// `reason` is given to the withdrawal of each of the job's repairs.
+pub data Undo { job: Int, reason: Name }
+
+// A line of a RECORD.
+pub type JobLine = done(Completion) | undo(Undo)
+
+pub fn JobLine.job(self) -> Int {
+  match self {
+    :done(completion) => completion.job
+    :undo(undo) => undo.job
+  }
+}
+
+pub fn completions_in(lines: [JobLine]) -> List<Completion> {
+  lines.filter_map(line => if line is :done(completion) { completion } else { none })
+}
+
 // A plan that's ready to be saved. Only this module can make one.
 pub type Draft { pub readonly plan: Plan, pub readonly jobs: List<PlannedJob> }
   claim never_overlap(@jobs.map(it => it.job))

@@ -4,7 +4,7 @@ import ./conditions { Condition }
 import ./history { Mistake }
 import ./names { Name }
 import ./planning { Closure }
-import ./plans { Completion, PlanId }
+import ./plans { Completion, JobLine, PlanId, Undo }
 import ./records { Fact, Record, Remedy }
 import ./rejection { Rejection }
 import ./surface { Arc, Area, Distance, Length, Sector, Span, is_between }
@@ -100,7 +100,15 @@ pub fn parse_record(line: [u8]) -> Record {
 }
 
 // Parses a line of a RECORD's body.
-pub fn parse_completion(line: [u8]) -> Completion {
+pub fn parse_job_line(line: [u8]) -> JobLine {
+  if not has_first_word(line, "UNDO") { return :done(parse_completion(line)) }
+
+  text = line.utf8_lossy()
+  [_, job, reason] = text.words().list() else fail Rejection(:bad, "expected UNDO job reason")
+  :undo(Undo { job: parse_number(job), reason: parse_name(reason) })
+}
+
+fn parse_completion(line: [u8]) -> Completion {
   text = line.utf8_lossy()
   ["DONE", job, when] = text.words().list() else fail Rejection(:bad, "expected DONE job time")
   Completion { job: parse_number(job), time: parse_time(when) }

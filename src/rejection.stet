@@ -9,9 +9,10 @@ pub type Reason =
   | exists     // A tunnel already has that name.
   | nothing    // A plan would have no jobs.
   | done       // A job has been recorded already.
+  | planned    // A job can't be undone, since it isn't done.
   | early      // A job's time isn't later than all of the damage that it was planned for.
   | withdrawn  // A record has been withdrawn already.
-  | held       // A repair belongs to a job whose plan is open.
+  | held       // A repair belongs to a job in an open plan, or a job is too old to undo.
   | full       // It would go over a quota.
   | busy       // Too many other large requests are running.
 

@@ -6,7 +6,7 @@ import server/saved_state
 import server/store
 import ./history { Entry, Mistake, Numbers, Withdrawal }
 import ./names { Name }
-import ./plans { Completion, Draft, Plan, PlanId, PlannedJob }
+import ./plans { Completion, Draft, JobLine, Plan, PlanId, PlannedJob, Undo }
 import ./records { Record, Remedy, overlapping }
 import ./rejection { Rejection }
 import ./surface { Distance, Length, Sector, Span }
@@ -88,14 +88,16 @@ pub State is saved_state.Stored {
       (key, old_job, new_job) => match (old_job, new_job) {
         (some(was), some(planned)) => planned.job == was.job
           and planned.findings == was.findings
-          and (was.done is none or (planned.done == was.done and planned.repairs == was.repairs))
+          and (was.done is none
+            or (planned.done == was.done and planned.repairs == was.repairs)
+            or after.has_withdrawn_repairs_of(key.0, was))
         (none, some(planned)) =>
           planned.done is none and after.plans.has(key.0) and not before.plans.has(key.0)
         (_, none) => not after.plans.has(key.0)
       },
     )
     kept_jobs = tx.keeps_rule(
-      "a job comes and goes with its plan, and keeps its areas and time",
+      "a job comes and goes with its plan, keeps its areas, and keeps its time unless it's undone",
       jobs_are_fixed,
     )
     proved require kept_jobs
@@ -319,9 +321,54 @@ pub fn State.jobs_of(self, id: PlanId) -> List<PlannedJob> {
   found
 }
 
-// Marks jobs as done and commits their repairs, and returns how many records that added. If this
-// fails, discard the State.
-pub fn State.record_jobs(edit self, id: PlanId, completions: [Completion], now: Moment) -> Int {
+// Returns how many records were added or withdrawn. If this fails, discard the State.
+pub fn State.record_jobs(edit self, id: PlanId, lines: [JobLine], now: Moment) -> Int {
+  _ = @plan(id)
+  @check_lines(id, lines)
+
+  // No job is undone after it's done, so every UNDO can go first.
+  var withdrawn = 0
+  for line in lines {
+    if line is :undo(undo) { withdrawn += @undo_job(id, undo, now) }
+  }
+
+  withdrawn + @complete_jobs(id, plans.completions_in(lines), now)
+}
+
+// Fails for the first line that isn't allowed, given the lines before it.
+fn State.check_lines(self, id: PlanId, lines: [JobLine]) {
+  var undone = Set<Int>(), completed = Set<Int>()
+  for line in lines {
+    job = line.job()
+    planned = @jobs.get((id, job)) else fail Rejection(:missing, "plan {id} has no job {job}")
+    is_still_done = planned.done is not none and not undone.has(job)
+    match line {
+      :undo(_) => {
+        if not is_still_done { fail Rejection(:planned, "job {job} has nothing to undo") }
+        if planned.repairs is none {
+          fail Rejection(:held, "plan {id} job {job} was recorded before jobs could be undone")
+        }
+
+        undone.add(job)
+      }
+      :done(completion) => {
+        if is_still_done or completed.has(job) {
+          fail Rejection(:done, "job {job} is already done")
+        }
+
+        if planned.findings is some(found) and completion.time <= found.latest_damage {
+          latest = time.format(found.latest_damage)
+          fail Rejection(:early, "job {job} is for damage observed as late as {latest}")
+        }
+
+        completed.add(job)
+      }
+    }
+  }
+}
+
+// Marks jobs as done and commits their repairs, and returns how many records that added.
+fn State.complete_jobs(edit self, id: PlanId, completions: [Completion], now: Moment) -> Int {
   // Just these jobs are marked as done, each with its own time.
   claim if succeeds { marks_done(old @jobs, @jobs, id, completions) }
 
@@ -355,17 +402,7 @@ pub fn State.record_jobs(edit self, id: PlanId, completions: [Completion], now: 
     invariant marks_done(old @jobs, @jobs, id, completions[..index])
     invariant are_repairs_of(repairs, plan, old @jobs, id, completions[..index])
 
-    planned = @jobs.get((id, completion.job))
-      else fail Rejection(:missing, "plan {id} has no job {completion.job}")
-    if planned.done is not none {
-      fail Rejection(:done, "job {completion.job} is already done")
-    }
-
-    if planned.findings is some(found) and completion.time <= found.latest_damage {
-      latest = time.format(found.latest_damage)
-      fail Rejection(:early, "job {completion.job} is for damage observed as late as {latest}")
-    }
-
+    planned = @jobs.get((id, completion.job)) else panic("check_lines found the job")
     first = count + repairs.size + 1
     repairs.append(plan.repairs_for(planned, completion.time))
     own = Numbers { first, end: count + repairs.size + 1 }

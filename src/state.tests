@@ -38,7 +38,7 @@ fn state_with_plan() -> State {
   var state = state_with([record])
   plan = Plan { tunnel: "w", remedy: :crack, closure: night }
   id = state.add_plan(plan.draft([record], record.area, :open(:crack)))
-  _ = state.record_jobs(id, [Completion { job: 1, time: Moment.epoch() }], Moment.epoch())
+  _ = state.record_jobs(id, [:done(Completion { job: 1, time: Moment.epoch() })], Moment.epoch())
   state.withdraw("v", [Mistake { number: 1, reason: "wrong-tunnel" }], Moment.epoch())
   state
 }
@@ -91,7 +91,7 @@ test "the store refuses to change a job's areas or its time, or to add or drop o
   id = PlanId(1)
   [done, planned] = state_with_plan().jobs_of(id) else panic("the plan has two jobs")
   expect is_allowed((state, _) => {
-    _ = state.record_jobs(id, [Completion { job: 2, time: Moment.epoch() }], Moment.epoch())
+    _ = state.record_jobs(id, [:done(Completion { job: 2, time: Moment.epoch() })], Moment.epoch())
   })
 
   expect not is_allowed((state, _) => state.jobs.put((id, 2), PlannedJob {
@@ -114,4 +114,38 @@ test "the store refuses to change a job's areas or its time, or to add or drop o
 
   expect not is_allowed((state, _) => state.jobs.put(each((id, 3), (PlanId(2), 1)), planned))
   expect not is_allowed((state, _) => state.jobs.remove((id, 2)))
+}
+
+test "the store lets a job lose its time only along with its own repairs" {
+  id = PlanId(1)
+  done = state_with_plan().jobs_of(id)[0]
+  expect is_allowed((state, _) => {
+    _ = state.record_jobs(id, [:undo(Undo { job: 1, reason: "typo" })], Moment.epoch())
+  })
+
+  expect not is_allowed((state, _) => {
+    state.withdrawals.put(("w", 1), Withdrawal { time: Moment.epoch(), reason: "typo" })
+    state.jobs.put((id, 1), PlannedJob { ..done, done: none, repairs: none })
+  })
+}
+
+test "undoing a job leaves the identical repair of one that an earlier version recorded" {
+  var state = state_with_plan()
+  (first, now) = (PlanId(1), Moment.epoch())
+  job = state.jobs_of(first)[0]
+  state.jobs.put((first, 1), PlannedJob { ..job, repairs: none })
+
+  damage = state.records_in("w", Span { start: 0, end: 2 })[0]
+  second = state.add_plan(state.plan(first).draft([damage], damage.area, :open(:crack)))
+  expect state.record_jobs(second, [:done(Completion { job: 1, time: now })], now) == 1
+  for (number, plan) in [(2, first), (3, second)] {
+    var draft = copy state
+    expect draft.withdraw("w", [Mistake { number, reason: "typo" }], now) fails Rejection {
+      reason: :held,
+      detail,
+    } and detail == "record {number} is held by plan {plan} job 1"
+  }
+
+  expect state.record_jobs(second, [:undo(Undo { job: 1, reason: "typo" })], now) == 1
+  expect state.withdrawals.all().under("w").keys() == [("w", 3)]
 }

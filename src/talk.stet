@@ -225,10 +225,9 @@ fn list_jobs(edit connection: Connection, id: PlanId, plan: Plan, jobs: [Planned
 }
 
 fn record_jobs(edit connection: Connection, id: PlanId) {
-  completions = read_body(edit connection, protocol.parse_completion)
-  let_store_catch_up(completions.map(completion => completion.time))
-  count =
-    database.change(rules.no_caller(), (state, tx) => state.record_jobs(id, completions, tx.now))
+  lines = read_body(edit connection, protocol.parse_job_line)
+  let_store_catch_up(plans.completions_in(lines).map(completion => completion.time))
+  count = database.change(rules.no_caller(), (state, tx) => state.record_jobs(id, lines, tx.now))
   connection.send("OK {count}\n")
 }
 

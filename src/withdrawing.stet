@@ -1,4 +1,4 @@
-// Taking back mistaken records.
+// Taking back mistaken records and jobs.
 part of state
 
 // Call this before adding the same COMMIT's records, which it mustn't withdraw. If it fails,
@@ -34,6 +34,31 @@ fn State.records_numbered(self, tunnel: Name, numbers: Set<Int>) -> Map<Int, Rec
   }
 
   found
+}
+
+// ## Undoing a job
+
+// Returns how many repairs that withdrew.
+fn State.undo_job(edit self, id: PlanId, undo: Undo, now: Moment) -> Int {
+  tunnel = @plan(id).tunnel
+  planned = @jobs.get((id, undo.job)) else panic("check_lines found the job")
+  own = planned.repairs else panic("check_lines found its repairs")
+  for number in own.first..own.end {
+    @withdrawals.insert((tunnel, number), Withdrawal { time: now, reason: undo.reason })
+  }
+
+  @jobs.put((id, undo.job), PlannedJob { ..planned, done: none, repairs: none })
+  own.end - own.first
+}
+
+fn State.has_withdrawn_repairs_of(self, id: PlanId, planned: PlannedJob) -> Bool {
+  plan = @plans.get(id) else return false
+  own = planned.repairs else return false
+  for number in own.first..own.end {
+    if not @withdrawals.has((plan.tunnel, number)) { return false }
+  }
+
+  true
 }
 
 // ## Repairs that are held
