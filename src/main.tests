@@ -961,6 +961,112 @@ test "whatever fails, a job is undone and recorded again together or not at all"
   })
 }
 
+// ## Stale jobs
+
+fn statuses(plan: Int = 1) -> List<Text> {
+  jobs = send("a", "JOBS {plan}").lines().filter(line => line.starts_with("JOB "))
+  jobs.map(line => line.words().list()[5..].join(" "))
+}
+
+test "a job is stale once a defect that it lists is withdrawn, and is recorded as before" {
+  with_damage(two_cracks() + ["LEAK 100-200 1-2 {on("03-01")}"], () => {
+    expect plan_for("crack").ends_with("OK 1 2")
+    report(["CRACK 100-200 2-3 {on("03-01")}"])
+    expect withdraw([2, 3, 4]) == "OK 3"
+    send_sigterm()
+    start([])
+
+    expect send("a", "JOBS 1") == """
+      JOB 1 100-200 100 80 planned
+      AREA 100-200 1-2 crack
+      JOB 2 1000-1100 100 80 stale
+      AREA 1000-1100 1-2 crack
+      OK 1 2
+      """
+    expect record("a", ["DONE 2 {on("02-01")}"]).starts_with("ERR early ")
+    expect record("a", ["DONE 2 {on("04-01")}"]) == "OK 1"
+    expect statuses() == ["planned", "done {listed("04-01")}"]
+    expect record("a", ["UNDO 2 typo"]) == "OK 1"
+    expect statuses() == ["planned", "stale"]
+  })
+}
+
+test "a job is stale only for a defect that's withdrawn where the job lists it" {
+  (line, status) = each<(Text, Text)>(
+    ("CRACK 299-300 2-3 {monday}", "stale"),
+    ("LEAK 0-201 12-3 {monday}", "stale"),
+    ("LEAK 399-5000 3-4 {monday}", "stale"),
+    ("LEAK 0-200 all {monday}", "planned"),
+    ("LEAK 0-5000 4-2 {monday}", "planned"),
+    ("CRACK 300-400 all {monday}", "planned"),
+    ("REPAIR 0-5000 all {monday} crack,leak", "planned"),
+    ("LINING 0-5000 all {monday} brick", "planned"),
+  )
+  with_damage(crack_and_leak(), () => {
+    expect plan_for("crack,leak").ends_with("OK 1 1")
+    report([line])
+    expect statuses() == ["planned"]
+    expect withdraw([3]) == "OK 1"
+    expect statuses() == [status]
+  })
+}
+
+test "a job isn't stale for what was withdrawn before its plan, or in another tunnel" {
+  with_damage(one_crack() + one_crack(), () => {
+    expect plan_for("crack").ends_with("OK 1 1")
+    expect withdraw([1]) == "OK 1"
+    expect plan_for("crack").starts_with("JOB 1 100-200 100 80 planned\n")
+
+    expect send("a", "TUNNEL w 5000") == "OK"
+    expect commit("a", one_crack() + one_crack()) == "OK 2"
+    expect commit("a", ["WITHDRAW 1 typo", "WITHDRAW 2 typo"]) == "OK 2"
+    expect (statuses(1), statuses(2)) == (["stale"], ["planned"])
+  })
+}
+
+test "when a crack is withdrawn as a plan is made, the plan either leaves it out or is stale" {
+  with_damage(two_cracks(), () => {
+    _ = simulate(only: [], () => tasks.all(() => plan_for("crack"), () => withdraw([2])))
+    expect statuses() == ["planned"] or statuses() == ["planned", "stale"]
+  })
+}
+
+test "a new plan is listed as stale if a withdrawal was still being saved when it began" {
+  with_damage(one_crack(), () => {
+    set_disk_fault(:slow(1s))
+    expect write_bytes("b", "COMMIT t\nWITHDRAW 1 typo\nEND\n", 100ms).bytes().is_empty()
+    expect plan_for("crack") == "JOB 1 100-200 100 80 stale\nAREA 100-200 1-2 crack\nOK 1 1"
+    expect statuses() == ["stale"]
+  })
+}
+
+test "data from before this version has a history, and its jobs go stale and are undone" {
+  with_old_data(old_done_job, () => {
+    expect history("100-200") == """
+      ENTRY 1 CRACK 100-200 1-2 {listed("03-01")}
+      ENTRY 3 REPAIR 100-200 1-2 {listed("04-01")} crack
+      OK 2
+      """
+    expect withdraw([3]).starts_with("ERR held ")
+    expect record("a", ["UNDO 1 typo"]).starts_with("ERR held ")
+
+    expect withdraw([2]) == "OK 1"
+    expect statuses() == ["done {listed("04-01")}", "stale"]
+    expect record("a", ["DONE 2 {on("04-02")}"]) == "OK 1"
+    expect record("a", ["UNDO 2 typo"]) == "OK 1"
+    expect send("a", "CLOSE 1") == "OK"
+    expect withdraw([3]) == "OK 1"
+  })
+}
+
+test "a job from before areas had defects is stale for any of its plan's" {
+  with_old_data(old_plan, () => {
+    report(["LEAK 100-101 1-2 {monday}"])
+    expect withdraw([3]) == "OK 1"
+    expect statuses() == ["stale"]
+  })
+}
+
 // ## The whole server against a model
 // The proofs end where requests are parsed and replies are written, and this covers the rest.
 

@@ -195,6 +195,18 @@ pub fn Needs.latest_damage_in(self, span: Span) -> Moment? {
   pieces.filter_map(piece => piece.value).max()
 }
 
+// Whether one of a target's defects needs repair anywhere on it.
+pub fn Needs.overlaps(self, target: Target) -> Bool {
+  for piece in profile.pieces_in(@remedies, target.area.span) {
+    for sector in 0..sector_count {
+      need = piece.value[sector] else continue
+      if target.area.arc.has(sector) and need.shares_defect_with(target.remedy) { return true }
+    }
+  }
+
+  false
+}
+
 fn targets_of(piece: Piece<Remedies>) -> List<Target> {
   claim every x: Distance, sector: Sector, remedy: Remedy {
     lists(result, remedy, x, sector) == (piece.span.has(x) and piece.value[sector] == remedy)

@@ -1,4 +1,5 @@
 // A planning session. It's saved, so that its jobs can be recorded after the night's work.
+import time
 import ./bands { covers, has_a_place }
 import ./conditions { Condition }
 import ./history { Numbers }
@@ -16,7 +17,12 @@ const max_areas = 50_000
 
 pub type PlanId = distinct Int  // These count from 1, and are never used again.
 
-pub data Plan { tunnel: Name, remedy: Remedy, closure: Closure }
+pub data Plan {
+  tunnel: Name,
+  remedy: Remedy,
+  closure: Closure,
+  damage_withdrawn: Int = 0,  // The tunnel's withdrawn cracks and leaks, when the plan was made.
+}
 
 // What a plan found in one job's stretch of tunnel, when it was made.
 pub data Findings {
@@ -250,6 +256,30 @@ pub fn Plan.repairs_for(self, planned: PlannedJob, time: Moment) -> List<Record>
   }
 
   @targets_of(planned).map(it => Record { fact: :repair(it.remedy), area: it.area, time })
+}
+
+// ## Statuses
+
+pub type Status = planned | stale | done(Moment)
+
+pub Status is Shown {
+  fn text(self) -> Text {
+    match self {
+      :planned => "planned"
+      :stale => "stale"
+      :done(when) => "done {time.format(when)}"
+    }
+  }
+}
+
+// `withdrawn` is the cracks and leaks that have been withdrawn since the plan was made.
+pub fn Plan.statuses(self, jobs: [PlannedJob], withdrawn: [Record]) -> List<Status> {
+  // There's no repair among them, so each is open wherever it was observed.
+  mistaken = needs.find(withdrawn, surface.whole_ring, :either(:open(:crack), :open(:leak)), :both)
+  jobs.map(planned => {
+    if planned.done is some(when) { return :done(when) }
+    if @targets_of(planned).any(target => mistaken.overlaps(target)) { :stale } else { :planned }
+  })
 }
 
 // ## What recording a job must never do

@@ -20,6 +20,10 @@ pub table Remedy.mends(self, defect: Defect) -> Bool {
   _      | _      => false
 }
 
+pub fn Remedy.shares_defect_with(self, other: Remedy) -> Bool {
+  self == other or self is :both or other is :both
+}
+
 pub type Fact = damage(Defect) | repair(Remedy) | lining(Name)
 
 // `time` is when the fact was observed or the repair was done, and not when it was sent.

@@ -36,6 +36,10 @@ pub type State {
   pub readonly tunnels: store.Table<Name, Tunnel> = store.Table(),
   records: store.Table<RecordKey, Record> = store.Table(),
   withdrawals: store.Table<(Name, Int), Withdrawal> = store.Table(),  // by the record's number
+
+  // A copy of each crack or leak that's withdrawn, in that order from 0, for finding stale jobs.
+  withdrawn_damage: RecordLog = store.Table(),
+
   pub readonly plans: store.Table<PlanId, Plan> = store.Table(),
   jobs: JobTable = store.Table(),  // A plan's jobs count from 1.
   plans_made: Int = 0,
@@ -65,7 +69,7 @@ pub State is saved_state.Stored {
     // If an unused number were withdrawn, the record that later took it would be lost.
     withdrawals_are_fixed = after.withdrawals.all_changes(before.withdrawals, (key, was, _) => {
       was is none and 1 <= key.1 <= before.records.count_under(key.0)
-    })
+    }) and after.withdrawn_damage.all_old_rows(before.withdrawn_damage, _ => false)
 
     kept_withdrawals = tx.keeps_rule(
       "a withdrawal is of a saved record, and is never changed or removed",

@@ -71,6 +71,7 @@ test "the store refuses to lose or change a withdrawal, or to save one for no re
   expect not is_allowed((state, _) => state.withdrawals.put(("w", each(0, 3)), typo))
   expect not is_allowed((state, _) => state.withdrawals.put(("v", 1), typo))
   expect not is_allowed((state, _) => state.withdrawals.remove(("v", 1)))
+  expect not is_allowed((state, _) => state.withdrawn_damage.remove(("v", 0)))
 }
 
 test "the store refuses to change a plan, or to use its number again" {

@@ -3,6 +3,7 @@ part of state
 
 type JobKey = (PlanId, Int)
 type JobTable = store.Table<JobKey, PlannedJob, store.InMemory, JobIndexes>
+type RecordLog = store.Table<(Name, Int), Record>
 type RecordTable = store.Table<RecordKey, Record>
 
 // ## Records

@@ -4,19 +4,19 @@ import cores
 import error
 import net
 import tasks
-import time
 import server/listener { Connection }
 import server/rules
 import ./bands
 import ./history { Entry, Mistake }
 import ./listing { Listing }
 import ./names { Name }
-import ./plans { Plan, PlanId, PlannedJob }
+import ./planning { Closure }
+import ./plans { Plan, PlanId, PlannedJob, Status }
 import ./protocol { Search }
 import ./query
-import ./records { Record }
+import ./records { Record, Remedy }
 import ./rejection { Rejection }
-import ./state { database }
+import ./state { State, database }
 import ./surface { Area, Span }
 import ./turns
 
@@ -90,14 +90,15 @@ fn respond(edit connection: Connection, line: [u8]) {
       take_turn(tunnel, span, () => list_history(edit connection, tunnel, span))
     :query(search) =>
       take_turn(search.tunnel, search.span, () => list_areas(edit connection, search))
-    :plan(search, remedy, closure) => {
-      plan = Plan { tunnel: search.tunnel, remedy, closure }
-      take_turn(search.tunnel, search.span, () => add_plan(edit connection, search, plan))
-    }
+    :plan(search, remedy, closure) => take_turn(
+      search.tunnel,
+      search.span,
+      () => add_plan(edit connection, search, remedy, closure),
+    )
     :list_plans => list_plans(edit connection)
     :list_jobs(id) => {
-      state = database.state()
-      list_jobs(edit connection, id, state.plan(id), state.jobs_of(id))
+      record_count = database.state().count_withdrawn_since(database.state().plan(id))
+      turns.run(record_count, () => list_saved_jobs(edit connection, id))
     }
     :record_jobs(id) => record_jobs(edit connection, id)
     :close_plan(id) => close_plan(edit connection, id)
@@ -167,7 +168,7 @@ fn commit(edit connection: Connection, tunnel: Name) {
 
 fn list_records(edit connection: Connection, tunnel: Name, asked: Span?) {
   span = database.state().span_in(tunnel, asked)
-  records = read_records(tunnel, span)
+  records = read_records(database.state(), tunnel, span)
   var reply = Listing()
   for record in records.value { reply.add(edit connection, "{record}") }
   reply.finish(edit connection, "OK {records.size}")
@@ -181,7 +182,11 @@ fn list_history(edit connection: Connection, tunnel: Name, asked: Span?) {
 }
 
 fn list_areas(edit connection: Connection, search: Search) {
-  found = examine(search, (records, window) => query.find(records, window, search.condition))
+  found = examine(
+    database.state(),
+    search,
+    (records, window) => query.find(records, window, search.condition),
+  )
   var reply = Listing(), count = 0
   for band in found.value {
     for area in band.areas() {
@@ -193,10 +198,15 @@ fn list_areas(edit connection: Connection, search: Search) {
   reply.finish(edit connection, "OK {count} {bands.surface_of(found.value)}")
 }
 
-fn add_plan(edit connection: Connection, search: Search, plan: Plan) {
-  draft = examine(search, (records, window) => plan.draft(records, window, search.condition))
+fn add_plan(edit connection: Connection, search: Search, remedy: Remedy, closure: Closure) {
+  // The count is from the same moment as the records, so that whatever is withdrawn while the plan
+  // is being worked out makes its jobs stale.
+  seen = database.state()
+  damage_withdrawn = seen.count_withdrawn_damage(search.tunnel)
+  plan = Plan { tunnel: search.tunnel, remedy, closure, damage_withdrawn }
+  draft = examine(seen, search, (records, window) => plan.draft(records, window, search.condition))
   id = database.change(rules.no_caller(), (state, _) => state.add_plan(draft.value))
-  list_jobs(edit connection, id, plan, draft.jobs)
+  list_jobs(edit connection, database.state(), id, plan, draft.jobs)
 }
 
 fn list_plans(edit connection: Connection) {
@@ -209,11 +219,24 @@ fn list_plans(edit connection: Connection) {
   reply.finish(edit connection, "OK {plans.size}")
 }
 
-fn list_jobs(edit connection: Connection, id: PlanId, plan: Plan, jobs: [PlannedJob]) {
+fn list_saved_jobs(edit connection: Connection, id: PlanId) {
+  state = database.state()
+  (plan, jobs) = (state.plan(id), state.jobs_of(id))
+  list_jobs(edit connection, state, id, plan, jobs)
+}
+
+fn list_jobs(
+  edit connection: Connection,
+  take state: Frozen<State>,
+  id: PlanId,
+  plan: Plan,
+  jobs: [PlannedJob],
+) {
+  statuses = find_statuses(state, plan, jobs)
   var reply = Listing()
   for index, planned in jobs {
     job = planned.job
-    status: Text = if planned.done is some(when) { "done {time.format(when)}" } else { "planned" }
+    status = statuses.value[index]
     minutes = job.minutes(plan.closure)
     reply.add(edit connection, "JOB {index + 1} {job.span()} {job.surface()} {minutes} {status}")
     for target in plan.targets_of(planned) {
@@ -255,17 +278,17 @@ fn take_turn<E>(tunnel: Name, asked: Span?, work: fn() fails E) {
 
 // Runs `study` on the part of the tunnel that a search names, and the records there.
 fn examine<T: Copy + Owned>(
+  take state: Frozen<State>,
   search: Search,
   study: pure fn([Record], Area) -> T fails Rejection,
 ) -> Frozen<T> {
-  window = Area { span: database.state().span_in(search.tunnel, search.span), arc: search.arc }
-  records = read_records(search.tunnel, window.span)
+  window = Area { span: state.span_in(search.tunnel, search.span), arc: search.arc }
+  records = read_records(state, search.tunnel, window.span)
   cores.compute(() => Frozen.of(study(records.value, window))) else fail listener.EndReason.aborted
 }
 
 // The records are all from one moment, so they never include just part of a commit.
-fn read_records(tunnel: Name, span: Span) -> Frozen<List<Record>> {
-  state = database.state()
+fn read_records(take state: Frozen<State>, tunnel: Name, span: Span) -> Frozen<List<Record>> {
   cores.compute(() => Frozen.of(state.records_in(tunnel, span)))
     else fail listener.EndReason.aborted
 }
@@ -273,5 +296,16 @@ fn read_records(tunnel: Name, span: Span) -> Frozen<List<Record>> {
 fn read_history(tunnel: Name, span: Span) -> Frozen<List<Entry>> {
   state = database.state()
   cores.compute(() => Frozen.of(state.history_in(tunnel, span)))
+    else fail listener.EndReason.aborted
+}
+
+fn find_statuses(
+  take state: Frozen<State>,
+  plan: Plan,
+  jobs: [PlannedJob],
+) -> Frozen<List<Status>> {
+  if state.count_withdrawn_since(plan) == 0 { return Frozen.of(plan.statuses(jobs, [])) }
+
+  cores.compute(() => Frozen.of(plan.statuses(jobs, state.damage_withdrawn_since(plan))))
     else fail listener.EndReason.aborted
 }

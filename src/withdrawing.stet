@@ -21,6 +21,9 @@ pub fn State.withdraw(edit self, tunnel: Name, mistakes: [Mistake], now: Moment)
     }
 
     @withdrawals.insert((tunnel, number), Withdrawal { time: now, reason: mistake.reason })
+    if record.fact is :damage(_) {
+      @withdrawn_damage.insert((tunnel, @count_withdrawn_damage(tunnel)), record)
+    }
   }
 }
 
@@ -34,6 +37,21 @@ fn State.records_numbered(self, tunnel: Name, numbers: Set<Int>) -> Map<Int, Rec
   }
 
   found
+}
+
+// ## Damage that makes jobs stale
+
+pub fn State.count_withdrawn_damage(self, tunnel: Name) -> Int {
+  @withdrawn_damage.count_under(tunnel)
+}
+
+pub fn State.damage_withdrawn_since(self, plan: Plan) -> List<Record> {
+  @withdrawn_damage.all().under(plan.tunnel).from((plan.tunnel, plan.damage_withdrawn)).values()
+}
+
+// Returns how many records `damage_withdrawn_since` would give, without reading them.
+pub fn State.count_withdrawn_since(self, plan: Plan) -> Int {
+  @count_withdrawn_damage(plan.tunnel) - plan.damage_withdrawn
 }
 
 // ## Undoing a job
