@@ -1072,6 +1072,7 @@ test "a job from before areas had defects is stale for any of its plan's" {
 
 type Side = Int where 0 <= it <= 1  // which of two tunnels
 type Small = Int where 1 <= it <= 3
+type Number = Int where 1 <= it <= 8  // of a record
 type Repair = Kind where it.command == "REPAIR"
 data Report { kind: Kind, patch: Patch, day: Day }
 data Night { rate: Small, reach: Small, gap: Small }
@@ -1081,18 +1082,21 @@ type Step =
   | query(Side, Patch, Term)
   | plan(Side, Patch, Term, Repair, Night)
   | record(plan: Small, job: Small, day: Day)
+  | withdraw(Side, Number, correction: Report?)
+  | undo(plan: Small, job: Small, redone: Day?)
   | close(plan: Small)
   | crash
 
 type Steps = List<Step> where it.size <= 12
 
-// `listing` is a job's lines, as JOBS should give them, and `seen` is what was on record at
-// planning.
-data ModelJob { listing: Text, is_done: Bool = false }
+// `listing` is a job's lines, as PLAN should give them, and `own` is its repairs' numbers. `seen`
+// is what was on record at planning.
+data ModelJob { listing: Text, done: Day? = none, own: List<Int> = [], is_stale: Bool = false }
 data ModelPlan { side: Side, repair: Repair, seen: List<Entry>, jobs: List<ModelJob> }
 
 type Model {
   entries: [List<Entry>; 2] = [[], []],
+  reasons: Map<(Int, Int), Text> = Map(),  // for withdrawing, by side and number
   plans: Map<Int, ModelPlan> = Map(),
   plans_made: Int = 0,
   restarts: Int = 0,
@@ -1102,8 +1106,20 @@ const tunnels: List<Text> = ["w", "w-2"]
 
 fn Model.send(self, request: Str) -> Text { send("client-{@restarts}", request) }
 
+fn Report.entry(self) -> Entry { Entry { kind: @kind, area: @patch.area(), day: @day } }
+
+// Returns what a tunnel would have if the withdrawn records had never been committed.
+fn Model.standing(self, side: Side) -> List<Entry> {
+  var kept = List<Entry>()
+  for index, entry in @entries[side] {
+    if not @reasons.has((side, index + 1)) { kept.push(entry) }
+  }
+
+  kept
+}
+
 fn Model.commit(edit self, side: Side, reports: [Report]) {
-  entries = reports.map(it => Entry { kind: it.kind, area: it.patch.area(), day: it.day })
+  entries = reports.map(it => it.entry())
   body = entries.map(it => it.line()).join("\n")
   expect @send("COMMIT {tunnels[side]}\n{body}\nEND") == "OK {entries.size}"
   @entries[side].append(entries)
@@ -1111,7 +1127,7 @@ fn Model.commit(edit self, side: Side, reports: [Report]) {
 
 fn Model.query(self, side: Side, area: Str, term: Term) {
   reply = @send("QUERY {tunnels[side]} {area} {term.text()}")
-  places = model.matching(term, @entries[side], area)
+  places = model.matching(term, @standing(side), area)
   expect model.places_listed(reply).sorted() == places
   expect reply.lines().last() == "OK {model.areas_in(reply).size} {places.size}"
 }
@@ -1126,8 +1142,8 @@ fn Model.plan(edit self, side: Side, area: Str, term: Term, repair: Repair, sett
     else => :unrepaired
   }
 
-  needed =
-    model.matching(term, @entries[side], area).filter(it => model.holds(defect, @entries[side], it))
+  seen = @standing(side)
+  needed = model.matching(term, seen, area).filter(it => model.holds(defect, seen, it))
   expect model.places_listed(reply).sorted() == needed
   if needed.is_empty() {
     expect reply.starts_with("ERR nothing ")
@@ -1144,23 +1160,36 @@ fn Model.plan(edit self, side: Side, area: Str, term: Term, repair: Repair, sett
     for i in 1..xs.size { expect xs[i] - xs[i - 1] <= gap }
 
     to_repair = needed.filter(place => start <= place.0 < end)
-    areas = model.job_areas(to_repair, repair, @entries[side]).map(it => "AREA {it}\n").join("")
+    areas = model.job_areas(to_repair, repair, seen).map(it => "AREA {it}\n").join("")
     heading = "JOB {jobs.size + 1} {start}-{end} {places.size} {minutes} planned"
     jobs.push(ModelJob { listing: "{heading}\n{areas}" })
   }
 
   @plans_made += 1
-  @plans[@plans_made] = ModelPlan { side, repair, seen: @entries[side], jobs }
+  @plans[@plans_made] = ModelPlan { side, repair, seen, jobs }
   expect reply == @jobs_reply(@plans_made)
 }
 
 fn Model.jobs_reply(self, id: Int) -> Text {
   jobs = @plans[id].jobs
-  "{jobs.map(job => copy job.listing).join("")}OK {id} {jobs.size}"
+  "{jobs.map(job => job.listing.replace("planned", job.status())).join("")}OK {id} {jobs.size}"
 }
 
-fn Model.record(edit self, id: Int, number: Int, day: Day) {
-  reply = @send("RECORD {id}\nDONE {number} {model.time_on(day)}\nEND")
+fn ModelJob.status(self) -> Text {
+  if @done is some(day) { return "done {model.time_on(day)}" }
+  if @is_stale { "stale" } else { "planned" }
+}
+
+fn ModelJob.repairs(self, day: Day) -> List<Entry> {
+  model.areas_in(@listing).map(area => model.repair_of(area, day))
+}
+
+// Sends a RECORD that has an UNDO of a job, a DONE of it, or one and then the other.
+fn Model.record(edit self, id: Int, number: Int, undoes: Bool, done: Day?) {
+  var body = ""
+  if undoes { body.add("UNDO {number} wrong-job\n") }
+  if done is some(day) { body.add("DONE {number} {model.time_on(day)}\n") }
+  reply = @send("RECORD {id}\n{body}END")
   if not @plans.has(id) or number > @plans[id].jobs.size {
     expect reply.starts_with("ERR missing ")
     return
@@ -1168,25 +1197,62 @@ fn Model.record(edit self, id: Int, number: Int, day: Day) {
 
   ModelPlan { side, seen, jobs, .. } = copy @plans[id]
   job = jobs[number - 1]
-  if job.is_done {
-    expect reply.starts_with("ERR done ")
+  if undoes != (job.done is not none) {
+    expect reply.starts_with(if undoes { "ERR planned " } else { "ERR done " })
     return
   }
 
-  repairs = model.areas_in(job.listing).map(area => model.repair_of(area, day))
-  latest = model.damage_under(repairs, seen).map(it => it.day).max() else panic("a job has damage")
-  would_leave_damage = model.leaves_damage_open(repairs, seen)
-  expect would_leave_damage == (day <= latest)
-  if would_leave_damage {
-    expect reply
-      == "ERR early job {number} is for damage observed as late as {model.time_on(latest)}"
-    return
+  var repairs = List<Entry>()
+  if done is some(day) {
+    repairs = job.repairs(day)
+    latest =
+      model.damage_under(repairs, seen).map(it => it.day).max() else panic("a job has damage")
+    would_leave_damage = model.leaves_damage_open(repairs, seen)
+    expect would_leave_damage == (day <= latest)
+    if would_leave_damage {
+      expect reply
+        == "ERR early job {number} is for damage observed as late as {model.time_on(latest)}"
+      return
+    }
   }
 
-  expect reply == "OK {repairs.size}"
+  expect reply == "OK {job.own.size + repairs.size}"
+  for undone in job.own { @reasons[(side, undone)] = "wrong-job" }
+  own = List.filled_by(repairs.size, i => @entries[side].size + i + 1)
   @entries[side].append(repairs)
-  listing = job.listing.replace("planned", "done {model.time_on(day)}")
-  @plans[id].jobs[number - 1] = ModelJob { listing, is_done: true }
+  @plans[id].jobs[number - 1] = ModelJob { ..job, done, own }
+}
+
+fn Model.withdraw(edit self, side: Side, number: Int, correction: Report?) {
+  added: List<Entry> = if correction is some(it) { [it.entry()] } else { [] }
+  body = added.map(it => "{it.line()}\n").join("")
+  reply = @send("COMMIT {tunnels[side]}\n{body}WITHDRAW {number} typo\nEND")
+  if @refusal_to_withdraw(side, number) is some(refusal) {
+    expect reply == refusal
+    return
+  }
+
+  expect reply == "OK {added.size + 1}"
+  @reasons[(side, number)] = "typo"
+  mistaken = copy @entries[side][number - 1]
+  @entries[side].append(added)
+  for id in @plans.keys() {
+    if @plans[id].side != side { continue }
+    for edit job in @plans[id].jobs {
+      if not model.damage_under(job.repairs(1), [mistaken]).is_empty() { job.is_stale = true }
+    }
+  }
+}
+
+fn Model.refusal_to_withdraw(self, side: Side, number: Int) -> Text? {
+  if number > @entries[side].size { return "ERR missing there's no record {number}" }
+  if @reasons.has((side, number)) { return "ERR withdrawn record {number} is already withdrawn" }
+  for id, plan in @plans {
+    index = plan.jobs.find_where(job => plan.side == side and job.own.has(number)) else continue
+    return "ERR held record {number} is held by plan {id} job {index + 1}"
+  }
+
+  none
 }
 
 fn Model.take_step(edit self, step: Step) {
@@ -1194,7 +1260,9 @@ fn Model.take_step(edit self, step: Step) {
     :commit(side, first, second) => @commit(side, [first, second])
     :query(side, patch, term) => @query(side, patch.area(), term)
     :plan(side, patch, term, repair, settings) => @plan(side, patch.area(), term, repair, settings)
-    :record(id, job, day) => @record(id, job, day)
+    :record(id, job, day) => @record(id, job, false, day)
+    :withdraw(side, number, correction) => @withdraw(side, number, correction)
+    :undo(id, job, redone) => @record(id, job, true, redone)
     :close(id) => {
       expect @send("CLOSE {id}")
         == if @plans.has(id) { "OK" } else { "ERR missing there's no plan {id}" }
@@ -1210,9 +1278,18 @@ fn Model.take_step(edit self, step: Step) {
 
 fn Model.expect_same_data(self) {
   for side in 0..2 {
-    lines = @entries[side].map(entry => "{entry.line()}\n")
+    lines = @standing(side).map(entry => "{entry.line()}\n")
     expect @send("RECORDS {tunnels[side]} all") == "{lines.join("")}OK {lines.size}"
     @query(side, "0-6 all", :unrepaired)
+
+    var entries = ""
+    for index, entry in @entries[side] {
+      ending = @reasons.get((side, index + 1)).map(reason => " withdrawn NOW {reason}") else ""
+      entries.add("ENTRY {index + 1} {entry.line()}{ending}\n")
+    }
+
+    expect without_times(@send("HISTORY {tunnels[side]} all"))
+      == "{entries}OK {@entries[side].size}"
   }
 
   plans = @plans.map((id, plan) => "PLAN {id} {tunnels[plan.side]} {plan.repair.ends}\n")
@@ -1222,7 +1299,8 @@ fn Model.expect_same_data(self) {
 
 test "the server agrees with the model" (steps: Steps, repair: Repair, settings: Night) {
   with_server(() => {
-    // Each tunnel starts with damage and a plan, so that most steps have something to act on.
+    // Each tunnel starts with damage and a plan, and one job is done, so that most steps have
+    // something to act on.
     var known = Model {}
     for side in 0..2 {
       expect known.send("TUNNEL {tunnels[side]} 6") == "OK"
@@ -1232,6 +1310,8 @@ test "the server agrees with the model" (steps: Steps, repair: Repair, settings:
       ])
       known.plan(side, "0-6 all", :unrepaired, repair, settings)
     }
+
+    known.record(2, 1, false, 3)
 
     for step in steps { known.take_step(step) }
     known.expect_same_data()
