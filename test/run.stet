@@ -22,7 +22,10 @@ fn main() {
     fill_quotas(edit client)
   })
 
-  with_server(port, "largest", () => read_full_tunnel(port))
+  with_server(port, "largest", () => {
+    read_full_tunnel(port)
+    correct_full_tunnel(port)
+  })
 }
 
 fn with_server<E>(port: net.Port, folder: Str, work: fn() fails E) {
@@ -122,6 +125,9 @@ fn plan_most_areas_in_one_job(port: net.Port) {
   client.check("PLAN w 0-2500000 {rest}", "OK 1 1", listed: 50_001)
   client.check("RECORD 1\nDONE 1 {tuesday}\nEND", "OK 50000")
   client.check("QUERY w all all unrepaired", "OK 1 20", listed: 1)
+
+  client.check("RECORD 1\nUNDO 1 {longest_reason()}\nDONE 1 {tuesday}\nEND", "OK 100000")
+  client.check("QUERY w all all unrepaired", "OK 1 20", listed: 1)
 }
 
 fn fill_tunnel(edit client: Client) {
@@ -161,4 +167,30 @@ fn read_full_tunnel(port: net.Port) {
     var client = Client(port)
     client.check(request, ending, listed)
   })
+}
+
+fn longest_reason() -> Text { "x".repeat(64) }
+
+fn withdrawals(first: Int, count: Size) -> Text {
+  lines = List.filled_by(count, i => "WITHDRAW {first + i} {longest_reason()}")
+  "COMMIT w\n{lines.join("\n")}\nEND"
+}
+
+// Plan 1 is for records 1 to 50,000, and its repairs are the next 50,000.
+fn correct_full_tunnel(port: net.Port) {
+  var client = Client(port)
+  client.check(withdrawals(1, body_lines + 1), "ERR full the limit is 50000 lines before END")
+  client.check(withdrawals(2, body_lines), "ERR held record 50001 is held by plan 1 job 1")
+  client.check(withdrawals(1, body_lines), "OK 50000")
+
+  // Withdrawing needs no room, and makes none.
+  full = "ERR full the limit is 1000000 records in a tunnel"
+  client.check("RECORD 1\nUNDO 1 typo\nDONE 1 {tuesday}\nEND", full)
+  undone = List.filled_by(10_000, i => "UNDO {i + 1} {longest_reason()}")
+  client.check("RECORD 1\n{undone.join("\n")}\nEND", "OK 50000")
+  client.check(cracks(0, 1), full)
+
+  client.check("JOBS 1", "OK 1 10000", listed: 60_000)
+  client.check("RECORDS w all", "OK 900000", listed: 900_000)
+  client.check("HISTORY w all", "OK 1000000", listed: 1_000_000)
 }
