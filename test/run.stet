@@ -1,15 +1,11 @@
 // Runs the built server on real sockets and the real clock, and with each request and each quota at
-// its largest.
-import exec
+// its largest. The longest condition takes too long for the gate, so it's in slow/.
 import net
 import settings
-import streams
 import tasks
+import ./serving { Client, body_lines, cracks, monday, with_server }
 
-const monday = "2020-03-02T12:00:00Z"
 const tuesday = "2020-03-03T12:00:00Z"
-
-const body_lines = 50_000
 
 fn main() {
   port = settings.port("PORT") else panic("PORT isn't set")
@@ -26,40 +22,6 @@ fn main() {
     read_full_tunnel(port)
     correct_full_tunnel(port)
   })
-}
-
-fn with_server<E>(port: net.Port, folder: Str, work: fn() fails E) {
-  program = Env.get("PROGRAM") else panic("PROGRAM isn't set")
-  command = exec.any_program(program, ["--listen", "127.0.0.1:{port}", "--data", folder])
-  :started(server) = exec.start(command, exec.Start { output: :pipe, error: :inherit })
-    else panic("the server didn't start")
-  if Exec.stream(server, :output)?.next() is none { panic("the server didn't start") }
-
-  work()
-  if exec.stop(server, :term, 30s) is not :exited(0) { panic("the server didn't stop cleanly") }
-}
-
-type Client { socket: net.Conn, lines: streams.LineReader }
-
-fn Client.new(port: net.Port) -> Client {
-  Client { socket: net.connect("127.0.0.1", port), lines: streams.LineReader.new_fail_fast(4_096) }
-}
-
-// Checks how the reply ends, and how many lines it lists before that.
-fn Client.check(edit self, request: Str, ending: Str, listed: Int = 0) {
-  @socket.add("{request}\n")
-  var count = 0
-  while @socket.next_line(edit @lines) {
-    line = @lines.line()
-    if line.starts_with("OK") or line.starts_with("ERR") {
-      if line == ending and count == listed { return }
-      panic("expected {listed} lines and {ending}, but got {count} and {line.utf8_lossy()}")
-    }
-
-    count += 1
-  }
-
-  panic("the server closed the connection before {ending}")
 }
 
 // A time that has passed is accepted on every line that has one, however recent it is. Here a
@@ -84,16 +46,6 @@ fn report_as_it_happens(port: net.Port) {
 fn just_now() -> Moment {
   _ = Timer.sleep(1us * Random.below(1_000))
   Clock.now()
-}
-
-// Returns a commit with a crack at the start of each meter, 10 cm long and two sectors wide.
-fn cracks(first_meter: Int, count: Size) -> Text {
-  lines = List.filled_by(count, i => {
-    start = (first_meter + i) * 100
-    "CRACK {start}-{start + 10} 11-1 {monday}"
-  })
-
-  "COMMIT w\n{lines.join("\n")}\nEND"
 }
 
 // A job for this closure reaches five cracks.
@@ -154,9 +106,8 @@ fn fill_quotas(edit client: Client) {
 }
 
 fn read_full_tunnel(port: net.Port) {
-  longest_condition = "not wet" + " and cracked".repeat(99)
   checks: List<(Text, Text, Int)> = [
-    ("QUERY w all all {longest_condition}", "OK 900000 18000000", 900_000),
+    ("QUERY w all all not wet and cracked", "OK 900000 18000000", 900_000),
     ("RECORDS w all", "OK 1000000", 1_000_000),
     ("QUERY w 4999900-5000105 all cracked", "OK 2 30", 2),
     ("JOBS 1", "OK 1 10000", 60_000),
