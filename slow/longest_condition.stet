@@ -8,7 +8,9 @@ fn main() {
   with_server(port, "largest", () => {
     var client = Client(port)
     client.check("TUNNEL w 100000000", "OK")
-    for batch in 0..20 { client.check(cracks(batch * body_lines, body_lines), "OK 50000") }
+    for batch in 0..20 {
+      client.check(cracks(batch * body_lines, body_lines), "OK 50000")
+    }
 
     condition = "not wet" + " and cracked".repeat(99)
     client.check("QUERY w all all {condition}", "OK 1000000 20000000", listed: 1_000_000)

@@ -156,7 +156,9 @@ pub fn Plan.make_jobs(self, all: [Record], window: Area, condition: Condition) -
           needed.is_empty()
             or nights.size > 10_000
             or (planning.plan(needed, @closure, 10_000) returns jobs
-              and count_areas(jobs, surveyed) > 50_000)
+              and every listed: [List<Target>] {
+                if are_areas_of(listed, jobs, surveyed) { listed.sum(areas => areas.size) > 50_000 }
+              })
         }
       }
     }
@@ -189,8 +191,28 @@ pub fn Plan.make_jobs(self, all: [Record], window: Area, condition: Condition) -
   planned
 }
 
+// Whether `listed` has, for each job, the areas that it would be listed with.
+spec fn are_areas_of(listed: [List<Target>], jobs: [Job], found: Needs) -> Bool {
+  listed.size == jobs.size and every index, job in jobs {
+    found.targets_in(job.span()) returns _ and found.targets_in(job.span()) == listed[index]
+  }
+}
+
 fn count_areas(jobs: [Job], found: Needs) -> Int {
-  jobs.sum(job => found.count_targets(job.span()))
+  claim every listed: [List<Target>] {
+    if are_areas_of(listed, jobs, found) { result == listed.sum(areas => areas.size) }
+  }
+
+  var count = 0
+  for index, job in jobs {
+    invariant every listed: [List<Target>] {
+      if are_areas_of(listed, jobs, found) { count == listed[..index].sum(areas => areas.size) }
+    }
+
+    count += found.count_targets(job.span())
+  }
+
+  count
 }
 
 fn findings_in(found: Needs, span: Span) -> Findings {
