@@ -197,11 +197,37 @@ pub fn Needs.latest_damage_in(self, span: Span) -> Moment? {
 
 // Whether one of a target's defects needs repair anywhere on it.
 pub fn Needs.overlaps(self, target: Target) -> Bool {
-  for piece in profile.pieces_in(@remedies, target.area.span) {
-    for sector in 0..sector_count {
-      need = piece.value[sector] else continue
-      if target.area.arc.has(sector) and need.shares_defect_with(target.remedy) { return true }
+  claim result == any x: Distance, sector: Sector {
+    target.area.has(x, sector)
+      and @at(x, sector) is some(need)
+      and need.shares_defect_with(target.remedy)
+  }
+
+  pieces = profile.pieces_in(@remedies, target.area.span)
+  prove every piece in pieces {
+    target.area.span.has(piece.span.start)
+      and value_at(@remedies.steps, piece.span.start) == some(piece.value)
+  }
+
+  prove every x: Distance {
+    if target.area.span.has(x) {
+      any piece in pieces { piece.span.has(x) }
     }
+  }
+
+  pieces.any(piece => ring_overlaps(piece.value, target))
+}
+
+fn ring_overlaps(ring: Remedies, target: Target) -> Bool {
+  claim result == any sector: Sector {
+    target.area.arc.has(sector)
+      and ring[sector] is some(need)
+      and need.shares_defect_with(target.remedy)
+  }
+
+  for sector in 0..sector_count {
+    need = ring[sector] else continue
+    if target.area.arc.has(sector) and need.shares_defect_with(target.remedy) { return true }
   }
 
   false

@@ -294,14 +294,54 @@ pub Status is Shown {
   }
 }
 
+spec fn Plan.has_status(self, planned: PlannedJob, status: Status, withdrawn: [Record]) -> Bool {
+  match status {
+    :done(when) => planned.done == when
+    :stale => planned.done is none and @lists_any_of(planned, withdrawn)
+    :planned => planned.done is none and not @lists_any_of(planned, withdrawn)
+  }
+}
+
+// Whether any of this damage overlaps a place where a job lists its defect.
+spec fn Plan.lists_any_of(self, planned: PlannedJob, damage: [Record]) -> Bool {
+  any record in damage, x: Distance, sector: Sector, remedy: Remedy {
+    @lists(planned, remedy, x, sector) and record.calls_for(remedy, x, sector)
+  }
+}
+
 // `withdrawn` is the cracks and leaks that have been withdrawn since the plan was made.
 pub fn Plan.statuses(self, jobs: [PlannedJob], withdrawn: [Record]) -> List<Status> {
-  // There's no repair among them, so each is open wherever it was observed.
-  mistaken = needs.find(withdrawn, surface.whole_ring, :either(:open(:crack), :open(:leak)), :both)
-  jobs.map(planned => {
-    if planned.done is some(when) { return :done(when) }
-    if @targets_of(planned).any(target => mistaken.overlaps(target)) { :stale } else { :planned }
-  })
+  claim result.size == jobs.size
+  claim if every record in withdrawn { record.fact is :damage(_) } {
+    every index, planned in jobs { @has_status(planned, result[index], withdrawn) }
+  }
+
+  mistaken = needs_of(withdrawn)
+  jobs.map(planned => @status_of(planned, mistaken))
+}
+
+// There's no repair among the records, so each defect is open wherever it was observed.
+fn needs_of(damage: [Record]) -> Needs {
+  claim if every record in damage { record.fact is :damage(_) } { are_needs_of(result, damage) }
+
+  found = needs.find(damage, surface.whole_ring, :either(:open(:crack), :open(:leak)), :both)
+  found
+}
+
+spec fn are_needs_of(found: Needs, damage: [Record]) -> Bool {
+  every x: Distance, sector: Sector, remedy: Remedy {
+    (found.at(x, sector) is some(need) and need.shares_defect_with(remedy))
+      == any record in damage { record.calls_for(remedy, x, sector) }
+  }
+}
+
+fn Plan.status_of(self, planned: PlannedJob, mistaken: Needs) -> Status {
+  claim every withdrawn: [Record] {
+    if are_needs_of(mistaken, withdrawn) { @has_status(planned, result, withdrawn) }
+  }
+
+  if planned.done is some(when) { return :done(when) }
+  if @targets_of(planned).any(target => mistaken.overlaps(target)) { :stale } else { :planned }
 }
 
 // ## What recording a job must never do

@@ -185,21 +185,42 @@ pub fn State.commit(edit self, tunnel: Name, records: [Record], now: Moment) {
 // Returns the records that overlap a span and aren't withdrawn, in the order of their commits.
 pub fn State.records_in(self, tunnel: Name, span: Span) -> List<Record> {
   claim every history: [Record] {
-    if is_history(history, @records, tunnel) { result == overlapping(history, span) }
+    if is_history(history, @records, tunnel) {
+      result == overlapping(standing(history, @withdrawals, tunnel), span)
+    }
   }
 
   var found = @find_records(tunnel, span)
+  spec all = found
   found.retain(((position, _)) => not @withdrawals.has((tunnel, position + 1)))
+  prove identical(found, still_standing(all, @withdrawals, tunnel))
   prove every history: [Record] {
-    if is_history(history, @records, tunnel) { found.map(it => it.1) == overlapping(history, span) }
+    if is_history(history, @records, tunnel) {
+      found.map(it => it.1) == overlapping(standing(history, @withdrawals, tunnel), span)
+    }
   } by {
-    picked_in_order(found, history, span)
+    picked_in_order(all, history, span, @withdrawals, tunnel)
   }
 
   found.map(((_, record)) => record)
 }
 
 pub fn State.history_in(self, tunnel: Name, span: Span) -> List<Entry> {
+  // Every record that overlaps the span is listed once, in order, with its number and withdrawal.
+  claim every history: [Record] {
+    if is_history(history, @records, tunnel) {
+      result.sorted((a, b) => a.number < b.number)
+        and (every entry in result {
+          1 <= entry.number <= history.size
+            and entry.record == history[entry.number - 1]
+            and entry.withdrawal == @withdrawals.row((tunnel, entry.number))
+        })
+        and every position, record in history {
+          (any entry in result { entry.number == position + 1 }) == record.area.span.overlaps(span)
+        }
+    }
+  }
+
   @find_records(tunnel, span).map(((position, record)) => {
     number = position + 1
     Entry { number, record, withdrawal: @withdrawals.get((tunnel, number)) }
@@ -208,6 +229,10 @@ pub fn State.history_in(self, tunnel: Name, span: Span) -> List<Entry> {
 
 // Returns each record that overlaps a span with its position in the history, in that order.
 fn State.find_records(self, tunnel: Name, span: Span) -> List<(Int, Record)> {
+  claim every history: [Record] {
+    if is_history(history, @records, tunnel) { are_all_in_order(result, history, span) }
+  }
+
   var found = List<(Int, Record)>()
   for scale in 0..max_scale + 1 {
     invariant every history: [Record] {

@@ -3,6 +3,7 @@ part of state
 
 type JobKey = (PlanId, Int)
 type JobTable = store.Table<JobKey, PlannedJob, store.InMemory, JobIndexes>
+type WithdrawalTable = store.Table<(Name, Int), Withdrawal>
 type RecordLog = store.Table<(Name, Int), Record>
 type RecordTable = store.Table<RecordKey, Record>
 
@@ -33,6 +34,17 @@ spec fn appends(before: RecordTable, after: RecordTable, tunnel: Name, added: [R
       is_history(if name == tunnel { history + added } else { history }, after, name)
     }
   }
+}
+
+// Returns what a history would be if its withdrawn records had never been committed.
+spec fn standing(history: [Record], withdrawals: WithdrawalTable, tunnel: Name) -> [Record] {
+  last = history.last() else return []
+  earlier = standing(history[..history.size - 1], withdrawals, tunnel)
+  if is_withdrawn(withdrawals, tunnel, history.size) { earlier } else { earlier + [last] }
+}
+
+spec fn is_withdrawn(withdrawals: WithdrawalTable, tunnel: Name, number: Int) -> Bool {
+  Int.min_value() <= number <= Int.max_value() and withdrawals.row((tunnel, number)) is not none
 }
 
 // Whether no saved record changed, and none was added from the future.

@@ -11,20 +11,39 @@ spec fn has_number(found: [(Int, Record)], number: Int) -> Bool {
   any item in found { item.0 == number }
 }
 
-proof fn picked_in_order(found: [(Int, Record)], history: [Record], span: Span) {
-  require are_picked(found, history), found.sorted((a, b) => a.0 < b.0)
-  require every number, record in history {
-    has_number(found, number) == record.area.span.overlaps(span)
-  }
+spec fn are_all_in_order(found: [(Int, Record)], history: [Record], span: Span) -> Bool {
+  are_picked(found, history)
+    and found.sorted((a, b) => a.0 < b.0)
+    and every number, record in history {
+      has_number(found, number) == record.area.span.overlaps(span)
+    }
+}
 
-  claim found.map(it => it.1) == overlapping(history, span)
+spec fn still_standing(
+  found: [(Int, Record)],
+  withdrawals: WithdrawalTable,
+  tunnel: Name,
+) -> [(Int, Record)] {
+  found.filter(it => not is_withdrawn(withdrawals, tunnel, it.0 + 1))
+}
+
+proof fn picked_in_order(
+  found: [(Int, Record)],
+  history: [Record],
+  span: Span,
+  withdrawals: WithdrawalTable,
+  tunnel: Name,
+) {
+  require are_all_in_order(found, history, span)
+  claim still_standing(found, withdrawals, tunnel).map(it => it.1)
+    == overlapping(standing(history, withdrawals, tunnel), span)
 
   if history.size > 0 {
     last = history.size - 1
     if history[last].area.span.overlaps(span) {
-      picked_in_order(found[..found.size - 1], history[..last], span)
+      picked_in_order(found[..found.size - 1], history[..last], span, withdrawals, tunnel)
     } else {
-      picked_in_order(found, history[..last], span)
+      picked_in_order(found, history[..last], span, withdrawals, tunnel)
     }
   }
 }
