@@ -7,6 +7,8 @@ import ./records { Record }
 // Records that were saved one after another. `end` is the number after the last.
 pub data Numbers { first: Int, end: Int }
 
+pub spec fn Numbers.has(self, number: Int) -> Bool { @first <= number < @end }
+
 // A record that a client asks to withdraw.
 pub data Mistake { number: Int, reason: Name }
 

@@ -55,6 +55,13 @@ pub fn JobLine.job(self) -> Int {
 }
 
 pub fn completions_in(lines: [JobLine]) -> List<Completion> {
+  claim every completion: Completion { result.has(completion) == lines.has(:done(completion)) }
+  claim if (every i in 0..lines.size, j in 0..i {
+    not (lines[i] is :done(a) and lines[j] is :done(b) and a.job == b.job)
+  }) {
+    every i in 0..result.size, j in 0..i { result[i].job != result[j].job }
+  }
+
   lines.filter_map(line => if line is :done(completion) { completion } else { none })
 }
 
@@ -62,7 +69,10 @@ pub fn completions_in(lines: [JobLine]) -> List<Completion> {
 pub type Draft { pub readonly plan: Plan, pub readonly jobs: List<PlannedJob> }
   claim never_overlap(@jobs.map(it => it.job))
   claim every planned in @jobs {
-    planned.job.fits(@plan.closure) and planned.done is none and planned.findings is not none
+    planned.job.fits(@plan.closure)
+      and planned.done is none
+      and planned.repairs is none
+      and planned.findings is not none
   }
 
 pub fn Plan.draft(self, all: [Record], window: Area, condition: Condition) -> Draft {
@@ -125,6 +135,7 @@ pub fn Plan.make_jobs(self, all: [Record], window: Area, condition: Condition) -
   claim if succeeds {
     every planned in result {
       planned.done is none
+        and planned.repairs is none
         and planned.findings is some(found)
         and @is_found(found, planned.job, all)
         and found.has_time_of(all)
@@ -252,6 +263,25 @@ pub spec fn Plan.lists(
 // Whether a repair at this time would leave open some of the damage that the job was planned for.
 pub spec fn PlannedJob.is_early(self, time: Moment) -> Bool {
   @findings is some(found) and time <= found.latest_damage
+}
+
+// Whether a record is one of a done job's own repairs, or can't be told from one.
+pub spec fn Plan.holds(self, planned: PlannedJob, number: Int, record: Record) -> Bool {
+  planned.done is some(time) and match planned.repairs {
+    some(own) => own.has(number)
+    none => @is_like_a_repair_of(planned, time, record)
+  }
+}
+
+spec fn Plan.is_like_a_repair_of(self, planned: PlannedJob, time: Moment, record: Record) -> Bool {
+  @repairs_for(planned, time) returns _ and @repairs_for(planned, time).has(record)
+}
+
+// Whether a record repairs nothing but what a job lists, where it lists it, and at this time.
+pub spec fn Plan.is_repair_for(self, record: Record, planned: PlannedJob, time: Moment) -> Bool {
+  record.fact is :repair(remedy) and record.time == time and every x: Distance, sector: Sector {
+    if record.area.has(x, sector) { @lists(planned, remedy, x, sector) }
+  }
 }
 
 // Returns the areas that a job is listed and recorded with.

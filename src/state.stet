@@ -66,16 +66,19 @@ pub State is saved_state.Stored {
     kept_past = tx.keeps_rule("no record is dated in the future", are_past)
     proved require kept_past
 
-    // If an unused number were withdrawn, the record that later took it would be lost.
-    withdrawals_are_fixed = after.withdrawals.all_changes(before.withdrawals, (key, was, _) => {
-      was is none and 1 <= key.1 <= before.records.count_under(key.0)
-    }) and after.withdrawn_damage.all_old_rows(before.withdrawn_damage, _ => false)
-
-    kept_withdrawals = tx.keeps_rule(
-      "a withdrawal is of a saved record, and is never changed or removed",
-      withdrawals_are_fixed,
-    )
+    withdrawals_are_fixed = after.withdrawals.all_old_rows(before.withdrawals, _ => false)
+      and after.withdrawn_damage.all_old_rows(before.withdrawn_damage, _ => false)
+    kept_withdrawals =
+      tx.keeps_rule("a withdrawal is never changed or removed", withdrawals_are_fixed)
     proved require kept_withdrawals
+
+    // If an unused number were withdrawn, the record that later took it would be lost. The proof of
+    // this one is in `is_sound`.
+    are_in_use = after.withdrawals.all_changes(before.withdrawals, (key, _, _) => {
+      1 <= key.1 <= after.records.count_under(key.0)
+    })
+
+    tx.guard_rule("only a saved record is withdrawn", are_in_use)
 
     // If a number were used again, a crew could record its night's work against another plan.
     plans_are_fixed = before.plans_made <= after.plans_made
@@ -110,7 +113,7 @@ pub State is saved_state.Stored {
     // first.
     if not tx.skips_proof {
       proved require if has_histories(before.records) { has_histories(after.records) }
-      proved require if before.are_jobs_sound() { after.are_jobs_sound() }
+      proved require if before.is_sound() { after.is_sound() }
     }
   }
 }
@@ -157,13 +160,12 @@ pub fn State.commit(edit self, tunnel: Name, records: [Record], now: Moment) {
   // Records are accepted exactly when they should be, and are then added to the tunnel's history.
   claim succeeds == (old self).can_commit(records, tunnel, now)
   claim if succeeds { appends(old @records, @records, tunnel, records) }
-  claim if succeeds {
-    every record in records { has_record(@records, tunnel, record) }
-  }
+  claim if succeeds { adds_rows(old @records, @records, tunnel, records) }
 
   // The store's rules need these.
   claim only_adds(old @records, @records, now)
   claim if succeeds and has_histories(old @records) { has_histories(@records) }
+  claim if succeeds and (old self).is_sound() { @is_sound() }
 
   _ = @tunnel(tunnel)
   count = @records.count_under(tunnel)
@@ -173,12 +175,16 @@ pub fn State.commit(edit self, tunnel: Name, records: [Record], now: Moment) {
 
   for index, record in records {
     invariant appends(old @records, @records, tunnel, records[..index])
-    invariant every earlier in records[..index] { has_record(@records, tunnel, earlier) }
+    invariant adds_rows(old @records, @records, tunnel, records[..index])
     invariant only_adds(old @records, @records, now)
 
     _ = @span_in(tunnel, record.area.span)
     if record.time > now { fail Rejection(:future, "{record.time} hasn't come yet") }
     @records.insert(key_of(tunnel, record, count + index), record)
+  }
+
+  prove if (old self).is_sound() { @is_sound() } by {
+    adding_is_sound(old self, self, tunnel, records)
   }
 }
 
@@ -324,6 +330,7 @@ pub fn State.add_plan(edit self, draft: Draft) -> PlanId {
   }
 
   claim if succeeds { @keeps_other_plans(old self, result) }
+  claim if succeeds and (old self).is_sound() { @is_sound() }
 
   if @plans.size() >= max_open_plans {
     fail Rejection(:full, "the limit is {max_open_plans} plans, so close one")
@@ -333,6 +340,7 @@ pub fn State.add_plan(edit self, draft: Draft) -> PlanId {
   id = PlanId(@plans_made)
   @plans.insert(id, draft.plan)
   for index, planned in draft.jobs { @jobs.insert((id, index + 1), planned) }
+  prove if (old self).is_sound() { @is_sound() } by { replacing_plan_is_sound(old self, self, id) }
   id
 }
 
@@ -352,22 +360,58 @@ pub fn State.jobs_of(self, id: PlanId) -> List<PlannedJob> {
 
 // Returns how many records were added or withdrawn. If this fails, discard the State.
 pub fn State.record_jobs(edit self, id: PlanId, lines: [JobLine], now: Moment) -> Int {
-  _ = @plan(id)
-  @check_lines(id, lines)
+  // Just these jobs are undone or marked as done, each with its own time.
+  claim if succeeds { marks_jobs(old @jobs, @jobs, id, lines) }
 
-  // No job is undone after it's done, so every UNDO can go first.
-  var withdrawn = 0
-  for line in lines {
-    if line is :undo(undo) { withdrawn += @undo_job(id, undo, now) }
+  // The own repairs of those that are undone, and no other records, are withdrawn.
+  claim if succeeds { @withdraws_own(old self, id, lines, now) }
+  claim identical(@withdrawn_damage, old @withdrawn_damage)
+
+  // The repairs of those that are done, and no other records, are added to the plan's tunnel.
+  claim if succeeds {
+    @plans.row(id) is some(plan) and any repairs: [Record] {
+      result == repairs.size + lines.sum(line => undone_count(old @jobs, id, line))
+        and are_repairs_of(repairs, plan, old @jobs, id, plans.completions_in(lines))
+        and appends(old @records, @records, plan.tunnel, repairs)
+    }
   }
 
-  withdrawn + @complete_jobs(id, plans.completions_in(lines), now)
+  // It's refused only if a line isn't allowed, or a commit of those repairs would be refused.
+  claim if succeeds { are_allowed(old @jobs, id, lines) }
+  claim if fails and @plans.row(id) is some(plan) and are_allowed(old @jobs, id, lines) {
+    any repairs: [Record] {
+      are_repairs_of(repairs, plan, old @jobs, id, plans.completions_in(lines))
+        and not (old self).can_commit(repairs, plan.tunnel, now)
+    }
+  }
+
+  // The store's rules need these.
+  claim only_adds(old @records, @records, now)
+  claim if succeeds and has_histories(old @records) { has_histories(@records) }
+  claim if succeeds and (old self).is_sound() { @is_sound() }
+
+  plan = @plan(id)
+  @check_lines(id, lines)
+
+  // No job is undone after its DONE, so every UNDO can go first.
+  withdrawn = @undo_jobs(id, plan.tunnel, lines, now)
+  completions = plans.completions_in(lines)
+  proof same_repairs(old @jobs, @jobs, plan, id, completions)
+  withdrawn + @complete_jobs(id, plan, completions, now)
 }
 
 // Fails for the first line that isn't allowed, given the lines before it.
 fn State.check_lines(self, id: PlanId, lines: [JobLine]) {
+  claim succeeds == are_allowed(@jobs, id, lines)
+
   var undone = Set<Int>(), completed = Set<Int>()
-  for line in lines {
+  for index, line in lines {
+    invariant are_allowed(@jobs, id, lines[..index])
+    invariant every job: Int {
+      undone.has(job) == has_undo(lines[..index], job)
+        and completed.has(job) == has_done(lines[..index], job)
+    }
+
     job = line.job()
     planned = @jobs.get((id, job)) else fail Rejection(:missing, "plan {id} has no job {job}")
     is_still_done = planned.done is not none and not undone.has(job)
@@ -397,39 +441,34 @@ fn State.check_lines(self, id: PlanId, lines: [JobLine]) {
 }
 
 // Marks jobs as done and commits their repairs, and returns how many records that added.
-fn State.complete_jobs(edit self, id: PlanId, completions: [Completion], now: Moment) -> Int {
-  // Just these jobs are marked as done, each with its own time.
-  claim if succeeds { marks_done(old @jobs, @jobs, id, completions) }
-
-  // Their repairs, and no other records, are added to the plan's tunnel.
-  claim if succeeds {
-    @plans.row(id) is some(plan) and any repairs: [Record] {
-      repairs.size == result
-        and are_repairs_of(repairs, plan, old @jobs, id, completions)
-        and appends(old @records, @records, plan.tunnel, repairs)
-    }
+fn State.complete_jobs(
+  edit self,
+  id: PlanId,
+  plan: Plan,
+  completions: [Completion],
+  now: Moment,
+) -> Int {
+  proved require @plans.row(id) == plan and are_waiting(@jobs, id, completions)
+  claim marks_done(old @jobs, @jobs, id, completions)
+  claim any repairs: [Record] {
+    are_repairs_of(repairs, plan, old @jobs, id, completions)
+      and if succeeds {
+        repairs.size == result and appends(old @records, @records, plan.tunnel, repairs)
+      } else {
+        not (old self).can_commit(repairs, plan.tunnel, now)
+      }
   }
 
-  // It's refused only if a job can't be done at its time, or a commit of those repairs would be.
-  claim if succeeds { are_waiting(old @jobs, id, completions) }
-  claim if fails and @plans.row(id) is some(plan) and are_waiting(old @jobs, id, completions) {
-    any repairs: [Record] {
-      are_repairs_of(repairs, plan, old @jobs, id, completions)
-        and not (old self).can_commit(repairs, plan.tunnel, now)
-    }
-  }
-
-  // The store's rules need these.
   claim only_adds(old @records, @records, now)
   claim if succeeds and has_histories(old @records) { has_histories(@records) }
-  claim if succeeds and (old self).are_jobs_sound() { @are_jobs_sound() }
+  claim if succeeds and (old self).is_sound() { @is_sound() }
 
-  plan = @plan(id)
   count = @records.count_under(plan.tunnel)
   var repairs = List<Record>()
   for index, completion in completions {
     invariant marks_done(old @jobs, @jobs, id, completions[..index])
     invariant are_repairs_of(repairs, plan, old @jobs, id, completions[..index])
+    invariant are_numbered(@jobs, id, completions[..index], plan, repairs, count)
 
     planned = @jobs.get((id, completion.job)) else panic("check_lines found the job")
     first = count + repairs.size + 1
@@ -439,11 +478,8 @@ fn State.complete_jobs(edit self, id: PlanId, completions: [Completion], now: Mo
   }
 
   @commit(plan.tunnel, repairs, now)
-
-  // Without this, the proof that every job stays sound takes a long search.
-  prove every completion in completions {
-    @jobs.row((id, completion.job)) is some(planned)
-      and is_repaired(@records, plan, planned, completion.time)
+  prove if (old self).is_sound() { @is_sound() } by {
+    completing_is_sound(old self, self, id, plan, completions, repairs)
   }
 
   repairs.size
@@ -453,8 +489,10 @@ fn State.complete_jobs(edit self, id: PlanId, completions: [Completion], now: Mo
 pub fn State.close_plan(edit self, id: PlanId) {
   claim succeeds == (old @plans.row(id) is not none)
   claim @plans.row(id) is none and @keeps_other_plans(old self, id)
+  claim if succeeds and (old self).is_sound() { @is_sound() }
 
   _ = @plan(id)
   @plans.remove(id)
   _ = @jobs.remove_range(:under(id))
+  prove if (old self).is_sound() { @is_sound() } by { replacing_plan_is_sound(old self, self, id) }
 }

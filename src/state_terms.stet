@@ -55,14 +55,110 @@ spec fn only_adds(before: RecordTable, after: RecordTable, now: Moment) -> Bool 
   }
 }
 
-spec fn has_record(table: RecordTable, tunnel: Name, record: Record) -> Bool {
-  any key: RecordKey { key.0 == tunnel and table.row(key) == record }
+// The same as `appends`, in terms of the rows.
+spec fn adds_rows(before: RecordTable, after: RecordTable, tunnel: Name, added: [Record]) -> Bool {
+  count = before.count_in(:under(tunnel))
+  (every name: Name {
+    after.count_in(:under(name))
+      == before.count_in(:under(name)) + if name == tunnel { added.size } else { 0 }
+  })
+    and (every index, record in added {
+      any key: RecordKey {
+        key.0 == tunnel and key.3 == count + index and after.row(key) == record
+      }
+    })
+    and every key: RecordKey {
+      identical(after.row(key), before.row(key))
+        or (before.row(key) is none
+          and key.0 == tunnel
+          and count <= key.3 < count + added.size
+          and after.row(key) == added[key.3 - count])
+    }
 }
 
 spec fn State.can_commit(self, records: [Record], name: Name, now: Moment) -> Bool {
   @tunnels.row(name) is some(tunnel)
     and @records.count_in(:under(name)) + records.size <= 1_000_000
     and every record in records { record.area.span.end <= tunnel.length and record.time <= now }
+}
+
+// ## Withdrawals
+
+// Whether each record is in the history, isn't withdrawn or held, and is named once.
+spec fn State.can_withdraw(self, mistakes: [Mistake], tunnel: Name, history: [Record]) -> Bool {
+  (every mistake in mistakes {
+    1 <= mistake.number <= history.size
+      and not is_withdrawn(@withdrawals, tunnel, mistake.number)
+      and not @is_held(tunnel, mistake.number, history[mistake.number - 1])
+  }) and every i in 0..mistakes.size, j in 0..i { mistakes[i].number != mistakes[j].number }
+}
+
+spec fn State.is_held(self, tunnel: Name, number: Int, record: Record) -> Bool {
+  any job: JobKey {
+    @jobs.row(job) is some(planned)
+      and @plans.row(job.0) is some(plan)
+      and plan.tunnel == tunnel
+      and plan.holds(planned, number, record)
+  }
+}
+
+// Whether just these records were withdrawn, each at this time and for its own reason.
+spec fn withdraws(
+  before: WithdrawalTable,
+  after: WithdrawalTable,
+  tunnel: Name,
+  mistakes: [Mistake],
+  now: Moment,
+) -> Bool {
+  after.has_same_origin(before)
+    and (every mistake in mistakes {
+      after.row((tunnel, mistake.number)) == Withdrawal { time: now, reason: mistake.reason }
+    })
+    and every key: (Name, Int) {
+      identical(after.row(key), before.row(key))
+        or (before.row(key) is none
+          and key.0 == tunnel
+          and any mistake in mistakes { mistake.number == key.1 })
+    }
+}
+
+spec fn only_grows(before: RecordLog, after: RecordLog) -> Bool {
+  after.has_same_origin(before) and every key: (Name, Int) {
+    before.row(key) is none or identical(after.row(key), before.row(key))
+  }
+}
+
+// Whether a log kept its rows, and gained the damage among these mistakes at its tunnel's end.
+spec fn logs_damage(
+  before: RecordLog,
+  after: RecordLog,
+  tunnel: Name,
+  mistakes: [Mistake],
+  history: [Record],
+) -> Bool {
+  (every mistake in mistakes {
+    1 <= mistake.number <= history.size
+      and if history[mistake.number - 1].fact is :damage(_) {
+        any key: (Name, Int) {
+          before.row(key) is none and after.row(key) == history[mistake.number - 1]
+        }
+      }
+  })
+    and every key: (Name, Int) {
+      identical(after.row(key), before.row(key))
+        or (before.row(key) is none
+          and key.0 == tunnel
+          and before.count_in(:under(tunnel)) <= key.1 < after.count_in(:under(tunnel))
+          and after.row(key) is some(record)
+          and record.fact is :damage(_)
+          and any mistake in mistakes {
+            1 <= mistake.number <= history.size and history[mistake.number - 1] == record
+          })
+    }
+}
+
+spec fn State.is_withdrawn_since(self, key: (Name, Int), plan: Plan) -> Bool {
+  key.0 == plan.tunnel and key.1 >= plan.damage_withdrawn and @withdrawn_damage.row(key) is not none
 }
 
 // ## Jobs
@@ -77,34 +173,99 @@ spec fn State.keeps_other_plans(self, before: State, id: PlanId) -> Bool {
     }
 }
 
-// Whether each job is there, isn't done yet, is dated after its damage, and is named once.
-spec fn are_waiting(jobs: JobTable, id: PlanId, completions: [Completion]) -> Bool {
-  (every completion in completions {
-    jobs.row((id, completion.job)) is some(planned)
-      and planned.done is none
-      and not planned.is_early(completion.time)
-  }) and every i in 0..completions.size, j in 0..i { completions[i].job != completions[j].job }
+// Whether each line's job is there, and the line is allowed after those before it.
+spec fn are_allowed(jobs: JobTable, id: PlanId, lines: [JobLine]) -> Bool {
+  every index, line in lines {
+    match line {
+      :undo(undo) => jobs.row((id, undo.job)) is some(planned)
+        and planned.done is not none
+        and planned.repairs is not none
+        and not has_undo(lines[..index], undo.job)
+      :done(completion) => jobs.row((id, completion.job)) is some(planned)
+        and (planned.done is none or has_undo(lines[..index], completion.job))
+        and not has_done(lines[..index], completion.job)
+        and not planned.is_early(completion.time)
+    }
+  }
 }
 
-// Whether these jobs were given their times, and nothing else about any job changed.
-spec fn marks_done(
-  before: JobTable,
-  after: JobTable,
-  id: PlanId,
-  completions: [Completion],
-) -> Bool {
-  after.has_same_origin(before)
-    and (every completion in completions {
-      before.row((id, completion.job)) is some(was)
-        and after.row((id, completion.job)) is some(planned)
-        and identical(planned.job, was.job)
-        and identical(planned.findings, was.findings)
-        and planned.done == completion.time
-    })
-    and every key: JobKey {
-      identical(after.row(key), before.row(key))
-        or (key.0 == id and any completion in completions { completion.job == key.1 })
+spec fn has_undo(lines: [JobLine], job: Int) -> Bool {
+  any line in lines { line is :undo(undo) and undo.job == job }
+}
+
+spec fn has_done(lines: [JobLine], job: Int) -> Bool {
+  any line in lines { line is :done(completion) and completion.job == job }
+}
+
+// Whether no job was added or removed, and each has the same areas.
+spec fn keeps_areas(before: JobTable, after: JobTable) -> Bool {
+  after.has_same_origin(before) and every key: JobKey {
+    match (before.row(key), after.row(key)) {
+      (some(was), some(planned)) =>
+        identical(planned.job, was.job) and identical(planned.findings, was.findings)
+      (none, none) => true
+      else => false
     }
+  }
+}
+
+// Whether each job with a DONE has that time, each with only an UNDO has none, and no other
+// changed.
+spec fn marks_jobs(before: JobTable, after: JobTable, id: PlanId, lines: [JobLine]) -> Bool {
+  keeps_areas(before, after) and every key: JobKey {
+    if key.0 == id and has_done(lines, key.1) {
+      after.row(key) is some(planned)
+        and planned.repairs is not none
+        and planned.done is some(time)
+        and lines.has(:done(Completion { job: key.1, time }))
+    } else if key.0 == id and has_undo(lines, key.1) {
+      after.row(key) is some(planned) and planned.done is none and planned.repairs is none
+    } else {
+      identical(after.row(key), before.row(key))
+    }
+  }
+}
+
+// Whether a record is one of a job's own repairs.
+spec fn State.owns(self, job: JobKey, tunnel: Name, number: Int) -> Bool {
+  @jobs.row(job) is some(planned)
+    and planned.repairs is some(own)
+    and own.has(number)
+    and @plans.row(job.0) is some(plan)
+    and plan.tunnel == tunnel
+}
+
+// Whether each UNDO withdrew its job's own repairs with its reason, and nothing else was withdrawn.
+spec fn State.withdraws_own(
+  self,
+  before: State,
+  id: PlanId,
+  lines: [JobLine],
+  now: Moment,
+) -> Bool {
+  @withdrawals.has_same_origin(before.withdrawals)
+    and (every line in lines, key: (Name, Int) {
+      if line is :undo(undo) and before.owns((id, undo.job), key.0, key.1) {
+        @withdrawals.row(key) == Withdrawal { time: now, reason: undo.reason }
+      }
+    })
+    and every key: (Name, Int) {
+      identical(@withdrawals.row(key), before.withdrawals.row(key))
+        or (before.withdrawals.row(key) is none and any line in lines {
+          line is :undo(undo) and before.owns((id, undo.job), key.0, key.1)
+        })
+    }
+}
+
+// The number of repairs that a line withdraws.
+spec fn undone_count(jobs: JobTable, id: PlanId, line: JobLine) -> Int {
+  if line is :undo(undo)
+      and jobs.row((id, undo.job)) is some(planned)
+      and planned.repairs is some(own) {
+    own.end - own.first
+  } else {
+    0
+  }
 }
 
 // Whether records repair exactly what these jobs list, and where they list it, each at its job's
@@ -116,7 +277,7 @@ spec fn are_repairs_of(
   id: PlanId,
   completions: [Completion],
 ) -> Bool {
-  repairs.size == completions.sum(completion => area_count(plan, jobs, (id, completion.job)))
+  repairs.size == completions.sum(completion => area_count(jobs, (id, completion.job)))
     and (every repair in repairs { repair.fact is :repair(_) })
     and every x: Distance, sector: Sector, remedy: Remedy, time: Moment {
       (any repair in repairs {
@@ -130,36 +291,107 @@ spec fn are_repairs_of(
     }
 }
 
-spec fn area_count(plan: Plan, jobs: JobTable, key: JobKey) -> Int {
-  if jobs.row(key) is some(planned) { plan.targets_of(planned).size } else { 0 }
+spec fn area_count(jobs: JobTable, key: JobKey) -> Int {
+  planned = jobs.row(key) else return 0
+  if planned.findings is some(found) { found.targets.size } else { planned.job.areas().size }
 }
 
-// Whether every saved job fits its plan's closure, and if it's done, is dated after its damage and
-// has its repairs saved.
-spec fn State.are_jobs_sound(self) -> Bool {
-  every key: JobKey {
-    if @jobs.row(key) is some(planned) {
-      @plans.row(key.0) is some(plan)
-        and planned.job.fits(plan.closure)
-        and if planned.done is some(time) {
-          not planned.is_early(time) and is_repaired(@records, plan, planned, time)
-        }
+// ## What's true of all saved data
+
+spec fn State.is_sound(self) -> Bool {
+  has_histories(@records)
+    and @withdraws_only_saved()
+    and is_sound_log(@withdrawn_damage)
+    and @are_jobs_sound()
+    and @has_one_owner_each()
+}
+
+// Whether each row is damage, and is below its tunnel's count, so that a new plan never takes it
+// for later.
+spec fn is_sound_log(log: RecordLog) -> Bool {
+  every key: (Name, Int) {
+    if log.row(key) is not none {
+      key.1 < log.count_in(:under(key.0)) and log.row(key)?.fact is some(:damage(_))
     }
   }
 }
 
-spec fn is_repaired(table: RecordTable, plan: Plan, planned: PlannedJob, time: Moment) -> Bool {
+// A number that isn't in use yet isn't withdrawn.
+spec fn State.withdraws_only_saved(self) -> Bool {
+  every key: (Name, Int) {
+    if @withdrawals.row(key) is not none { 1 <= key.1 <= @records.count_in(:under(key.0)) }
+  }
+}
+
+spec fn State.has_one_owner_each(self) -> Bool {
+  every a: JobKey, b: JobKey, tunnel: Name, number: Int {
+    if @owns(a, tunnel, number) and @owns(b, tunnel, number) { a == b }
+  }
+}
+
+// Whether every saved job fits its plan's closure, and has repairs of its own only if it's done. If
+// it is, it's dated after its damage, and has all of its repairs, none of them withdrawn.
+spec fn State.are_jobs_sound(self) -> Bool {
+  every job: JobKey {
+    if @jobs.row(job) is some(planned) { @is_job_sound(job, planned) }
+  }
+}
+
+spec fn State.is_job_sound(self, job: JobKey, planned: PlannedJob) -> Bool {
+  @plans.row(job.0) is some(plan) and planned.job.fits(plan.closure) and match planned.done {
+    none => planned.repairs is none
+    some(time) => not planned.is_early(time)
+      and @is_repaired(job, plan, planned, time)
+      and if planned.repairs is some(own) { @are_repairs_only(own, plan, planned, time) }
+  }
+}
+
+// Whether each place that a job lists has a repair, which the job holds.
+spec fn State.is_repaired(
+  self,
+  job: JobKey,
+  plan: Plan,
+  planned: PlannedJob,
+  time: Moment,
+) -> Bool {
   every x: Distance, sector: Sector, remedy: Remedy {
     if plan.lists(planned, remedy, x, sector) {
       any key: RecordKey {
         key.0 == plan.tunnel
-          and table.row(key) is some(record)
+          and @records.row(key) is some(record)
           and record.fact == :repair(remedy)
           and record.time == time
           and record.area.has(x, sector)
+          and plan.holds(planned, key.3 + 1, record)
+          and @stands_for(job, key)
       }
     }
   }
+}
+
+// Whether a record isn't withdrawn, and no other job could withdraw it by being undone.
+spec fn State.stands_for(self, job: JobKey, key: RecordKey) -> Bool {
+  not is_withdrawn(@withdrawals, key.0, key.3 + 1)
+    and every other: JobKey { other == job or not @owns(other, key.0, key.3 + 1) }
+}
+
+// Whether each of these numbers is that of a repair for this job, which isn't withdrawn.
+spec fn State.are_repairs_only(
+  self,
+  own: Numbers,
+  plan: Plan,
+  planned: PlannedJob,
+  time: Moment,
+) -> Bool {
+  1 <= own.first <= own.end <= @records.count_in(:under(plan.tunnel)) + 1
+    and (every key: (Name, Int) {
+      if key.0 == plan.tunnel and own.has(key.1) { @withdrawals.row(key) is none }
+    })
+    and every key: RecordKey {
+      if key.0 == plan.tunnel and own.has(key.3 + 1) and @records.row(key) is some(record) {
+        plan.is_repair_for(record, planned, time)
+      }
+    }
 }
 
 // ## A new server
@@ -167,5 +399,5 @@ spec fn is_repaired(table: RecordTable, plan: Plan, planned: PlannedJob, time: M
 
 pub proof fn new_state_is_sound(tunnel: Name) {
   claim is_history([], State {}.records, tunnel) and has_histories(State {}.records)
-  claim State {}.are_jobs_sound()
+  claim State {}.is_sound()
 }
