@@ -209,12 +209,6 @@ pub fn Needs.overlaps(self, target: Target) -> Bool {
       and value_at(@remedies.steps, piece.span.start) == some(piece.value)
   }
 
-  prove every x: Distance {
-    if target.area.span.has(x) {
-      any piece in pieces { piece.span.has(x) }
-    }
-  }
-
   pieces.any(piece => ring_overlaps(piece.value, target))
 }
 

@@ -199,7 +199,6 @@ pub fn State.records_in(self, tunnel: Name, span: Span) -> List<Record> {
   var found = @find_records(tunnel, span)
   spec all = found
   found.retain(((position, _)) => not @withdrawals.has((tunnel, position + 1)))
-  prove identical(found, still_standing(all, @withdrawals, tunnel))
   prove every history: [Record] {
     if is_history(history, @records, tunnel) {
       found.map(it => it.1) == overlapping(standing(history, @withdrawals, tunnel), span)

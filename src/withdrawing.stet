@@ -167,6 +167,7 @@ fn State.undo_jobs(edit self, id: PlanId, tunnel: Name, lines: [JobLine], now: M
 
   var count = 0
   for index, line in lines {
+    // Each UNDO so far has taken its job's time, and withdrawn and counted its repairs.
     invariant marks_undone(old @jobs, @jobs, id, lines[..index])
     invariant @withdraws_own(old self, id, lines[..index], now)
     invariant count == lines[..index].sum(it => undone_count(old @jobs, id, it))

@@ -79,8 +79,6 @@ proof fn adding_is_sound(before: State, after: State, tunnel: Name, added: [Reco
     identical(after.withdrawn_damage, before.withdrawn_damage)
   claim after.is_sound()
 
-  prove after.withdraws_only_saved()
-  prove after.has_one_owner_each()
   prove every job: JobKey {
     if before.jobs.row(job) is some(planned) { after.is_job_sound(job, planned) }
   } by {
@@ -283,32 +281,10 @@ proof fn completing_is_sound(
   require identical(after.withdrawn_damage, before.withdrawn_damage)
   claim after.is_sound()
 
-  prove every key: RecordKey {
-    if before.records.row(key) is not none { 0 <= key.3 < before.records.count_in(:under(key.0)) }
-  }
-
-  prove every job: JobKey, tunnel: Name, number: Int {
-    if before.owns(job, tunnel, number) {
-      after.owns(job, tunnel, number) and number <= before.records.count_in(:under(tunnel))
-    }
-  }
-
-  prove every job: JobKey, tunnel: Name, number: Int {
-    if after.owns(job, tunnel, number) and number <= before.records.count_in(:under(tunnel)) {
-      before.owns(job, tunnel, number)
-    }
-  }
-
-  prove after.withdraws_only_saved()
   prove after.has_one_owner_each()
   prove every completion in completions {
     after.jobs.row((id, completion.job)) is some(planned)
       and after.is_repaired((id, completion.job), plan, planned, completion.time)
-  }
-
-  prove every completion in completions {
-    after.jobs.row((id, completion.job)) is some(planned)
-      and after.is_job_sound((id, completion.job), planned)
   }
 
   prove every job: JobKey {
@@ -335,11 +311,6 @@ proof fn replacing_plan_is_sound(before: State, after: State, id: PlanId) {
 
   claim after.is_sound()
 
-  prove every job: JobKey, tunnel: Name, number: Int {
-    if after.owns(job, tunnel, number) { before.owns(job, tunnel, number) }
-  }
-
-  prove after.has_one_owner_each()
   prove every job: JobKey {
     if job.0 != id and before.jobs.row(job) is some(planned) { after.is_job_sound(job, planned) }
   } by {
