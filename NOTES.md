@@ -42,7 +42,8 @@
   `done` or `early`, the first of them decides. A malformed line comes before any of those.
 - A repair that `UNDO` has withdrawn gets `ERR withdrawn`, and not `ERR held`.
 - If a repair is one job's own, and also identical to a repair of a job that was recorded before
-  `UNDO` existed, `ERR held` names the job whose own it is. That job can still be undone.
+  `UNDO` existed, `ERR held` names the job whose own it is. That job can still be undone. If only
+  such old jobs hold it, the error names the one in the lowest-numbered plan.
 - A withdrawn crack or leak makes a job stale even if it was committed after the plan, even if
   another record shows the same damage, and even if the job was done at the time and is undone later.
 - `WITHDRAW` and `UNDO` lines count toward the limit on a body's lines.

@@ -354,8 +354,7 @@ pub fn Plan.statuses(self, jobs: [PlannedJob], withdrawn: [Record]) -> List<Stat
 fn needs_of(damage: [Record]) -> Needs {
   claim if every record in damage { record.fact is :damage(_) } { are_needs_of(result, damage) }
 
-  found = needs.find(damage, surface.whole_ring, :either(:open(:crack), :open(:leak)), :both)
-  found
+  needs.find(damage, surface.whole_ring, :either(:open(:crack), :open(:leak)), :both)
 }
 
 spec fn are_needs_of(found: Needs, damage: [Record]) -> Bool {

@@ -24,6 +24,7 @@ type RecordKey = (Name, Int, Distance, Int)
 
 const max_scale = 27  // enough for surface.max_distance
 
+// This lets a withdrawal find the jobs that hold repairs, without reading all of the others.
 data JobIndexes { done: store.Index<PlanId> }
 
 JobIndexes is store.Indexes<JobKey, PlannedJob> {

@@ -150,3 +150,16 @@ test "undoing a job leaves the identical repair of one that an earlier version r
   expect state.record_jobs(second, [:undo(Undo { job: 1, reason: "typo" })], now) == 1
   expect state.withdrawals.all().under("w").keys() == [("w", 3)]
 }
+
+test "a repair that several such jobs hold is refused in the name of the first plan" {
+  var state = state_with_plan()
+  job = PlannedJob { ..state.jobs_of(PlanId(1))[0], repairs: none }
+  state.plans.put(PlanId(2), state.plan(PlanId(1)))
+  for id in 1..=2 { state.jobs.put((PlanId(id), 1), job) }
+
+  expect state.withdraw(
+    "w",
+    [Mistake { number: 2, reason: "typo" }],
+    Moment.epoch(),
+  ) fails Rejection { detail: "record 2 is held by plan 1 job 1", .. }
+}

@@ -287,6 +287,8 @@ fn Holds.add_job(edit self, key: JobKey, plan: Plan, planned: PlannedJob) {
   if planned.repairs is some(own) {
     for number in own.first..own.end { @by_number[number] = key }
   } else {
-    for repair in plan.repairs_for(planned, time) { @by_contents[repair] = key }
+    for repair in plan.repairs_for(planned, time) {
+      if not @by_contents.has(repair) { @by_contents[repair] = key }
+    }
   }
 }
