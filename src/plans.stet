@@ -409,21 +409,23 @@ pub proof fn job_closes_only_what_it_lists(
 }
 
 // Unless a job is early, a defect that it lists stays open only where it was reported again.
-// `later` is what was committed after the plan was made.
+// `current` is what's on record by then, after any commits and withdrawals since the plan.
 pub proof fn job_closes_what_it_was_planned_for(
   plan: Plan,
   all: [Record],
   window: Area,
   condition: Condition,
-  later: [Record],
+  current: [Record],
   time: Moment,
 ) {
   claim if plan.make_jobs(all, window, condition) returns jobs {
     every planned in jobs, defect: Defect, x: Distance, sector: Sector {
       if not planned.is_early(time)
           and plan.lists_defect(planned, defect, x, sector)
-          and records.is_open(all + later + plan.repairs_for(planned, time), defect, x, sector) {
-        any record in later { record.shows(defect, x, sector) and record.time >= time }
+          and records.is_open(current + plan.repairs_for(planned, time), defect, x, sector) {
+        any record in current {
+          record.shows(defect, x, sector) and record.time >= time and not all.has(record)
+        }
       }
     }
   }
