@@ -1,9 +1,9 @@
 # Notes
 
 ## Open questions about the spec
-- **Which error wins if a `COMMIT` has both a bad `WITHDRAW` and a record that can't be saved?** Here
-  `missing`, `withdrawn` and `held` come before `full`, `outside` and `future`, whatever the order
-  of the lines, as a `RECORD`'s errors about its jobs do.
+- **Which error wins if a `COMMIT` has both a bad `WITHDRAW` and a record that can't be saved?**
+  Here `missing`, `withdrawn` and `held` come before `full`, `outside` and `future`, whatever the
+  order of the lines, as a `RECORD`'s errors about its jobs do.
 
 ## Rules that must always hold
 1. A query gives me exactly the surface that meets my condition: nothing missing, nothing extra and
@@ -45,7 +45,8 @@
   `UNDO` existed, `ERR held` names the job whose own it is. That job can still be undone. If only
   such old jobs hold it, the error names the one in the lowest-numbered plan.
 - A withdrawn crack or leak makes a job stale even if it was committed after the plan, even if
-  another record shows the same damage, and even if the job was done at the time and is undone later.
+  another record shows the same damage, and even if the job was done at the time and is undone
+  later.
 - `WITHDRAW` and `UNDO` lines count toward the limit on a body's lines.
 - A job is recorded whole. To record part of one, commit a `REPAIR` for that part.
 - A closure is rejected unless it has time to repair 1 cm of the whole ring.

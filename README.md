@@ -2,7 +2,8 @@
 
 A TCP server that keeps the condition of tunnels' linings, and plans their repair. Inspectors commit
 cracks, leaks, lining types and past repairs. A query overlays them and streams the areas that meet
-a condition. A plan groups nearby areas into jobs that each fit a night's closure.
+a condition. A plan groups nearby areas into jobs that each fit a night's closure. A mistaken record
+can be withdrawn, and a job undone, and the history keeps both.
 
     stet build
     tmp/main --listen 127.0.0.1:7400 --data data
@@ -47,20 +48,21 @@ Connect with any client that sends lines of text. Here `>` marks the lines that 
 
 ## The protocol
 A reply is any number of listed lines, and then one that starts with `OK` or `ERR`. If the
-connection ends before that line, the list is incomplete, and a write may or may not have been saved.
-It may also still be on its way to disk, and show up a moment later.
+connection ends before that line, the list is incomplete, and a write may or may not have been
+saved. It may also still be on its way to disk, and show up a moment later.
 
 | Request | Lists | Ends with |
 |-|-|-|
 | `TUNNEL name length` | | `OK` |
 | `TUNNELS` | `TUNNEL name length` | `OK count` |
-| `COMMIT tunnel`, then records, then `END` | | `OK count` |
-| `RECORDS tunnel span` | the records that overlap it, in the order committed | `OK count` |
+| `COMMIT tunnel`, then records and `WITHDRAW number reason` lines, then `END` | | `OK count` |
+| `RECORDS tunnel span` | the records that overlap it and aren't withdrawn, in the order committed | `OK count` |
+| `HISTORY tunnel span` | `ENTRY number record`, for every record that overlaps it | `OK count` |
 | `QUERY tunnel span arc condition` | `AREA span arc`, from the portal on | `OK count surface` |
 | `PLAN tunnel span arc defects settings condition` | the new plan, as `JOBS` does | `OK plan jobs` |
 | `PLANS` | `PLAN plan tunnel defects` | `OK count` |
 | `JOBS plan` | `JOB job span surface minutes status`, each with its `AREA span arc defects` lines | `OK plan jobs` |
-| `RECORD plan`, then `DONE job time` lines, then `END` | | `OK repairs` |
+| `RECORD plan`, then `DONE job time` and `UNDO job reason` lines, then `END` | | `OK count` |
 | `CLOSE plan`, which forgets it and keeps its repairs | | `OK` |
 
 - A **record** is `CRACK span arc time`, `LEAK span arc time`, `REPAIR span arc time defects` or
@@ -71,7 +73,7 @@ It may also still be on its way to disk, and show up a moment later.
   sectors over the crown, and `all` is the whole ring.
 - **Surface** is in sector-centimeters, so 1 cm of the whole ring is 12.
 - A **time** is RFC 3339. It's when the thing was observed or done, and can't be in the future.
-- A **name** has 1 to 64 of `a-z`, `0-9` and `-`.
+- A **name**, or a **reason**, has 1 to 64 of `a-z`, `0-9` and `-`.
 
 A **condition** joins these terms with `not`, `and`, `or` and parentheses.
 
@@ -84,7 +86,7 @@ A **condition** joins these terms with `not`, `and`, `or` and parentheses.
 
 A plan takes the matching surface that has one of its defects open. It fills jobs in order from the
 portal, and splits a uniform stretch between nights only if it's too much for one. A job's status is
-`planned` or `done time`. The five **settings** are all required.
+`planned`, `stale` or `done time`. The five **settings** are all required.
 
 | Setting | Is |
 |-|-|
@@ -96,7 +98,8 @@ portal, and splits a uniform stretch between nights only if it's too much for on
 
 Each of a job's areas lists those of the plan's defects that were open on all of it when the plan
 was made, so areas are also cut wherever those change. They're listed from the portal on, and then
-by their first hour, with 12 before 1. `RECORD` adds one `REPAIR` for each, for its defects alone.
+by their first hour, with 12 before 1. A change of defects cuts the job's areas all the way around
+the ring. `RECORD` adds one `REPAIR` for each area, for its defects alone.
 
 A job is planned for the damage that was then on record, of a defect that it lists, in a place where
 it lists it. If a `DONE` time isn't later than all of that damage, the whole `RECORD` gets
@@ -107,15 +110,61 @@ An error is `ERR reason detail`, and changes nothing unless its reason is `unsur
 mean that the store failed, `long` is for a long line, and src/rejection.stet explains the rest. The
 server closes the connection after `unknown` or `long`, and after 30 idle minutes.
 
+## Correcting a mistake
+A tunnel's records are numbered from 1 in the order saved, including those that `RECORD` adds. To
+take one back, find its number and withdraw it, in the same `COMMIT` as any correction. After the
+session above:
+
+    > COMMIT north
+    > WITHDRAW 4 typo
+    > REPAIR 1300-1330 12-1 2026-03-09T03:00:00Z crack,leak
+    > END
+    OK 2
+    > HISTORY north 1340-1350
+    ENTRY 1 LINING 0-120000 all 1998-06-01T00:00:00.000Z brick
+    ENTRY 2 CRACK 1000-1600 10-2 2026-03-02T01:00:00.000Z
+    ENTRY 3 LEAK 1200-2000 11-4 2026-03-02T01:10:00.000Z
+    ENTRY 4 REPAIR 1300-1350 12-1 2026-03-09T03:00:00.000Z crack,leak withdrawn 2026-04-08T09:15:02.417Z typo
+    ENTRY 6 REPAIR 1300-1350 1-2 2026-04-06T03:30:00.000Z crack,leak
+    ENTRY 7 REPAIR 1300-1350 11-12 2026-04-06T03:30:00.000Z crack,leak
+    OK 6
+
+A withdrawn record counts for nothing in `RECORDS`, `QUERY` or a new plan, even in the `ever-`
+terms. It stays in `HISTORY`, with the server's time of the withdrawal and the reason.
+
+`UNDO` withdraws a job's own repairs and no others, and the job is then no longer done. To correct a
+job's date, follow it with a `DONE`, in the same `RECORD` or another. For both commands, the count
+after `OK` is the records added plus those withdrawn.
+
+| Error | For a `WITHDRAW` of | For an `UNDO` of |
+|-|-|-|
+| `missing` | a number that wasn't in use before this `COMMIT` | an unknown job |
+| `withdrawn` | a record that's withdrawn already, or named twice | |
+| `planned` | | a job that wasn't done before this `RECORD`, or is named twice |
+| `held` | a repair that `RECORD` added, until its plan is closed | a job that was recorded before `UNDO` existed |
+
+Until its plan is closed, such an old job also holds every repair in its tunnel that's identical to
+one of its own.
+
+A job that isn't done is `stale` if a crack or leak was withdrawn after its plan was made, and
+overlaps a place where the job lists that defect. Check it before you send a crew. It keeps its
+areas, and is recorded or refused exactly as before.
+
 ## Limits
 The server keeps 10,000 tunnels of up to 1,000 km, a million records in each if memory allows, and
 1,000 plans. A line has up to 4,096 bytes, a condition 200 words, a body 50,000 lines, and a plan
-10,000 jobs and 50,000 areas as listed.
+10,000 jobs and 50,000 areas as listed. Withdrawn records still count toward the million, and
+withdrawing needs no room.
 
 A query is worked out before its first area is sent. Over a million records, that took 8 to 60
 seconds and up to 700 MB. So requests that read more than about 10,000 records run three at a time,
 and two from one address. One gets `ERR busy` if it has waited 30 seconds, and is cut off if its
-turn lasts 10 minutes. It's worked out to the end even if its client has left.
+turn lasts 10 minutes. It's worked out to the end even if its client has left. `JOBS` reads the
+cracks and leaks that its tunnel has had withdrawn since the plan was made, so it takes a turn too
+if there are that many.
+
+A `COMMIT` with any `WITHDRAW` looks through all of its tunnel's records and done jobs. In a full
+tunnel that held up other requests for 0.15 to 0.35 seconds, so send many withdrawals together.
 
 All of the data is kept in memory, and the largest plans take about 2.5 MB each. If memory runs
 short, a write gets `ERR down`, and a large query's connection is reset.
@@ -135,7 +184,7 @@ refuses to start if it finds no data.
 
 That loses whatever was saved after the backup. The numbers of the lost plans will be used again, so
 withdraw those plans from the crews. Take a backup before an upgrade too: a version from before
-areas had defects won't start once this one has saved a plan.
+`WITHDRAW` won't start once this one has withdrawn a record or recorded a job.
 
 The server can't see these backups, so it still warns at startup that it knows of none.
 `BACKUP_SENT=none` turns that warning off.
@@ -144,10 +193,14 @@ The server can't see these backups, so it still warns at startup that it knows o
 ### Proved
 **Records**
 - A tunnel is added, with the length given, unless its name is taken or there are already 10,000.
-- A commit is accepted exactly when its tunnel exists and has room, and each record is inside it and
-  not in the future. It adds those records to that tunnel, in order, and none to any other.
-- Fetching a span's records gives all that overlap it and no others, in the order committed. Leaving
-  out the rest changes no answer in that span.
+- A commit's records are accepted exactly when its tunnel exists and has room, and each is inside it
+  and not in the future. They're added to that tunnel, in order, and none to any other.
+- Fetching a span's records, for a listing, a query or a plan, gives just what it would if the
+  withdrawn ones had never been committed: all that overlap it and no others, in the order
+  committed. Leaving out those that don't overlap it changes no answer in that span.
+- A span's history has each record that overlaps it once, in order, with its number and withdrawal.
+- A commit's withdrawals are accepted exactly when its tunnel exists, and each is of a saved record
+  that isn't withdrawn, held or named twice. Just those are withdrawn, each with its own reason.
 
 **Queries**
 - The areas that are found cover exactly the surface that meets the condition, and none of it twice.
@@ -166,27 +219,38 @@ The server can't see these backups, so it still warns at startup that it knows o
 - No plan could have fewer jobs, if each takes all of the work in one stretch of tunnel, and a
   uniform stretch is split only when it's too much for one night.
 - The planner refuses only if nothing needs the repair, if every such plan has over 10,000 jobs, or
-  if its own has over 50,000 areas. The store then refuses only if it already has 1,000 plans.
+  if its own would list over 50,000 areas. The store then refuses only if it has 1,000 plans.
 - A plan is saved with just the jobs that the planner made, and they're fetched in the order of
   their numbers. A plan can be closed if it exists. Saving or closing one changes no other.
+- A job that isn't done is stale exactly when a crack or leak that was withdrawn since its plan was
+  made overlaps a place where it lists that defect. A plan tells those apart by a count that it
+  saves, and it's only tested that the count is from the same moment as the plan's records.
 
 **Recording**
-- A `RECORD` marks just the jobs that it names as done, each with its own time. The records that it
-  adds are repairs in the plan's tunnel at those times, on exactly the surface that those jobs list,
-  and for just the defects that they list there. They close nothing else.
-- It's refused if a job is missing, done already, named twice or dated no later than its latest
-  damage, and otherwise only if a commit of those repairs would be.
+- A `RECORD` marks each job that has a `DONE` as done, with its own time. The records that it adds
+  are repairs in the plan's tunnel at those times, on exactly the surface that those jobs list, and
+  for just the defects that they list there. They close nothing else.
+- An `UNDO` withdraws its job's own repairs, with its reason, and takes away the job's time. No
+  other record is withdrawn, and no other job changes.
+- A `RECORD` is refused if a job is missing, if a `DONE` is for a job that's done by that line or
+  isn't later than its latest damage, or if an `UNDO` is for a job that wasn't done, is named twice
+  or is too old. Otherwise it's refused only if a commit of its repairs would be.
 - A new job's repairs close all of the damage that it was planned for. A defect that it lists stays
-  open only where it was reported again after the plan, with a time no earlier than the job's.
-- Every job that's done has its repairs saved, and is dated after its latest damage. A job that was
-  saved before areas had defects has no such time.
+  open only where it was reported again after the plan, with a time no earlier than the job's. That
+  holds whatever is withdrawn in between.
+- Every job that's done has its repairs saved, none of them withdrawn, and one that isn't done has
+  none of its own. No repair is two jobs' own.
+- Every job that's done is dated after its latest damage. A job that was saved before areas had
+  defects has no such time.
 
 **Every request,** including any that's added later, keeps these rules. They're also checked on each
 write, which isn't saved otherwise.
-- No tunnel or record is changed or removed, and no record is dated in the future.
+- No tunnel, record or withdrawal is changed or removed, and no record is dated in the future.
+- A number that isn't in use is never withdrawn.
 - A plan never changes, and its number is never used again.
 - A job is added and removed only with its plan. Its areas, their defects and the time of its
-  latest damage never change, and nor does its own time once it's done.
+  latest damage never change. Once it's done, its own time changes only if all of its own repairs
+  are withdrawn.
 
 ### Where the proofs stop
 - They start from a parsed request, and end at the values that a reply is written from. The code in
@@ -196,19 +260,22 @@ write, which isn't saved otherwise.
 - They're about calls that return, and don't rule out a panic, or running out of memory or time.
 - They take the store's word for what its tables do. A request that they accept still fails if it
   can't be saved, or gets `ERR busy`.
-- Three facts are proved of a new server and of every change, and aren't checked when it starts or
-  writes: each record is filed where a fetch will find it, each job fits, and a done job has its
-  repairs and isn't early. So they hold for data that only this server has written.
+- Some facts are proved of a new server and of every change, and aren't checked when it starts or
+  writes: each record and each withdrawn crack or leak is filed where a fetch will find it, each job
+  fits, and a done job has its own repairs and isn't early. So they hold for data that only this
+  server has written.
 
 ### Only tested
 - That a `COMMIT`, a `PLAN` or a `RECORD` is saved whole or not at all, and is kept once it's
   confirmed, through simulated crashes, power cuts and disk faults.
-- That a job is recorded only once, and that no query sees half a commit, when clients act at once.
+- That a job is recorded or undone only once, that a record is corrected only once, and that no
+  query sees half a commit, when clients act at once.
+- That a `COMMIT` can't withdraw a record that it adds.
 - That the present time isn't taken for the future. The proofs go by the time that the store gives.
 - That a reply doesn't wait for a request that was sent after it.
 - That a query's or a job's areas aren't cut where nothing changes, and the order of a job's.
-- That the limit of 50,000 areas is held against the right total, and that a job that's refused for
-  its time gets `ERR early` with the right detail.
-- That a plan which was saved before areas had defects still opens.
+- Which error a refused line gets, with what detail, and that the first such line decides.
+- That data from before areas had defects, or before `UNDO` existed, still opens and keeps the
+  rules.
 - That the quotas on lines and on a plan's size are enforced, and that slow clients don't hold up
   small requests.
