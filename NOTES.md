@@ -1,9 +1,12 @@
 # Notes
 
 ## Open questions about the spec
-- **Which error wins if a `COMMIT` has both a bad `WITHDRAW` and a record that can't be saved?**
-  Here `missing`, `withdrawn` and `held` come before `full`, `outside` and `future`, whatever the
-  order of the lines, as a `RECORD`'s errors about its jobs do.
+- **May `RESIZE` cut off a record that isn't withdrawn?** Here it may not, even in part, and gets
+  `ERR outside`. Otherwise saved damage would drop out of queries and plans unnoticed, against rules
+  1 and 5. Withdraw or correct the record first.
+- **Where is a withdrawn record listed once it's past the tunnel's end?** Here `HISTORY tunnel all`
+  still lists it, to keep rule 10, though everywhere else `all` stops at the end. Refusing that
+  `RESIZE` instead would let one mistaken record keep a wrong length forever.
 
 ## Rules that must always hold
 1. A query gives me exactly the surface that meets my condition: nothing missing, nothing extra and
@@ -24,6 +27,10 @@
    been committed.
 10. The history loses nothing. A record's number and contents never change, and nor does its
     withdrawal.
+11. Once a `RESIZE` gets `OK`, every later request goes by the new length, on any connection and
+    after a restart.
+12. Only `RESIZE` changes a length, and only that of the tunnel that it names. No tunnel is ever
+    removed.
 
 ## Other rules
 - A plan closes no defect and reserves no surface until its jobs are recorded.
@@ -40,6 +47,8 @@
   plan's defects on each. Its jobs never get `ERR early`.
 - If several lines of a `COMMIT` or a `RECORD` would get `missing`, `withdrawn`, `held`, `planned`,
   `done` or `early`, the first of them decides. A malformed line comes before any of those.
+- In a `COMMIT`, `missing`, `withdrawn` and `held` come before `full`, `outside` and `future`,
+  whatever the order of the lines.
 - A repair that `UNDO` has withdrawn gets `ERR withdrawn`, and not `ERR held`.
 - If a repair is one job's own, and also identical to a repair of a job that was recorded before
   `UNDO` existed, `ERR held` names the job whose own it is. That job can still be undone. If only
@@ -49,4 +58,8 @@
   later.
 - `WITHDRAW` and `UNDO` lines count toward the limit on a body's lines.
 - A job is recorded whole. To record part of one, commit a `REPAIR` for that part.
+- A job that isn't done doesn't stop a `RESIZE`. While it passes the tunnel's end, it's listed with
+  all of its areas, and its `DONE` gets `ERR outside`.
+- A request that waits for a turn goes by the length when its turn begins. One with a body goes by
+  the length when it's saved, after its `END`.
 - A closure is rejected unless it has time to repair 1 cm of the whole ring.
