@@ -1067,6 +1067,142 @@ test "a job from before areas had defects is stale for any of its plan's" {
   })
 }
 
+// ## Correcting a tunnel's length
+
+fn with_empty_tunnel(scenario: fn()) {
+  with_server(() => {
+    expect send("setup", "TUNNEL t 5000") == "OK"
+    scenario()
+  })
+}
+
+fn resize(length: Int) -> Text { send("owner", "RESIZE t {length}") }
+
+test "a longer tunnel takes records in its new part, on any connection and after a restart" {
+  with_empty_tunnel(() => {
+    leak: Text = "LEAK 4900-5100 1-2 {on("03-01")}"
+    expect try_report([leak]).starts_with("ERR outside ")
+    expect resize(6000) == "OK"
+    report([leak])
+    send_sigterm()
+    start([])
+
+    expect send("a", "TUNNELS") == "TUNNEL t 6000\nOK 1"
+    expect send("a", "QUERY t all all wet") == "AREA 4900-5100 1-2\nOK 1 200"
+  })
+}
+
+test "a lining isn't stretched to the new end, and the next record takes the next number" {
+  with_damage(["LINING 0-5000 all {on("01-01")} brick"], () => {
+    expect resize(5200) == "OK"
+    expect send("a", "QUERY t all all lining=brick") == "AREA 0-5000 all\nOK 1 60000"
+    expect send("a", "QUERY t all all not lining=brick") == "AREA 5000-5200 all\nOK 1 2400"
+    report(["LINING 5000-5200 all {on("02-01")} concrete"])
+    expect history("5000-5200") == "ENTRY 2 LINING 5000-5200 all {listed("02-01")} concrete\nOK 1"
+  })
+}
+
+test "a shorter tunnel has no surface past its new end" {
+  with_damage(one_crack(), () => {
+    expect resize(500) == "OK"
+    expect send("a", "QUERY t all all not wet") == "AREA 0-500 all\nOK 1 6000"
+    expect send("a", "QUERY t 0-501 all cracked").starts_with("ERR outside ")
+    expect send("a", "RECORDS t 0-501").starts_with("ERR outside ")
+    expect send("a", "HISTORY t 0-501").starts_with("ERR outside ")
+    expect send("a", "PLAN t 0-501 all crack {night} cracked").starts_with("ERR outside ")
+    expect try_report(["LEAK 499-501 all {on("03-01")}"]).starts_with("ERR outside ")
+    report(["LEAK 499-500 all {on("03-01")}"])
+  })
+}
+
+test "a plan stays open when its tunnel is resized" {
+  with_damage(one_crack(), () => {
+    listing = "JOB 1 100-200 100 80 planned\nAREA 100-200 1-2 crack\nOK 1 1"
+    expect plan_for("crack") == listing
+    for length in [8000, 3000] { expect resize(length) == "OK" }
+    expect send("a", "JOBS 1") == listing
+    expect record("a", ["DONE 1 {on("04-01")}"]) == "OK 1"
+    expect send("a", "QUERY t all all cracked") == "OK 0 0"
+  })
+}
+
+test "RESIZE takes the lengths that TUNNEL does, and checks them before its tunnel" {
+  with_empty_tunnel(() => {
+    for rest in ["t 0", "t 100000001", "t 50m", "t", "u 0", "T 5", "t 5 5"] {
+      expect send("a", "RESIZE {rest}").starts_with("ERR bad ")
+    }
+
+    expect send("a", "RESIZE u 100") == "ERR missing there's no tunnel u"
+    expect send("a", "TUNNEL t 6000").starts_with("ERR exists ")
+    expect send("a", "TUNNELS") == "TUNNEL t 5000\nOK 1"
+
+    for length in [5000, 100_000_000, 1] { expect resize(length) == "OK" }
+    expect send("a", "QUERY t all all not wet") == "AREA 0-1 all\nOK 1 12"
+  })
+}
+
+// The server wrote these files before RESIZE existed. They hold tunnels t and u, both 50 m long,
+// and `one_crack` in t.
+const old_lengths: [(Str, [u8])] = embed "../test/old-data-lengths/"
+
+test "a tunnel from before RESIZE existed can be resized, and no other changes" {
+  with_old_data(old_lengths, () => {
+    expect resize(7000) == "OK"
+    expect send("a", "TUNNELS") == "TUNNEL t 7000\nTUNNEL u 5000\nOK 2"
+    expect send("a", "QUERY t 0-7000 all cracked") == "AREA 100-200 1-2\nOK 1 100"
+    expect send("a", "QUERY u 0-7000 all cracked").starts_with("ERR outside ")
+  })
+}
+
+test "a tunnel can end where its furthest record does, and can't cut off any of it" {
+  line = each<Text>(
+    "CRACK 400-600 1-2 {monday}",
+    "LEAK 599-600 all {monday}",
+    "REPAIR 400-600 1-2 {monday} crack",
+    "LINING 0-600 all {monday} brick",
+  )
+  with_damage(one_crack() + [line], () => {
+    for length in [200, 599] {
+      expect resize(length) == "ERR outside record 2 would pass the tunnel's end at {length}"
+    }
+
+    expect send("a", "TUNNELS") == "TUNNEL t 5000\nOK 1"
+    expect resize(600) == "OK"
+  })
+}
+
+test "withdrawn records can be cut off, and stay in the whole history" {
+  with_damage(["LINING 0-5000 all {monday} brick", "CRACK 4000-4100 1-2 {monday}"], () => {
+    report(["WITHDRAW 1 typo", "WITHDRAW 2 typo", "LINING 0-500 all {monday} brick"])
+    entries = send("a", "HISTORY t all")
+    expect resize(500) == "OK"
+
+    expect send("a", "HISTORY t all") == entries and entries.ends_with("\nOK 3")
+    expect history("0-500").ends_with("\nOK 2")
+    expect history("4000-4100").starts_with("ERR outside ")
+    expect send("a", "QUERY t all all not ever-cracked") == "AREA 0-500 all\nOK 1 6000"
+  })
+}
+
+test "a job can be cut off only if it isn't done, and then keeps its areas but can't be recorded" {
+  with_damage(two_cracks(), () => {
+    expect plan_for("crack").ends_with("OK 1 2")
+    expect record("a", ["DONE 2 {on("04-01")}"]) == "OK 1"
+    expect withdraw([2]) == "OK 1"
+    expect resize(1050).starts_with("ERR outside record 3 ")
+
+    expect record("a", ["UNDO 2 typo"]) == "OK 1"
+    jobs = send("a", "JOBS 1")
+    expect resize(1050) == "OK"
+    both: List<Text> = ["DONE 1 {on("04-01")}", "DONE 2 {on("04-01")}"]
+    expect record("a", both).starts_with("ERR outside ")
+    expect send("a", "JOBS 1") == jobs and statuses() == ["planned", "stale"]
+
+    expect resize(1100) == "OK"
+    expect record("a", both) == "OK 2"
+  })
+}
+
 // ## The whole server against a model
 // The proofs end where requests are parsed and replies are written, and this covers the rest.
 

@@ -14,6 +14,7 @@ pub data Search { tunnel: Name, span: Span?, arc: Arc, condition: Condition }
 
 pub type Request =
   | add_tunnel(name: Name, length: Length)
+  | resize(tunnel: Name, length: Length)
   | list_tunnels
   | commit(tunnel: Name)
   | list_records(tunnel: Name, span: Span?)
@@ -30,6 +31,7 @@ pub type CommitLine = add(Record) | withdraw(Mistake)
 // A body is more lines, up to one that says END.
 table Command | has_body: Bool | usage: Str {
   tunnel      | false          | "TUNNEL name length"
+  resize      | false          | "RESIZE tunnel length"
   tunnels     | false          | "TUNNELS"
   commit      | true           | "COMMIT tunnel"
   records     | false          | "RECORDS tunnel span"
@@ -50,6 +52,7 @@ pub fn parse_request(line: [u8]) -> Request {
   command = parse_command(words) else fail Rejection(:unknown, "there's no such command")
   match (command, words[1..]) {
     (:tunnel, [name, length]) => :add_tunnel(parse_name(name), parse_length(length))
+    (:resize, [tunnel, length]) => :resize(parse_name(tunnel), parse_length(length))
     (:tunnels, []) => :list_tunnels
     (:commit, [tunnel]) => :commit(parse_name(tunnel))
     (:records, [tunnel, span]) => :list_records(parse_name(tunnel), parse_span_or_all(span))

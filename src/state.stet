@@ -54,8 +54,8 @@ pub State is saved_state.Stored {
   // This runs after every change, and nothing is saved if a rule is broken. It's also proved that
   // no request can break one.
   fn rules(before: State, after: State, edit tx: saved_state.Tx) {
-    tunnels_are_fixed = after.tunnels.all_old_rows(before.tunnels, _ => false)
-    kept_tunnels = tx.keeps_rule("a tunnel is never changed or removed", tunnels_are_fixed)
+    tunnels_stay = after.tunnels.all_changes(before.tunnels, (_, _, tunnel) => tunnel is not none)
+    kept_tunnels = tx.keeps_rule("a tunnel is never removed", tunnels_stay)
     proved require kept_tunnels
 
     records_are_fixed = after.records.all_old_rows(before.records, _ => false)
@@ -130,6 +130,16 @@ pub fn State.add_tunnel(edit self, name: Name, length: Length) {
   @tunnels.insert(name, Tunnel { length })
 }
 
+// Moves the far end. A record that passed it would drop out of queries and plans unnoticed.
+pub fn State.resize(edit self, name: Name, length: Length) {
+  end = @tunnel(name).length
+  if length < end and @find_standing(name, Span { start: length, end }) is some(number) {
+    fail Rejection(:outside, "record {number} would pass the tunnel's end at {length}")
+  }
+
+  @tunnels.put(name, Tunnel { length })
+}
+
 // Returns the span that a client asked for, which is the whole tunnel if it's none.
 pub fn State.span_in(self, tunnel: Name, asked: Span?) -> Span {
   claim if @tunnels.row(tunnel) is some(found) {
@@ -148,6 +158,12 @@ pub fn State.span_in(self, tunnel: Name, asked: Span?) -> Span {
   }
 
   span
+}
+
+// Like `span_in`, but a whole history also has the withdrawn records that a RESIZE cut off.
+pub fn State.history_span(self, tunnel: Name, asked: Span?) -> Span {
+  span = @span_in(tunnel, asked)
+  if asked is none { Span { start: 0, end: surface.max_distance } } else { span }
 }
 
 fn State.tunnel(self, name: Name) -> Tunnel {
@@ -269,6 +285,21 @@ fn State.find_records(self, tunnel: Name, span: Span) -> List<(Int, Record)> {
 
   found.sort_by_int(((position, _)) => position)
   found
+}
+
+// Returns the number of a record that overlaps a span and isn't withdrawn. It stops at the first
+// that it finds, since it runs in a change, which holds up other requests.
+fn State.find_standing(self, tunnel: Name, span: Span) -> Int? {
+  for scale in 0..max_scale + 1 {
+    for row in @records_near(tunnel, span, scale) {
+      number = row.key().3 + 1
+      if row.value().area.span.overlaps(span) and not @withdrawals.has((tunnel, number)) {
+        return number
+      }
+    }
+  }
+
+  none
 }
 
 // Returns how many records `records_in` would look at, without reading them.

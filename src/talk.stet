@@ -82,12 +82,19 @@ fn respond(edit connection: Connection, line: [u8]) {
       database.change(rules.no_caller(), (state, _) => state.add_tunnel(name, length))
       connection.send("OK\n")
     }
+    :resize(tunnel, length) => {
+      database.change(rules.no_caller(), (state, _) => state.resize(tunnel, length))
+      connection.send("OK\n")
+    }
     :list_tunnels => list_tunnels(edit connection)
     :commit(tunnel) => commit(edit connection, tunnel)
     :list_records(tunnel, span) =>
       take_turn(tunnel, span, () => list_records(edit connection, tunnel, span))
-    :list_history(tunnel, span) =>
-      take_turn(tunnel, span, () => list_history(edit connection, tunnel, span))
+    :list_history(tunnel, asked) => {
+      span = database.state().history_span(tunnel, asked)
+      record_count = database.state().count_near(tunnel, span)
+      turns.run(record_count, () => list_history(edit connection, tunnel, asked))
+    }
     :query(search) =>
       take_turn(search.tunnel, search.span, () => list_areas(edit connection, search))
     :plan(search, remedy, closure) => take_turn(
@@ -175,7 +182,7 @@ fn list_records(edit connection: Connection, tunnel: Name, asked: Span?) {
 }
 
 fn list_history(edit connection: Connection, tunnel: Name, asked: Span?) {
-  entries = read_history(tunnel, database.state().span_in(tunnel, asked))
+  entries = read_history(tunnel, database.state().history_span(tunnel, asked))
   var reply = Listing()
   for entry in entries.value { reply.add(edit connection, "{entry}") }
   reply.finish(edit connection, "OK {entries.size}")
