@@ -1203,6 +1203,57 @@ test "a job can be cut off only if it isn't done, and then keeps its areas but c
   })
 }
 
+test "when a tunnel is shortened as a leak is committed at its end, just one of them succeeds" {
+  with_empty_tunnel(() => {
+    replies = simulate(only: [], () => tasks.map_index(2, i => {
+      if i == 0 { resize(500) } else { try_report(["LEAK 4900-5000 1-2 {monday}"]) }
+    }))
+
+    saved = (send("a", "TUNNELS"), history())
+    expect if replies[0] == "OK" {
+      replies[1].starts_with("ERR outside ") and saved == ("TUNNEL t 500\nOK 1", "OK 0")
+    } else {
+      replies == ["ERR outside record 1 would pass the tunnel's end at 500", "OK 1"]
+        and saved == ("TUNNEL t 5000\nOK 1", "ENTRY 1 LEAK 4900-5000 1-2 {monday}\nOK 1")
+    }
+  })
+}
+
+test "a commit goes by the length at its END" {
+  (length, reply) =
+    each<(Int, Text)>((500, "ERR outside 4900-5000 passes the tunnel's end at 500"), (6000, "OK 2"))
+  with_empty_tunnel(() => {
+    expect send("a", "COMMIT t\nLEAK 4900-5000 1-2 {monday}") == ""
+    expect resize(length) == "OK"
+    expect send("a", "LEAK 5000-5100 1-2 {monday}\nEND") == reply
+  })
+}
+
+test "a RESIZE to a length that's still being saved isn't confirmed until it is" {
+  with_empty_tunnel(() => {
+    set_disk_fault(:slow(1s))
+    for name in ["a", "b"] {
+      expect write_bytes(name, "RESIZE t 500\n", 100ms).bytes().is_empty()
+    }
+
+    expect resize(500) == "OK"
+    expect send("c", "TUNNELS") == "TUNNEL t 500\nOK 1"
+  })
+}
+
+test "whatever fails, a confirmed length is kept" {
+  with_empty_tunnel(() => {
+    reply = simulate(() => resize(500))
+
+    listing = send("reader", "TUNNELS")
+    expect if listing == "TUNNEL t 500\nOK 1" {
+      not reply.starts_with("ERR down")
+    } else {
+      listing == "TUNNEL t 5000\nOK 1" and reply != "OK"
+    }
+  })
+}
+
 // ## The whole server against a model
 // The proofs end where requests are parsed and replies are written, and this covers the rest.
 
@@ -1473,6 +1524,16 @@ test "clients that stop reading large replies hold up only large requests, and n
   })
 }
 
+test "a query that was waiting for its turn goes by the new length" {
+  with_tunnel(() => {
+    take_every_turn()
+    expect write_bytes("a", "QUERY w all all not wet\n", 1s).bytes().is_empty()
+    expect send("b", "RESIZE w 500") == "OK"
+    close("stalled-1")
+    expect write_bytes("a", "", 10s).bytes() == "AREA 0-500 all\nOK 1 6000\n"
+  })
+}
+
 test "a commit is confirmed without waiting for a large query that was sent after it" {
   with_tunnel(() => {
     take_every_turn()
@@ -1488,6 +1549,7 @@ test "no reply waits for a later request, whether that needs the disk or a turn"
   )
   (second, is_large) = each<(Text, Bool)>(
     ("TUNNEL x 5", false),
+    ("RESIZE w 20000", false),
     ("COMMIT w\nLEAK 0-5 all {monday}\nEND", false),
     ("PLAN w all all leak {night} wet", false),
     ("RECORD 1\nDONE 1 {tuesday}\nEND", false),
