@@ -1260,6 +1260,7 @@ test "whatever fails, a confirmed length is kept" {
 type Side = Int where 0 <= it <= 1  // which of two tunnels
 type Small = Int where 1 <= it <= 3
 type Number = Int where 1 <= it <= 8  // of a record
+type Length = Int where 1 <= it <= 6
 type Repair = Kind where it.command == "REPAIR"
 data Report { kind: Kind, patch: Patch, day: Day }
 data Night { rate: Small, reach: Small, gap: Small }
@@ -1272,6 +1273,7 @@ type Step =
   | withdraw(Side, Number, correction: Report?)
   | undo(plan: Small, job: Small, redone: Day?)
   | close(plan: Small)
+  | resize(Side, Length, withdraws_first: Bool)
   | crash
 
 type Steps = List<Step> where it.size <= 12
@@ -1282,6 +1284,7 @@ data ModelJob { listing: Text, done: Day? = none, own: List<Int> = [], is_stale:
 data ModelPlan { side: Side, repair: Repair, seen: List<Entry>, jobs: List<ModelJob> }
 
 type Model {
+  lengths: [Int; 2] = [6, 6],
   entries: [List<Entry>; 2] = [[], []],
   reasons: Map<(Int, Int), Text> = Map(),  // for withdrawing, by side and number
   plans: Map<Int, ModelPlan> = Map(),
@@ -1305,15 +1308,43 @@ fn Model.standing(self, side: Side) -> List<Entry> {
   kept
 }
 
+fn passes(area: Str, length: Int) -> Bool { model.places_in(area).any(it => it.0 >= length) }
+
+// Returns whether any of these areas passes its tunnel's end, which the reply has to say too.
+fn Model.check_outside(self, side: Side, areas: [Text], reply: Str) -> Bool {
+  is_outside = areas.any(area => passes(area, @lengths[side]))
+  expect reply.starts_with("ERR outside ") == is_outside
+  is_outside
+}
+
+fn Model.resize(edit self, side: Side, length: Length, withdraws_first: Bool) {
+  for index, entry in copy @entries[side] {
+    if withdraws_first and passes(entry.area, length) { @withdraw(side, index + 1, none) }
+  }
+
+  reply = @send("RESIZE {tunnels[side]} {length}")
+  if @standing(side).any(entry => passes(entry.area, length)) {
+    expect reply.starts_with("ERR outside ")
+  } else {
+    expect reply == "OK"
+    @lengths[side] = length
+  }
+}
+
 fn Model.commit(edit self, side: Side, reports: [Report]) {
   entries = reports.map(it => it.entry())
   body = entries.map(it => it.line()).join("\n")
-  expect @send("COMMIT {tunnels[side]}\n{body}\nEND") == "OK {entries.size}"
+  reply = @send("COMMIT {tunnels[side]}\n{body}\nEND")
+  if @check_outside(side, entries.map(it => it.area), reply) { return }
+
+  expect reply == "OK {entries.size}"
   @entries[side].append(entries)
 }
 
 fn Model.query(self, side: Side, area: Str, term: Term) {
   reply = @send("QUERY {tunnels[side]} {area} {term.text()}")
+  if @check_outside(side, ["{area}"], reply) { return }
+
   places = model.matching(term, @standing(side), area)
   expect model.places_listed(reply).sorted() == places
   expect reply.lines().last() == "OK {model.areas_in(reply).size} {places.size}"
@@ -1323,6 +1354,8 @@ fn Model.plan(edit self, side: Side, area: Str, term: Term, repair: Repair, sett
   Night { rate, reach, gap } = settings
   closure = "closure=17 setup=5 rate={rate} reach={reach} gap={gap - 1}"
   reply = @send("PLAN {tunnels[side]} {area} {repair.ends} {closure} {term.text()}")
+  if @check_outside(side, ["{area}"], reply) { return }
+
   defect: Term = match repair.ends {
     "crack" => :cracked
     "leak" => :wet
@@ -1403,6 +1436,8 @@ fn Model.record(edit self, id: Int, number: Int, undoes: Bool, done: Day?) {
     }
   }
 
+  if @check_outside(side, repairs.map(it => it.area), reply) { return }
+
   expect reply == "OK {job.own.size + repairs.size}"
   for undone in job.own { @reasons[(side, undone)] = "wrong-job" }
   own = List.filled_by(repairs.size, i => @entries[side].size + i + 1)
@@ -1418,6 +1453,8 @@ fn Model.withdraw(edit self, side: Side, number: Int, correction: Report?) {
     expect reply == refusal
     return
   }
+
+  if @check_outside(side, added.map(it => it.area), reply) { return }
 
   expect reply == "OK {added.size + 1}"
   @reasons[(side, number)] = "typo"
@@ -1455,6 +1492,7 @@ fn Model.take_step(edit self, step: Step) {
         == if @plans.has(id) { "OK" } else { "ERR missing there's no plan {id}" }
       @plans.retain((other, _) => other != id)
     }
+    :resize(side, length, withdraws_first) => @resize(side, length, withdraws_first)
     :crash => {
       power_loss()
       start([])
@@ -1464,10 +1502,11 @@ fn Model.take_step(edit self, step: Step) {
 }
 
 fn Model.expect_same_data(self) {
+  expect @send("TUNNELS") == "TUNNEL w {@lengths[0]}\nTUNNEL w-2 {@lengths[1]}\nOK 2"
   for side in 0..2 {
     lines = @standing(side).map(entry => "{entry.line()}\n")
     expect @send("RECORDS {tunnels[side]} all") == "{lines.join("")}OK {lines.size}"
-    @query(side, "0-6 all", :unrepaired)
+    @query(side, "0-{@lengths[side]} all", :unrepaired)
 
     var entries = ""
     for index, entry in @entries[side] {
