@@ -21,6 +21,7 @@ fn main() {
   with_server(port, "largest", () => {
     read_full_tunnel(port)
     correct_full_tunnel(port)
+    shorten_full_tunnel(port)
   })
 }
 
@@ -144,4 +145,14 @@ fn correct_full_tunnel(port: net.Port) {
   client.check("JOBS 1", "OK 1 10000", listed: 60_000)
   client.check("RECORDS w all", "OK 900000", listed: 900_000)
   client.check("HISTORY w all", "OK 1000000", listed: 1_000_000)
+}
+
+// The last 50,000 records are the cracks past 900 km.
+fn shorten_full_tunnel(port: net.Port) {
+  var client = Client(port)
+  client.check("RESIZE w 1", "ERR outside record 100001 would pass the tunnel's end at 1")
+  client.check(withdrawals(950_001, body_lines), "OK 50000")
+  client.check("RESIZE w 90000000", "OK")
+  client.check("HISTORY w all", "OK 1000000", listed: 1_000_000)
+  client.check("RESIZE w 100000000", "OK")
 }
