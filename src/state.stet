@@ -115,6 +115,9 @@ pub State is saved_state.Stored {
     if not tx.skips_proof {
       proved require if has_histories(before.records) { has_histories(after.records) }
       proved require if before.is_sound() { after.is_sound() }
+      proved require if before.is_sound() and before.are_records_inside() {
+        after.are_records_inside()
+      }
     }
   }
 }
@@ -132,6 +135,19 @@ pub fn State.add_tunnel(edit self, name: Name, length: Length) {
 
 // Moves the far end. A record that passed it would drop out of queries and plans unnoticed.
 pub fn State.resize(edit self, name: Name, length: Length) {
+  // It's refused only if the tunnel is missing, or has a record that isn't withdrawn and won't fit.
+  claim if has_histories(@records) and (old self).are_records_inside() {
+    succeeds == (old @tunnels.row(name) is not none and @records_fit(name, length))
+  }
+
+  // That tunnel's length is all that changes.
+  claim if succeeds { @tunnels.row(name) == Tunnel { length } }
+  claim every other: Name {
+    other == name or @tunnels.row(other) == (old @tunnels).row(other)
+  }
+
+  claim identical(self, State { ..old self, tunnels: @tunnels })
+
   end = @tunnel(name).length
   if length < end and @find_standing(name, Span { start: length, end }) is some(number) {
     fail Rejection(:outside, "record {number} would pass the tunnel's end at {length}")
@@ -162,6 +178,17 @@ pub fn State.span_in(self, tunnel: Name, asked: Span?) -> Span {
 
 // Like `span_in`, but a whole history also has the withdrawn records that a RESIZE cut off.
 pub fn State.history_span(self, tunnel: Name, asked: Span?) -> Span {
+  claim if @span_in(tunnel, asked) returns within {
+    succeeds
+      and if asked is none {
+        every record: Record { record.area.span.overlaps(result) }
+      } else {
+        result == within
+      }
+  } else {
+    fails
+  }
+
   span = @span_in(tunnel, asked)
   if asked is none { Span { start: 0, end: surface.max_distance } } else { span }
 }
@@ -183,6 +210,7 @@ pub fn State.commit(edit self, tunnel: Name, records: [Record], now: Moment) {
   claim only_adds(old @records, @records, now)
   claim if succeeds and has_histories(old @records) { has_histories(@records) }
   claim if succeeds and (old self).is_sound() { @is_sound() }
+  claim if succeeds and (old self).are_records_inside() { @are_records_inside() }
 
   _ = @tunnel(tunnel)
   count = @records.count_under(tunnel)
@@ -290,8 +318,22 @@ fn State.find_records(self, tunnel: Name, span: Span) -> List<(Int, Record)> {
 // Returns the number of a record that overlaps a span and isn't withdrawn. It stops at the first
 // that it finds, since it runs in a change, which holds up other requests.
 fn State.find_standing(self, tunnel: Name, span: Span) -> Int? {
+  claim if has_histories(@records) {
+    (result is none) == every key: RecordKey { not @stands_in(key, tunnel, span) }
+  }
+
   for scale in 0..max_scale + 1 {
+    invariant every key: RecordKey {
+      if has_histories(@records) and @stands_in(key, tunnel, span) { key.1 >= scale }
+    }
+
     for row in @records_near(tunnel, span, scale) {
+      invariant every key: RecordKey {
+        if has_histories(@records) and @stands_in(key, tunnel, span) {
+          key.1 > scale or _rest.rows_left().has(key)
+        }
+      }
+
       number = row.key().3 + 1
       if row.value().area.span.overlaps(span) and not @withdrawals.has((tunnel, number)) {
         return number
@@ -420,6 +462,7 @@ pub fn State.record_jobs(edit self, id: PlanId, lines: [JobLine], now: Moment) -
   claim only_adds(old @records, @records, now)
   claim if succeeds and has_histories(old @records) { has_histories(@records) }
   claim if succeeds and (old self).is_sound() { @is_sound() }
+  claim if succeeds and (old self).are_records_inside() { @are_records_inside() }
 
   plan = @plan(id)
   @check_lines(id, lines)
@@ -493,6 +536,7 @@ fn State.complete_jobs(
   claim only_adds(old @records, @records, now)
   claim if succeeds and has_histories(old @records) { has_histories(@records) }
   claim if succeeds and (old self).is_sound() { @is_sound() }
+  claim if succeeds and (old self).are_records_inside() { @are_records_inside() }
 
   count = @records.count_under(plan.tunnel)
   var repairs = List<Record>()

@@ -82,6 +82,23 @@ spec fn State.can_commit(self, records: [Record], name: Name, now: Moment) -> Bo
     and every record in records { record.area.span.end <= tunnel.length and record.time <= now }
 }
 
+// Whether a key is that of a record in this tunnel, which overlaps the span and isn't withdrawn.
+spec fn State.stands_in(self, key: RecordKey, tunnel: Name, span: Span) -> Bool {
+  key.0 == tunnel
+    and @records.row(key) is some(record)
+    and record.area.span.overlaps(span)
+    and not is_withdrawn(@withdrawals, tunnel, key.3 + 1)
+}
+
+// Whether each of a tunnel's records ends within this length, or is withdrawn.
+spec fn State.records_fit(self, tunnel: Name, length: Int) -> Bool {
+  every key: RecordKey {
+    if key.0 == tunnel and @records.row(key) is some(record) {
+      record.area.span.end <= length or is_withdrawn(@withdrawals, tunnel, key.3 + 1)
+    }
+  }
+}
+
 // ## Withdrawals
 
 // Whether each record is in the history, isn't withdrawn or held, and is named once.
@@ -306,6 +323,11 @@ spec fn State.is_sound(self) -> Bool {
     and @has_one_owner_each()
 }
 
+// Whether a query of a whole tunnel reaches all of each record that isn't withdrawn.
+spec fn State.are_records_inside(self) -> Bool {
+  every name: Name { @records_fit(name, @tunnels.row(name)?.length else 0) }
+}
+
 // Whether each row is damage, and is below its tunnel's count, so that a new plan never takes it
 // for later.
 spec fn is_sound_log(log: RecordLog) -> Bool {
@@ -399,5 +421,5 @@ spec fn State.are_repairs_only(
 
 pub proof fn new_state_is_sound(tunnel: Name) {
   claim is_history([], State {}.records, tunnel) and has_histories(State {}.records)
-  claim State {}.is_sound()
+  claim State {}.is_sound() and State {}.are_records_inside()
 }
