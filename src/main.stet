@@ -7,8 +7,10 @@ import system
 import tasks
 import server/listener
 import server/saved_state
-import ./state { database }
+import ./state { State, database }
 import ./talk
+
+claim never uses State.resize except [talk.resize]
 
 data Options is cli.Cli {
   listen: net.Address,  // where clients connect

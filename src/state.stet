@@ -127,6 +127,9 @@ pub State is saved_state.Stored {
 pub fn State.add_tunnel(edit self, name: Name, length: Length) {
   claim fails == (old @tunnels.row(name) is not none or old @tunnels.size() >= 10_000)
   claim if succeeds { @tunnels.row(name) == Tunnel { length } }
+  claim every other: Name {
+    other == name or @tunnels.row(other) == (old @tunnels).row(other)
+  }
 
   if @tunnels.has(name) { fail Rejection(:exists, "there's already a tunnel {name}") }
   if @tunnels.size() >= max_tunnels { fail Rejection(:full, "the limit is {max_tunnels} tunnels") }
@@ -205,6 +208,7 @@ pub fn State.commit(edit self, tunnel: Name, records: [Record], now: Moment) {
   claim succeeds == (old self).can_commit(records, tunnel, now)
   claim if succeeds { appends(old @records, @records, tunnel, records) }
   claim if succeeds { adds_rows(old @records, @records, tunnel, records) }
+  claim identical(@tunnels, old @tunnels)
 
   // The store's rules need these.
   claim only_adds(old @records, @records, now)
@@ -403,6 +407,7 @@ pub fn State.add_plan(edit self, draft: Draft) -> PlanId {
   }
 
   claim if succeeds { @keeps_other_plans(old self, result) }
+  claim identical(@tunnels, old @tunnels)
   claim if succeeds and (old self).is_sound() { @is_sound() }
 
   if @plans.size() >= max_open_plans {
@@ -439,6 +444,7 @@ pub fn State.record_jobs(edit self, id: PlanId, lines: [JobLine], now: Moment) -
   // The own repairs of those that are undone, and no other records, are withdrawn.
   claim if succeeds { @withdraws_own(old self, id, lines, now) }
   claim identical(@withdrawn_damage, old @withdrawn_damage)
+  claim identical(@tunnels, old @tunnels)
 
   // The repairs of those that are done, and no other records, are added to the plan's tunnel.
   claim if succeeds {
@@ -564,6 +570,7 @@ fn State.complete_jobs(
 pub fn State.close_plan(edit self, id: PlanId) {
   claim succeeds == (old @plans.row(id) is not none)
   claim @plans.row(id) is none and @keeps_other_plans(old self, id)
+  claim identical(@tunnels, old @tunnels)
   claim if succeeds and (old self).is_sound() { @is_sound() }
 
   _ = @plan(id)

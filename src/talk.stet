@@ -17,7 +17,7 @@ import ./query
 import ./records { Record, Remedy }
 import ./rejection { Rejection }
 import ./state { State, database }
-import ./surface { Area, Span }
+import ./surface { Area, Length, Span }
 import ./turns
 
 const max_line_size = 4_096
@@ -72,6 +72,11 @@ pub fn send_goodbye(socket: net.Conn, reason: listener.EndReason) {
 }
 
 fn respond(edit connection: Connection, line: [u8]) {
+  // A tunnel is resized only by a RESIZE that names it, and to the length that it gives.
+  claim before resize(_, tunnel, length) {
+    last protocol.parse_request returned parsed and parsed == :resize(tunnel, length)
+  }
+
   request = protocol.parse_request(line) catch rejection {
     if protocol.has_body(line) { skip_body(edit connection) }
     fail rejection
@@ -82,10 +87,7 @@ fn respond(edit connection: Connection, line: [u8]) {
       database.change(rules.no_caller(), (state, _) => state.add_tunnel(name, length))
       connection.send("OK\n")
     }
-    :resize(tunnel, length) => {
-      database.change(rules.no_caller(), (state, _) => state.resize(tunnel, length))
-      connection.send("OK\n")
-    }
+    :resize(tunnel, length) => resize(edit connection, tunnel, length)
     :list_tunnels => list_tunnels(edit connection)
     :commit(tunnel) => commit(edit connection, tunnel)
     :list_records(tunnel, span) =>
@@ -147,6 +149,11 @@ fn next_body_line(edit connection: Connection) -> List<u8>? {
 }
 
 // ## Commands
+
+fn resize(edit connection: Connection, tunnel: Name, length: Length) {
+  database.change(rules.no_caller(), (state, _) => state.resize(tunnel, length))
+  connection.send("OK\n")
+}
 
 fn list_tunnels(edit connection: Connection) {
   tunnels = database.state().tunnels.all().to_list()

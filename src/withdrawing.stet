@@ -24,6 +24,7 @@ pub fn State.withdraw(edit self, tunnel: Name, mistakes: [Mistake], now: Moment)
 
   // The store's rules need these.
   claim only_grows(old @withdrawn_damage, @withdrawn_damage)
+  claim identical(@tunnels, old @tunnels)
   claim if succeeds and (old self).is_sound() { @is_sound() }
 
   _ = @tunnel(tunnel)
