@@ -54,6 +54,7 @@ saved. It may also still be on its way to disk, and show up a moment later.
 | Request | Lists | Ends with |
 |-|-|-|
 | `TUNNEL name length` | | `OK` |
+| `RESIZE tunnel length` | | `OK` |
 | `TUNNELS` | `TUNNEL name length` | `OK count` |
 | `COMMIT tunnel`, then records and `WITHDRAW number reason` lines, then `END` | | `OK count` |
 | `RECORDS tunnel span` | the records that overlap it and aren't withdrawn, in the order committed | `OK count` |
@@ -150,6 +151,26 @@ A job that isn't done is `stale` if a crack or leak was withdrawn after its plan
 overlaps a place where the job lists that defect. Check it before you send a crew. It keeps its
 areas, and is recorded or refused exactly as before.
 
+## Correcting a length
+`RESIZE` moves a tunnel's far end, to any length that `TUNNEL` would take. From then on `all` runs
+to the new end, and a span that passes it gets `ERR outside`. Records and plans stay as they are, so
+commit the lining of a new part yourself.
+
+If a record that isn't withdrawn would pass the new end, `RESIZE` gets `ERR outside` and names one.
+`HISTORY` of the part to be cut off lists them all. Withdraw or correct them first:
+
+    > RESIZE north 12000
+    ERR outside record 1 would pass the tunnel's end at 12000
+    > COMMIT north
+    > WITHDRAW 1 extra-zero
+    > LINING 0-12000 all 1998-06-01T00:00:00Z brick
+    > END
+    OK 2
+    > RESIZE north 12000
+    OK
+
+`HISTORY tunnel all` still lists every record, including withdrawn ones that are now past the end.
+
 ## Limits
 The server keeps 10,000 tunnels of up to 1,000 km, a million records in each if memory allows, and
 1,000 plans. A line has up to 4,096 bytes, a condition 200 words, a body 50,000 lines, and a plan
@@ -165,6 +186,7 @@ if there are that many.
 
 A `COMMIT` with any `WITHDRAW` looks through all of its tunnel's records and done jobs. In a full
 tunnel that held up other requests for 0.15 to 0.35 seconds, so send many withdrawals together.
+`RESIZE` looks through the withdrawn records that it cuts off, which took 0.3 seconds for a million.
 
 All of the data is kept in memory, and the largest plans take about 2.5 MB each. If memory runs
 short, a write gets `ERR down`, and a large query's connection is reset.
@@ -191,14 +213,22 @@ The server can't see these backups, so it still warns at startup that it knows o
 
 ## What's proved, and what isn't
 ### Proved
-**Records**
+**Tunnels**
 - A tunnel is added, with the length given, unless its name is taken or there are already 10,000.
+- A `RESIZE` is accepted exactly when its tunnel exists, and every record that would pass the new
+  end is withdrawn. It gives that tunnel the length asked for, and changes nothing else.
+- Adding a tunnel, committing, withdrawing, and saving, recording or closing a plan change no
+  tunnel's length. No request but `RESIZE` reaches the code that does.
+- Every record that isn't withdrawn lies wholly inside its tunnel.
+
+**Records**
 - A commit's records are accepted exactly when its tunnel exists and has room, and each is inside it
   and not in the future. They're added to that tunnel, in order, and none to any other.
 - Fetching a span's records, for a listing, a query or a plan, gives just what it would if the
   withdrawn ones had never been committed: all that overlap it and no others, in the order
   committed. Leaving out those that don't overlap it changes no answer in that span.
 - A span's history has each record that overlaps it once, in order, with its number and withdrawal.
+  For a history, `all` overlaps every record, whatever the tunnel's length.
 - A commit's withdrawals are accepted exactly when its tunnel exists, and each is of a saved record
   that isn't withdrawn, held or named twice. Just those are withdrawn, each with its own reason.
 
@@ -245,7 +275,8 @@ The server can't see these backups, so it still warns at startup that it knows o
 
 **Every request,** including any that's added later, keeps these rules. They're also checked on each
 write, which isn't saved otherwise.
-- No tunnel, record or withdrawal is changed or removed, and no record is dated in the future.
+- No tunnel is removed.
+- No record or withdrawal is changed or removed, and no record is dated in the future.
 - A number that isn't in use is never withdrawn.
 - A plan never changes, and its number is never used again.
 - A job is added and removed only with its plan. Its areas, their defects and the time of its
@@ -261,21 +292,23 @@ write, which isn't saved otherwise.
 - They take the store's word for what its tables do. A request that they accept still fails if it
   can't be saved, or gets `ERR busy`.
 - Some facts are proved of a new server and of every change, and aren't checked when it starts or
-  writes: each record and each withdrawn crack or leak is filed where a fetch will find it, each job
-  fits, and a done job has its own repairs and isn't early. So they hold for data that only this
-  server has written.
+  writes: each record and each withdrawn crack or leak is filed where a fetch will find it, each
+  record that isn't withdrawn is inside its tunnel, each job fits, and a done job has its own
+  repairs and isn't early. So they hold for data that only this server has written.
 
 ### Only tested
 - That a `COMMIT`, a `PLAN` or a `RECORD` is saved whole or not at all, and is kept once it's
   confirmed, through simulated crashes, power cuts and disk faults.
 - That a job is recorded or undone only once, that a record is corrected only once, and that no
   query sees half a commit, when clients act at once.
+- That once a `RESIZE` is confirmed, later requests go by its length, on any connection and after a
+  restart, a crash or a power cut.
 - That a `COMMIT` can't withdraw a record that it adds.
 - That the present time isn't taken for the future. The proofs go by the time that the store gives.
 - That a reply doesn't wait for a request that was sent after it.
 - That a query's or a job's areas aren't cut where nothing changes, and the order of a job's.
 - Which error a refused line gets, with what detail, and that the first such line decides.
-- That data from before areas had defects, or before `UNDO` existed, still opens and keeps the
-  rules.
+- That data from before areas had defects, or before `UNDO` or `RESIZE` existed, still opens and
+  keeps the rules.
 - That the quotas on lines and on a plan's size are enforced, and that slow clients don't hold up
   small requests.
