@@ -212,23 +212,25 @@ The server can't see these backups, so it still warns at startup that it knows o
 `BACKUP_SENT=none` turns that warning off.
 
 ## What's proved, and what isn't
+A **place** is one centimeter of one sector. A job's **own repairs** are those that its `DONE`
+added. A **uniform stretch** is an unbroken length of tunnel in which the same sectors need repair,
+whatever their defects.
+
 ### Proved
 **Tunnels**
 - A tunnel is added, with the length given, unless its name is taken or there are already 10,000.
 - A `RESIZE` is accepted exactly when its tunnel exists, and every record that would pass the new
   end is withdrawn. It gives that tunnel the length asked for, and changes nothing else.
-- Adding a tunnel, committing, withdrawing, and saving, recording or closing a plan change no
-  tunnel's length. No request but `RESIZE` reaches the code that does.
+- No other request changes a tunnel's length.
 - Every record that isn't withdrawn lies wholly inside its tunnel.
 
 **Records**
 - A commit's records are accepted exactly when its tunnel exists and has room, and each is inside it
   and not in the future. They're added to that tunnel, in order, and none to any other.
-- Fetching a span's records, for a listing, a query or a plan, gives just what it would if the
-  withdrawn ones had never been committed: all that overlap it and no others, in the order
-  committed. Leaving out those that don't overlap it changes no answer in that span.
+- `RECORDS`, `QUERY` and `PLAN` use exactly the records that overlap their span and aren't
+  withdrawn, in the order committed. Records outside a span make no difference to an answer in it.
 - A span's history has each record that overlaps it once, in order, with its number and withdrawal.
-  For a history, `all` overlaps every record, whatever the tunnel's length.
+  `HISTORY tunnel all` has every record, even one that's past the tunnel's end.
 - A commit's withdrawals are accepted exactly when its tunnel exists, and each is of a saved record
   that isn't withdrawn, held or named twice. Just those are withdrawn, each with its own reason.
 
@@ -238,7 +240,7 @@ The server can't see these backups, so it still warns at startup that it knows o
 - A repair changes nothing about what's cracked or wet outside its own area.
 - Damage is found wherever no repair is dated later than it, in whatever order they were sent.
 - An arc is read, and written, as the sectors that lie clockwise between its two hours. An arc or a
-  span that's written reads back as the same place.
+  span that's written reads back unchanged.
 
 **Plans**
 - A plan's jobs cover exactly the matching surface that needs its repair, and don't overlap.
@@ -246,15 +248,16 @@ The server can't see these backups, so it still warns at startup that it knows o
   there. It keeps the time of the latest damage that it's planned for.
 - Every saved job is within its own plan's time, reach and gap. Its surface is the number of places
   that it covers, and its minutes are the fewest in which to set up and repair them.
-- No plan could have fewer jobs, if each takes all of the work in one stretch of tunnel, and a
-  uniform stretch is split only when it's too much for one night.
-- The planner refuses only if nothing needs the repair, if every such plan has over 10,000 jobs, or
-  if its own would list over 50,000 areas. The store then refuses only if it has 1,000 plans.
+- No plan could have fewer jobs, if each job takes all of the work between its two ends, and the
+  uniform stretches that were found are split only when they're too much for one night. That each
+  is found whole, and not in pieces, is only tested.
+- A `PLAN` for a span inside a tunnel is refused only if nothing needs the repair, if those fewest
+  jobs are over 10,000, if it would list over 50,000 areas, or if there are already 1,000 plans.
 - A plan is saved with just the jobs that the planner made, and they're fetched in the order of
   their numbers. A plan can be closed if it exists. Saving or closing one changes no other.
 - A job that isn't done is stale exactly when a crack or leak that was withdrawn since its plan was
-  made overlaps a place where it lists that defect. A plan tells those apart by a count that it
-  saves, and it's only tested that the count is from the same moment as the plan's records.
+  made overlaps a place where it lists that defect. It's only tested that this includes one that's
+  withdrawn while the plan is being worked out, and none from before.
 
 **Recording**
 - A `RECORD` marks each job that has a `DONE` as done, with its own time. The records that it adds
@@ -262,9 +265,12 @@ The server can't see these backups, so it still warns at startup that it knows o
   for just the defects that they list there. They close nothing else.
 - An `UNDO` withdraws its job's own repairs, with its reason, and takes away the job's time. No
   other record is withdrawn, and no other job changes.
-- A `RECORD` is refused if a job is missing, if a `DONE` is for a job that's done by that line or
-  isn't later than its latest damage, or if an `UNDO` is for a job that wasn't done, is named twice
-  or is too old. Otherwise it's refused only if a commit of its repairs would be.
+- A `DONE` is refused if its job is already done and hasn't been undone, or if its time isn't later
+  than the job's latest damage.
+- An `UNDO` is refused if its job wasn't done before this `RECORD`, is undone twice in it, or was
+  recorded before `UNDO` existed.
+- A `RECORD` is also refused if its plan or a job is missing. Otherwise it's refused only if a
+  commit of its repairs would be, as when a job passes the end of a shortened tunnel.
 - A new job's repairs close all of the damage that it was planned for. A defect that it lists stays
   open only where it was reported again after the plan, with a time no earlier than the job's. That
   holds whatever is withdrawn in between.
@@ -277,7 +283,7 @@ The server can't see these backups, so it still warns at startup that it knows o
 write, which isn't saved otherwise.
 - No tunnel is removed.
 - No record or withdrawal is changed or removed, and no record is dated in the future.
-- A number that isn't in use is never withdrawn.
+- Only a record that has been saved can be withdrawn.
 - A plan never changes, and its number is never used again.
 - A job is added and removed only with its plan. Its areas, their defects and the time of its
   latest damage never change. Once it's done, its own time changes only if all of its own repairs
@@ -286,15 +292,15 @@ write, which isn't saved otherwise.
 ### Where the proofs stop
 - They start from a parsed request, and end at the values that a reply is written from. The code in
   src/talk.stet, which passes values from each proved part to the next, is only tested. So are
-  splitting lines into words, parsing conditions, times and settings, numbering the jobs in a
-  listing, and writing replies. One test compares the whole server with a separate model.
+  reading a request and writing its reply, apart from arcs and spans. That includes conditions,
+  lengths, times, defects, settings and the jobs' numbers. One test compares the whole server with
+  a separate model.
 - They're about calls that return, and don't rule out a panic, or running out of memory or time.
 - They take the store's word for what its tables do. A request that they accept still fails if it
   can't be saved, or gets `ERR busy`.
-- Some facts are proved of a new server and of every change, and aren't checked when it starts or
-  writes: each record and each withdrawn crack or leak is filed where a fetch will find it, each
-  record that isn't withdrawn is inside its tunnel, each job fits, and a done job has its own
-  repairs and isn't early. So they hold for data that only this server has written.
+- They hold for data that only this server has written. When it opens saved data, it doesn't check
+  that records can be found and lie inside their tunnels, that jobs fit, or that a done job has its
+  repairs and isn't early.
 
 ### Only tested
 - That a `COMMIT`, a `PLAN` or a `RECORD` is saved whole or not at all, and is kept once it's
