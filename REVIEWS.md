@@ -44,3 +44,50 @@ Worst first. The first two are places where README.md promises too much.
    up on both. The next large read from that address waited 30 seconds and got `ERR busy`.
 8. **There's no sign-in,** so anyone who can connect can withdraw damage, resize a tunnel or close a
    plan. Nothing records who did, or what a tunnel's length used to be.
+
+## 2027-01-08, of f26dc65 (a second look at the same code)
+**I found no bug in the program.** I looked where the review above didn't. Its points are still open.
+
+### Tried on the built server
+- 50,000 requests from eight clients at once, which recorded and undid the same four jobs, queried
+  them, and made and closed large plans. Meanwhile there were 30 kills, 30 handovers by
+  `STET_TAKE_OVER`, and many rewrites of the log. Every confirmed `DONE` and `UNDO` was saved once
+  and whole, no refused one was saved, and no plan's number was given twice.
+- Writes that the disk refused, by a limit on file size. They got `ERR down`, left nothing behind,
+  and worked again once the limit was lifted.
+- Real builds from before `WITHDRAW` and before `RESIZE`: upgrading after a kill, and going back and
+  forth with seven sets of data. The older build refused just the data that README.md says it would.
+- Names such as `all`, `-` and `00`, and times from the year 0 on, through plans, withdrawals and a
+  kill. A data folder with other files and another store inside it. Signals during long requests.
+- 1,000 of the largest plans, which took 2 GB of memory and 3.5 GB of disk, and 25 seconds to start
+  with. With `STET_MEMORY=256M`, a store that was full of plans still restarted and closed them.
+- Small requests beside three large ones took at most 0.12 seconds, and beside 500 queries of 10,000
+  records, about 6. The limits of a minute's pause and a 10-minute turn held on the real clock.
+
+I didn't try setting the machine's clock back, or a real power cut.
+
+### For the owner to decide
+Worst first. Most follow from rules in README.md or NOTES.md.
+
+1. **A plan from before areas had defects can still close a leak that it never found.** On a copy of
+   test/old-data, commit `LEAK 100-150 1-2` for 2026-03-15, where only a crack was on record. Record
+   job 1 for 04-01, and `wet` finds nothing there. Recorded for 02-01 instead, the job is `done`
+   with all of its damage open. Neither `PLANS` nor `JOBS` shows which plans are that old.
+2. **After a restore, records' numbers are used again.** README.md warns only of plans' numbers.
+   Entry 1 was a leak that the backup lacked. After the restore a new crack took that number, and
+   `WITHDRAW 1 typo`, meant for the leak, got `OK 1` and withdrew the crack.
+3. **A misspelled lining reads as no damage.** In a cracked brick tunnel, `cracked and lining=brik`
+   gets `OK 0 0`, though no record has that name.
+4. **An `UNDO` that's sent again takes back the correction.** Send `UNDO 1 typo`, then `DONE 1` with
+   the right date, then the same `UNDO`, as after a lost reply. It gets `OK 1`, and reopens the crack.
+5. **A full tunnel stays full, and a job that's undone there can't be recorded again.** `UNDO` gets
+   `OK`, and then its `DONE` gets `ERR full`, as does a new leak. Corrections use up the million too:
+   redating a plan of 50,000 areas 18 times filled a tunnel that had 50,000 cracks.
+6. **Correcting a crack's date doesn't free its job.** Plan for a crack that's mistyped as 12-01,
+   and correct it to 01-12. The true `DONE` of 04-01 gets `ERR early`, citing the withdrawn date. The
+   work has to be planned again, or committed as a `REPAIR`.
+7. **README.md's steps to restore work only twice in one folder.** The second time, `data` goes into
+   `data.old/data`. The third time, `mv` prints an error, nothing is unpacked, and the next line
+   starts the server on the data that was to be replaced.
+8. **README.md's limits leave out connections.** With `STET_MEMORY=1G`, 64 clients that had each
+   made a request and stayed connected left the next with `ERR busy`. They may idle for 30 minutes.
