@@ -1,12 +1,7 @@
 # Notes
 
 ## Open questions about the spec
-- **May `RESIZE` cut off a record that isn't withdrawn?** Here it may not, even in part, and gets
-  `ERR outside`. Otherwise saved damage would drop out of queries and plans unnoticed, against rules
-  1 and 5. Withdraw or correct the record first.
-- **Where is a withdrawn record listed once it's past the tunnel's end?** Here `HISTORY tunnel all`
-  still lists it, to keep rule 10, though everywhere else `all` stops at the end. Refusing that
-  `RESIZE` instead would let one mistaken record keep a wrong length forever.
+None.
 
 ## Rules that must always hold
 1. A query gives me exactly the surface that meets my condition: nothing missing, nothing extra and
