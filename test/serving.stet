@@ -40,6 +40,20 @@ pub fn Client.check(edit self, request: Str, ending: Str, listed: Int = 0) {
   panic("the server closed the connection before {ending}")
 }
 
+// Returns the whole reply, with " / " between its lines.
+pub fn Client.ask(edit self, request: Str) -> Text {
+  @socket.add("{request}\n")
+  var reply = ""
+  while @socket.next_line(edit @lines) {
+    line = @lines.line().utf8_lossy()
+    reply.add(line)
+    if line.starts_with("OK") or line.starts_with("ERR") { return reply }
+    reply.add(" / ")
+  }
+
+  panic("the server closed the connection after {reply}")
+}
+
 // Returns a commit with a crack at the start of each meter, 10 cm long and two sectors wide.
 pub fn cracks(first_meter: Int, count: Size) -> Text {
   lines = List.filled_by(count, i => {
