@@ -11,6 +11,8 @@ const just_t = "TUNNEL t 5000 / OK 1"
 fn main() {
   port = settings.port("PORT") else panic("PORT isn't set")
   restore_through_a_link(port)
+  restore_four_times(port)
+  restore_earlier_archives(port)
 }
 
 fn restore_through_a_link(port: net.Port) {
@@ -25,6 +27,46 @@ fn restore_through_a_link(port: net.Port) {
   site.send("TUNNEL later 1", "OK")
   site.expect_restored("TUNNELS", just_t)
   site.run(`test "$(readlink data)" = ../vol`)
+}
+
+fn restore_four_times(port: net.Port) {
+  site = Site(port, "repeated/site", "")
+  site.send("TUNNEL t 5000", "OK")
+  site.run(backup_steps())
+
+  names = ["a", "b", "c", "d"]
+  for name in names {
+    site.send("TUNNEL {name} 1", "OK")
+    site.expect_restored("TUNNELS", just_t)
+  }
+
+  kept = site.sets_aside().map(data => site.ask("TUNNELS", data))
+  if kept.sorted() != names.map(name => "TUNNEL {name} 1 / TUNNEL t 5000 / OK 2") {
+    panic("the data that was set aside has {kept}")
+  }
+}
+
+// README.md used to give this, and owners still have its archives.
+const earlier_backup = "(umask 077; tar -czf backup.tar.gz data)"
+
+fn restore_earlier_archives(port: net.Port) {
+  site = Site(port, "earlier/site", "")
+  site.send("TUNNEL t 5000", "OK")
+  site.run("{earlier_backup} && mv backup.tar.gz whole")
+  site.send("TUNNEL later 1", "OK")
+
+  for make_archive in [
+    "",
+    "head -c $(($(wc -c < whole) / 2)) whole > backup.tar.gz",
+    "cd .. && ln -s ../site/data data && {earlier_backup} && mv backup.tar.gz site",
+  ] {
+    site.run(make_archive)
+    if site.restore("TUNNELS", just_t) { panic("a server started after {make_archive}") }
+    site.send("TUNNELS", "TUNNEL later 1 / TUNNEL t 5000 / OK 2")
+  }
+
+  site.run("cp whole backup.tar.gz")
+  site.expect_restored("TUNNELS", just_t)
 }
 
 // ## README.md's steps
@@ -59,9 +101,25 @@ fn Site.output_of(self, line: Str) -> Text { shell("cd \"$0\" || exit\n{line}", 
 
 fn Site.run(self, line: Str) { _ = @output_of(line) }
 
-// Starts a server on `data` for one request.
-fn Site.send(self, request: Str, reply: Str, data: Str = "data") {
-  with_server(@port, "{@folder}/{data}", () => @expect_reply(request, reply))
+// Returns each folder near the site that has a store, other than `data`.
+fn Site.sets_aside(self) -> List<Text> {
+  found = @output_of(`find .. -name state.0 ! -samefile data/state.0 -printf '%h\n'`)
+  found.lines().map(line => "{line}")
+}
+
+// These two start a server for one request.
+fn Site.ask(self, request: Str, data: Str) -> Text {
+  var reply = ""
+  with_server(@port, "{@folder}/{data}", () => {
+    var client = Client(@port)
+    reply = client.ask(request)
+  })
+
+  reply
+}
+
+fn Site.send(self, request: Str, reply: Str) {
+  with_server(@port, "{@folder}/data", () => @expect_reply(request, reply))
 }
 
 fn Site.expect_reply(self, request: Str, expected: Str) {
