@@ -26,6 +26,8 @@ None.
     after a restart.
 12. Only `RESIZE` changes a length, and only that of the tunnel that it names. No tunnel is ever
     removed.
+13. Following README.md's steps to restore gives me exactly what I backed up, or an error with my
+    present data untouched.
 
 ## Other rules
 - A plan closes no defect and reserves no surface until its jobs are recorded.

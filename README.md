@@ -196,17 +196,46 @@ Everything is in the `--data` folder. Stop the server with SIGTERM and wait for 
 copy that's made while it writes may not be whole. Then run this, start the server again, and move
 the archive to another machine.
 
-    (umask 077; tar -czf backup.tar.gz data)
+    (umask 077; ls data/state.* > /dev/null &&
+      tar -czhf backup.part data && mv backup.part backup.tar.gz)
 
-To restore it, stop the server and set the present folder aside. With `DATA_THERE=1`, the server
-refuses to start if it finds no data.
+The archive holds the data even if `data` is a link. If this fails, the last archive is kept.
 
-    mv data data.old && tar -xzf backup.tar.gz
+To restore it, stop the server and run all of this together. It needs GNU's `mv` and `realpath`.
+
+    sh -ec '
+      umask 077
+      place=$(realpath data)
+      new=$(mktemp -d "$place.new.XXXXXX")
+      old=$place.old.$(date +%F.%H%M%S).${new##*.}
+      tidy() {
+        if [ -e "$old" ] && [ ! -e "$place" ]; then mv -T "$old" "$place"; fi
+        rm -rf "$new" || true
+      }
+      trap tidy EXIT
+      trap "exit 1" HUP INT TERM
+      tar -xzf backup.tar.gz -C "$new"
+      if [ -L "$new/data" ]; then echo "backup.tar.gz holds only a link" >&2; exit 1; fi
+      DATA_THERE=1 tmp/main --check --data "$new/data"
+      sync "$new"/data/*
+      if [ -e "$place" ]; then mv -vT "$place" "$old"; fi
+      mv -T "$new/data" "$place"
+    ' &&
     DATA_THERE=1 tmp/main --listen 127.0.0.1:7400 --data data
 
-That loses whatever was saved after the backup. The numbers of the lost plans will be used again, so
-withdraw those plans from the crews. Take a backup before an upgrade too: a version from before
-`WITHDRAW` won't start once this one has withdrawn a record or recorded a job.
+That unpacks the archive beside the data's real folder, and swaps the two only if the new one opens.
+Otherwise it stops with an error, leaves the present data in place, and starts no server. `--check`
+opens the data as the server would and then exits, and with `DATA_THERE=1`, finding none is an error.
+
+If `data` is a link, it stays one, and the data goes where it points. That has to be a folder that
+you can rename, so not the top of a disk. Each set of data that's replaced is kept beside it, with
+`.old.` and the time in its name, until you remove it.
+
+A restore loses whatever was saved after the backup. The numbers of the lost plans and records will
+be used again, so withdraw those plans from the crews, and list `HISTORY` afresh before a
+`WITHDRAW`. Take a backup before an upgrade too: a version from before `WITHDRAW` won't start once
+this one has withdrawn a record or recorded a job. Older versions have no `--check`, so to go back
+to one, restore with this one and then change over.
 
 The server can't see these backups, so it still warns at startup that it knows of none.
 `BACKUP_SENT=none` turns that warning off.
@@ -316,5 +345,7 @@ write, which isn't saved otherwise.
 - Which error a refused line gets, with what detail, and that the first such line decides.
 - That data from before areas had defects, or before `UNDO` or `RESIZE` existed, still opens and
   keeps the rules.
+- That the steps under Backups, as they're printed, restore just what was backed up, or stop with an
+  error and leave the present data untouched.
 - That the quotas on lines and on a plan's size are enforced, and that slow clients don't hold up
   small requests.

@@ -1,4 +1,5 @@
 // tunnel-overlay --listen HOST:PORT [--data DIR]
+// tunnel-overlay --check [--data DIR]
 //
 // Keeps the condition of tunnels' linings, and plans their repair. README.md has the protocol.
 import cli
@@ -13,8 +14,9 @@ import ./talk
 claim never uses State.resize except [talk.resize]
 
 data Options is cli.Cli {
-  listen: net.Address,  // where clients connect
-  data: cli.File?,      // the folder that holds the records (data by default)
+  listen: net.Address?,  // where clients connect
+  check: Bool,           // only open the data, and exit
+  data: cli.File?,       // the folder that holds the records (data by default)
 }
 
 fn serve(address: net.Address) {
@@ -34,8 +36,13 @@ fn serve(address: net.Address) {
 fn main() {
   system.private_file_modes()  // so that this machine's other users can't read what it saves
   options = cli.read<Options>("tunnel-overlay")
+  if options.check == (options.listen is not none) {
+    fail cli.invalid("tunnel-overlay", "give either --listen or --check")
+  }
+
   folder: Path = options.data?.path() else "data"
   with saved_state.Store = database.open_in(folder, saved_state.Options {}) {
-    database.upkeep().run(() => serve(options.listen))
+    address = options.listen else return database.close()
+    database.upkeep().run(() => serve(address))
   }
 }

@@ -97,6 +97,20 @@ test "a shutdown doesn't wait for an idle client" {
   })
 }
 
+test "--check opens the data and exits, and can't be given with --listen" {
+  with_tunnel(() => {
+    expect scenarios.run_command("--check").exit_code == 3
+    send_sigterm()
+    for (arguments, code) in [("--check", 0), ("--check --listen 127.0.0.1:8090", 2), ("", 2)] {
+      ended = scenarios.run_command(arguments)
+      expect ended.exit_code == code and ended.stdout == ""
+    }
+
+    start([])
+    expect send("a", "TUNNELS") == "TUNNEL w 10000\nOK 1"
+  })
+}
+
 // ## Records
 
 test "records are listed as they were committed, and survive a power failure" {
