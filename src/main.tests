@@ -1268,6 +1268,67 @@ test "whatever fails, a confirmed length is kept" {
   })
 }
 
+// ## Linings that a condition names
+
+fn no_lining(name: Str, tunnel: Str = "t") -> Text {
+  "ERR missing tunnel {tunnel} has no lining {name}"
+}
+
+fn two_linings() -> List<Text> {
+  ["LINING 0-1000 all {on("01-01")} brick", "LINING 4000-5000 all {on("01-01")} rock"]
+}
+
+test "a condition that names a lining which its tunnel lacks gets neither an answer nor a plan" {
+  with_damage(two_linings() + one_crack(), () => {
+    for condition in [
+      "cracked and lining=brik",
+      "not lining=brik",
+      "cracked or lining=brik",
+      "lining=rock or lining=brik or lining=stone",
+    ] {
+      expect send("a", "QUERY t all all {condition}") == no_lining("brik")
+      expect plan_for("crack", condition) == no_lining("brik")
+    }
+
+    expect plan_for("leak", "lining=bric") == no_lining("bric")
+    expect send("a", "PLANS") == "OK 0"
+    expect send("a", "QUERY t 0-1000 all lining=rock") == "OK 0 0"
+  })
+}
+
+test "a missing lining comes after a malformed request, an unknown tunnel and a span outside it" {
+  with_damage(two_linings(), () => {
+    expect send("a", "QUERY t all all lining=brik and").starts_with("ERR bad ")
+    expect send("a", "QUERY u all all lining=brick") == "ERR missing there's no tunnel u"
+    expect send("a", "QUERY t 0-5001 all lining=brik").starts_with("ERR outside ")
+    expect send("a", "PLAN t 0-5001 all crack {night} lining=brik").starts_with("ERR outside ")
+
+    expect send("a", "TUNNEL u 5000") == "OK"
+    expect send("a", "QUERY u all all lining=brick") == no_lining("brick", "u")
+  })
+}
+
+// The server wrote these files before it checked a condition's linings. All of tunnel t is lined
+// with brick twice, and then with concrete.
+const old_linings: [(Str, [u8])] = embed "../test/old-data-linings/"
+
+test "a lining can be named until its last record is withdrawn, even if it's under another" {
+  with_old_data(old_linings, () => {
+    query = "QUERY t all all lining=brick"
+    for number in [1, 2] {
+      expect send("a", query) == "OK 0 0"
+      expect withdraw([number]) == "OK 1"
+    }
+
+    expect send("a", query) == no_lining("brick")
+    send_sigterm()
+    start([])
+    expect send("b", query) == no_lining("brick")
+    expect send("b", "COMMIT t\nLINING 0-100 all {on("03-01")} brick\nEND") == "OK 1"
+    expect send("b", query) == "AREA 0-100 all\nOK 1 1200"
+  })
+}
+
 // ## The whole server against a model
 // The proofs end where requests are parsed and replies are written, and this covers the rest.
 
