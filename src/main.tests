@@ -1334,7 +1334,7 @@ test "a lining can be named until its last record is withdrawn, even if it's und
 
 type Side = Int where 0 <= it <= 1  // which of two tunnels
 type Small = Int where 1 <= it <= 3
-type Number = Int where 1 <= it <= 8  // of a record
+type Number = Int where 1 <= it <= 9  // of a record
 type Length = Int where 1 <= it <= 6
 type Repair = Kind where it.command == "REPAIR"
 data Report { kind: Kind, patch: Patch, day: Day }
@@ -1392,6 +1392,13 @@ fn Model.check_outside(self, side: Side, areas: [Text], reply: Str) -> Bool {
   is_outside
 }
 
+// Returns whether a term names a lining that its tunnel lacks, which the reply has to say too.
+fn Model.check_linings(self, side: Side, term: Term, reply: Str) -> Bool {
+  name = model.missing_lining(term, @standing(side)) else return false
+  expect reply == no_lining(name, tunnels[side])
+  true
+}
+
 fn Model.resize(edit self, side: Side, length: Length, withdraws_first: Bool) {
   for index, entry in copy @entries[side] {
     if withdraws_first and passes(entry.area, length) { @withdraw(side, index + 1, none) }
@@ -1417,8 +1424,8 @@ fn Model.commit(edit self, side: Side, reports: [Report]) {
 }
 
 fn Model.query(self, side: Side, area: Str, term: Term) {
-  reply = @send("QUERY {tunnels[side]} {area} {term.text()}")
-  if @check_outside(side, ["{area}"], reply) { return }
+  reply = @send("QUERY {tunnels[side]} {area} {term.text}")
+  if @check_outside(side, ["{area}"], reply) or @check_linings(side, term, reply) { return }
 
   places = model.matching(term, @standing(side), area)
   expect model.places_listed(reply).sorted() == places
@@ -1428,8 +1435,8 @@ fn Model.query(self, side: Side, area: Str, term: Term) {
 fn Model.plan(edit self, side: Side, area: Str, term: Term, repair: Repair, settings: Night) {
   Night { rate, reach, gap } = settings
   closure = "closure=17 setup=5 rate={rate} reach={reach} gap={gap - 1}"
-  reply = @send("PLAN {tunnels[side]} {area} {repair.ends} {closure} {term.text()}")
-  if @check_outside(side, ["{area}"], reply) { return }
+  reply = @send("PLAN {tunnels[side]} {area} {repair.ends} {closure} {term.text}")
+  if @check_outside(side, ["{area}"], reply) or @check_linings(side, term, reply) { return }
 
   defect: Term = match repair.ends {
     "crack" => :cracked
@@ -1581,7 +1588,9 @@ fn Model.expect_same_data(self) {
   for side in 0..2 {
     lines = @standing(side).map(entry => "{entry.line()}\n")
     expect @send("RECORDS {tunnels[side]} all") == "{lines.join("")}OK {lines.size}"
-    @query(side, "0-{@lengths[side]} all", :unrepaired)
+    for term in [Term.unrepaired, Term.brick, Term.not_rock] {
+      @query(side, "0-{@lengths[side]} all", term)
+    }
 
     var entries = ""
     for index, entry in @entries[side] {
@@ -1600,14 +1609,15 @@ fn Model.expect_same_data(self) {
 
 test "the server agrees with the model" (steps: Steps, repair: Repair, settings: Night) {
   with_server(() => {
-    // Each tunnel starts with damage and a plan, and one job is done, so that most steps have
-    // something to act on.
+    // Each tunnel starts with damage, a lining and a plan, and one job is done, so that most steps
+    // have something to act on.
     var known = Model {}
     for side in 0..2 {
       expect known.send("TUNNEL {tunnels[side]} 6") == "OK"
       known.commit(side, [
         Report { kind: :crack, patch: Patch { a: side, b: 2, from: 9, to: 4 }, day: 1 },
         Report { kind: :leak, patch: Patch { a: 4, b: 5, from: 12, to: 12 }, day: 2 },
+        Report { kind: :brick, patch: Patch { a: 0, b: side, from: 12, to: 6 }, day: 1 },
       ])
       known.plan(side, "0-6 all", :unrepaired, repair, settings)
     }

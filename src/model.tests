@@ -55,34 +55,46 @@ pub fn areas_in(reply: Str) -> List<Text> {
 
 pub fn places_listed(reply: Str) -> List<Place> { areas_in(reply).flat_map(it => places_in(it)) }
 
-pub type Term = cracked | wet | unrepaired | brick | ever_repaired | sound
+pub table Term  | text: Str {
+  cracked       | "cracked"
+  wet           | "wet"
+  unrepaired    | "unrepaired"
+  brick         | "lining=brick"
+  ever_repaired | "ever-repaired"
+  sound         | "not (wet or cracked)"
+  not_rock      | "not lining=rock"
+  wet_or_lined  | "wet or lining=rock or lining=brick"
+}
 
-pub table Term.text(self) -> Str {
-  :cracked       => "cracked"
-  :wet           => "wet"
-  :unrepaired    => "unrepaired"
-  :brick         => "lining=brick"
-  :ever_repaired => "ever-repaired"
-  :sound         => "not (wet or cracked)"
+// Returns the first lining that a term names and none of these records has.
+pub fn missing_lining(term: Term, entries: [Entry]) -> Text? {
+  for word in term.text.words() {
+    name = word.strip_prefix("lining=") else continue
+    if not entries.any(it => it.kind.suffix == " {name}") { return "{name}" }
+  }
+
+  none
 }
 
 // Replays a place's records in time order. On the same day, repairs come before damage.
 pub fn holds(term: Term, entries: [Entry], place: Place) -> Bool {
   here = entries.filter(it => places_in(it.area).has(place))
-  var is_cracked = false, is_wet = false, is_brick = false
+  var is_cracked = false, is_wet = false, lining: Kind? = none
   for entry in here.sorted_by(it => (it.day, it.kind is :crack | :leak)) {
     is_cracked = entry.kind is :crack or (is_cracked and not entry.kind.ends.contains("crack"))
     is_wet = entry.kind is :leak or (is_wet and not entry.kind.ends.contains("leak"))
-    if entry.kind.command == "LINING" { is_brick = entry.kind is :brick }
+    if entry.kind.command == "LINING" { lining = entry.kind }
   }
 
   match term {
     :cracked => is_cracked
     :wet => is_wet
     :unrepaired => is_cracked or is_wet
-    :brick => is_brick
+    :brick => lining is some(:brick)
     :ever_repaired => here.any(it => it.kind.command == "REPAIR")
     :sound => not is_cracked and not is_wet
+    :not_rock => lining is not some(:rock)
+    :wet_or_lined => is_wet or lining is not none
   }
 }
 
