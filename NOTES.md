@@ -28,6 +28,8 @@ None.
     removed.
 13. Following README.md's steps to restore gives me exactly what I backed up, or an error with my
     present data untouched.
+14. A condition never gets an answer or a plan while it names a lining that its tunnel has no
+    standing record of.
 
 ## Other rules
 - A plan closes no defect and reserves no surface until its jobs are recorded.
@@ -40,6 +42,8 @@ None.
 - A plan's jobs don't change when more records arrive, and two plans may cover the same surface.
 - A plan is made from the records as they were when its turn began. What's committed or withdrawn
   while it's being worked out counts as after it, so even the reply to `PLAN` may list a stale job.
+  But it gets `ERR missing` if a lining that it names has been withdrawn by the time that it's saved.
+- A missing lining is reported before `ERR busy`, `ERR nothing` and `ERR full`.
 - A plan that was saved before areas had defects keeps its areas, and lists and repairs all of the
   plan's defects on each. Its jobs never get `ERR early`.
 - If several lines of a `COMMIT` or a `RECORD` would get `missing`, `withdrawn`, `held`, `planned`,

@@ -85,6 +85,10 @@ A **condition** joins these terms with `not`, `and`, `or` and parentheses.
 | `ever-cracked`, `ever-wet`, `ever-repaired` | there's such a record, from any time |
 | `lining=name` | that's the latest lining, or of several with that time, the last committed |
 
+If a condition names a lining that none of its tunnel's records has, leaving out withdrawn ones, the
+`QUERY` or `PLAN` gets `ERR missing` with the first such name. A record anywhere in the tunnel will
+do, even under a later lining. A malformed request, an unknown tunnel and `ERR outside` come first.
+
 A plan takes the matching surface that has one of its defects open. It fills jobs in order from the
 portal, and splits a uniform stretch between nights only if it's too much for one. A job's status is
 `planned`, `stale` or `done time`. The five **settings** are all required.
@@ -189,7 +193,9 @@ tunnel that held up other requests for 0.15 to 0.35 seconds, so send many withdr
 `RESIZE` looks through the withdrawn records that it cuts off, which took 0.3 seconds for a million.
 
 All of the data is kept in memory, and the largest plans take about 2.5 MB each. If memory runs
-short, a write gets `ERR down`, and a large query's connection is reset.
+short, a write gets `ERR down`, and a large query's connection is reset. The server counts
+each tunnel's linings as it starts. If there's no room for that, it logs it, and until the next start
+a condition that names a lining looks through all of its tunnel's records.
 
 ## Backups
 Everything is in the `--data` folder. Stop the server with SIGTERM and wait for it to exit, since a

@@ -46,6 +46,16 @@ pub fn Condition.matches(self, cell: Cell) -> Bool {
   }
 }
 
+// Returns the linings that it names, in the order written.
+pub fn Condition.linings(self) -> List<Name> {
+  match self {
+    :lined_with(name) => [name]
+    :negated(inner) => inner.linings()
+    :both(a, b) | :either(a, b) => a.linings() + b.linings()
+    :open(_) | :observed(_) | :repaired => []
+  }
+}
+
 // ## Parsing
 
 // `not` binds most tightly, then `and`, and then `or`. Parentheses need no spaces around them.

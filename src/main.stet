@@ -7,6 +7,7 @@ import net
 import system
 import tasks
 import server/listener
+import server/rules
 import server/saved_state
 import ./state { State, database }
 import ./talk
@@ -17,6 +18,16 @@ data Options is cli.Cli {
   listen: net.Address?,  // where clients connect
   check: Bool,           // only open the data, and exit
   data: cli.File?,       // the folder that holds the records (data by default)
+}
+
+// The server has to start even if its memory is full, and its answers don't depend on this.
+fn count_linings() {
+  database.change(rules.no_caller(), (state, tx) => {
+    tx.allow_when_full()
+    state.count_linings()
+  }) catch e {
+    Log.line("can't count the linings, so conditions that name one will be slow: {e}")
+  }
 }
 
 fn serve(address: net.Address) {
@@ -43,6 +54,7 @@ fn main() {
   folder: Path = options.data?.path() else "data"
   with saved_state.Store = database.open_in(folder, saved_state.Options {}) {
     address = options.listen else return database.close()
+    count_linings()
     database.upkeep().run(() => serve(address))
   }
 }

@@ -1308,6 +1308,52 @@ test "a missing lining comes after a malformed request, an unknown tunnel and a 
   })
 }
 
+test "a plan isn't saved if its lining's withdrawal was still being saved when it began" {
+  with_damage(two_linings() + one_crack(), () => {
+    set_disk_fault(:slow(1s))
+    expect write_bytes("b", "COMMIT t\nWITHDRAW 1 typo\nEND\n", 100ms).bytes().is_empty()
+    expect plan_for("crack", "lining=brick") == no_lining("brick")
+    expect send("a", "PLANS") == "OK 0"
+  })
+}
+
+test "while a lining is renamed, a query finds all of it or is told that it's missing" {
+  with_damage(two_linings(), () => {
+    replies = simulate(only: [], () => tasks.map_index(3, i => match i {
+      0 => try_report(["WITHDRAW 1 typo", "LINING 0-1000 all {monday} stone"])
+      1 => send("a", "QUERY t all all lining=brick")
+      else => send("b", "QUERY t all all lining=stone")
+    }))
+
+    whole = "AREA 0-1000 all\nOK 1 12000"
+    expect replies[0] == "OK 2"
+    expect replies[1] == whole or replies[1] == no_lining("brick")
+    expect replies[2] == whole or replies[2] == no_lining("stone")
+  })
+}
+
+test "whatever fails, the linings that can be named are those that were saved" {
+  with_damage(two_linings(), () => {
+    reply = simulate(() => try_report(["WITHDRAW 1 typo", "LINING 0-1000 all {monday} stone"]))
+    if reply.is_empty() { wait(5s) }  // It may still be on its way to disk.
+
+    saved = send("reader", "RECORDS t all")
+    for name in ["brick", "rock", "stone"] {
+      expect send("reader", "QUERY t 2000-2001 all lining={name}")
+        == if saved.contains(name) { "OK 0 0" } else { no_lining(name) }
+    }
+  })
+}
+
+test "the server starts on a full disk, and knows its linings" {
+  with_damage(two_linings(), () => {
+    send_sigterm()
+    set_disk_fault(:full)
+    start([])
+    expect send("a", "QUERY t 0-1000 all lining=rock") == "OK 0 0"
+  })
+}
+
 // The server wrote these files before it checked a condition's linings. All of tunnel t is lined
 // with brick twice, and then with concrete.
 const old_linings: [(Str, [u8])] = embed "../test/old-data-linings/"
@@ -1655,6 +1701,18 @@ test "a query that was waiting for its turn goes by the new length" {
     expect send("b", "RESIZE w 500") == "OK"
     close("stalled-1")
     expect write_bytes("a", "", 10s).bytes() == "AREA 0-500 all\nOK 1 6000\n"
+  })
+}
+
+test "a query's linings are checked before it waits for its turn, and again when that begins" {
+  with_tunnel(() => {
+    expect commit("b", ["LINING 0-5 all {monday} brick"]) == "OK 1"
+    take_every_turn()
+    expect send("a", "QUERY w all all lining=brik") == no_lining("brik", "w")
+    expect write_bytes("a", "QUERY w all all lining=brick\n", 1s).bytes().is_empty()
+    expect commit("b", ["WITHDRAW 1 typo"]) == "OK 1"
+    close("stalled-1")
+    expect write_bytes("a", "", 10s).bytes() == "{no_lining("brick", "w")}\n"
   })
 }
 

@@ -3,7 +3,7 @@
 pub type Reason =
   | unknown    // There's no such command.
   | bad        // An argument is missing, malformed or out of range.
-  | missing    // There's no such tunnel, record, plan or job.
+  | missing    // There's no such tunnel, record, lining, plan or job.
   | outside    // A span goes past the end of the tunnel, or a record would after a RESIZE.
   | future     // A time hasn't come yet.
   | exists     // A tunnel already has that name.

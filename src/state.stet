@@ -1,9 +1,10 @@
 // The saved data, and the rules that every change to it has to follow.
-part withdrawing, state_terms, proofs/state
+part withdrawing, linings, state_terms, proofs/state
 
 import time
 import server/saved_state
 import server/store
+import ./conditions { Condition }
 import ./history { Entry, Mistake, Numbers, Withdrawal }
 import ./names { Name }
 import ./plans { Completion, Draft, JobLine, Plan, PlanId, PlannedJob, Undo }
@@ -40,6 +41,8 @@ pub type State {
 
   // A copy of each crack or leak that's withdrawn, in that order from 0, for finding stale jobs.
   withdrawn_damage: RecordLog = store.Table(),
+
+  linings: LiningCounts = LiningCounts {},
 
   pub readonly plans: store.Table<PlanId, Plan> = store.Table(),
   jobs: JobTable = store.Table(),  // A plan's jobs count from 1.
@@ -229,7 +232,9 @@ pub fn State.commit(edit self, tunnel: Name, records: [Record], now: Moment) {
 
     _ = @span_in(tunnel, record.area.span)
     if record.time > now { fail Rejection(:future, "{record.time} hasn't come yet") }
-    @records.insert(key_of(tunnel, record, count + index), record)
+    key = key_of(tunnel, record, count + index)
+    @records.insert(key, record)
+    @linings.add(key, record)
   }
 
   prove if (old self).is_sound() { @is_sound() } by {

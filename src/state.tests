@@ -163,3 +163,31 @@ test "a repair that several such jobs hold is refused in the name of the first p
     Moment.epoch(),
   ) fails Rejection { detail: "record 2 is held by plan 1 job 1", .. }
 }
+
+type Lining = brick | rock
+type Number = Int where 1 <= it <= 4
+type LiningStep = commit(is_w: Bool, Lining) | withdraw(is_w: Bool, Number) | count
+
+test "the same linings are found, whenever they're counted and even if they never are" (
+  steps: List<LiningStep>,
+) {
+  var state = state_with([])
+  everywhere = Span { start: 0, end: surface.max_distance }
+  for step in steps {
+    match step {
+      :commit(is_w, lining) => {
+        name = Name.of(lining.name) else panic("it's a name")
+        record = Record { ..crack(everywhere), fact: :lining(name) }
+        state.commit(if is_w { "w" } else { "v" }, [record], Moment.epoch())
+      }
+      :withdraw(is_w, number) => {
+        mistake = Mistake { number, reason: "typo" }
+        state.withdraw(if is_w { "w" } else { "v" }, [mistake], Moment.epoch()) catch _ {}
+      }
+      :count => state.count_linings()
+    }
+
+    standing = state.records_in("w", everywhere).map(record => record.fact)
+    expect state.linings_among("w", ["brick"]).has("brick") == standing.has(:lining("brick"))
+  }
+}

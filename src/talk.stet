@@ -97,13 +97,9 @@ fn respond(edit connection: Connection, line: [u8]) {
       record_count = database.state().count_near(tunnel, span)
       turns.run(record_count, () => list_history(edit connection, tunnel, asked))
     }
-    :query(search) =>
-      take_turn(search.tunnel, search.span, () => list_areas(edit connection, search))
-    :plan(search, remedy, closure) => take_turn(
-      search.tunnel,
-      search.span,
-      () => add_plan(edit connection, search, remedy, closure),
-    )
+    :query(search) => take_turn_to_search(search, () => list_areas(edit connection, search))
+    :plan(search, remedy, closure) =>
+      take_turn_to_search(search, () => add_plan(edit connection, search, remedy, closure))
     :list_plans => list_plans(edit connection)
     :list_jobs(id) => {
       record_count = database.state().count_withdrawn_since(database.state().plan(id))
@@ -219,7 +215,11 @@ fn add_plan(edit connection: Connection, search: Search, remedy: Remedy, closure
   damage_withdrawn = seen.count_withdrawn_damage(search.tunnel)
   plan = Plan { tunnel: search.tunnel, remedy, closure, damage_withdrawn }
   draft = examine(seen, search, (records, window) => plan.draft(records, window, search.condition))
-  id = database.change(rules.no_caller(), (state, _) => state.add_plan(draft.value))
+  id = database.change(rules.no_caller(), (state, _) => {
+    state.check_linings(search.tunnel, search.condition)  // One may have been withdrawn meanwhile.
+    state.add_plan(draft.value)
+  })
+
   list_jobs(edit connection, database.state(), id, plan, draft.jobs)
 }
 
@@ -290,13 +290,25 @@ fn take_turn<E>(tunnel: Name, asked: Span?, work: fn() fails E) {
   turns.run(record_count, work)
 }
 
+// A search that's refused doesn't wait to be told so.
+fn take_turn_to_search<E>(search: Search, work: fn() fails E) {
+  _ = window_of(database.state(), search)
+  take_turn(search.tunnel, search.span, work)
+}
+
+fn window_of(state: State, search: Search) -> Area {
+  span = state.span_in(search.tunnel, search.span)
+  state.check_linings(search.tunnel, search.condition)
+  Area { span, arc: search.arc }
+}
+
 // Runs `study` on the part of the tunnel that a search names, and the records there.
 fn examine<T: Copy + Owned>(
   take state: Frozen<State>,
   search: Search,
   study: pure fn([Record], Area) -> T fails Rejection,
 ) -> Frozen<T> {
-  window = Area { span: state.span_in(search.tunnel, search.span), arc: search.arc }
+  window = window_of(state, search)
   records = read_records(state, search.tunnel, window.span)
   cores.compute(() => Frozen.of(study(records.value, window))) else fail listener.EndReason.aborted
 }

@@ -68,6 +68,7 @@ pub fn State.withdraw(edit self, tunnel: Name, mistakes: [Mistake], now: Moment)
     }
 
     @withdrawals.insert((tunnel, number), Withdrawal { time: now, reason: mistake.reason })
+    @linings.remove(key_of(tunnel, record, number - 1), record)
     if record.fact is :damage(_) {
       end = (tunnel, @withdrawn_damage.count_under(tunnel))
       @withdrawn_damage.insert(end, record)
