@@ -1081,6 +1081,67 @@ test "a job from before areas had defects is stale for any of its plan's" {
   })
 }
 
+test "a job is stale while another plan's job has done its work, and is recorded as before" {
+  with_damage(two_cracks(), () => {
+    for id in 1..=2 { expect plan_for("crack").ends_with("OK {id} 2") }
+    expect record("crew", ["DONE 1 {on("04-01")}"]) == "OK 1"
+    listing = """
+      JOB 1 100-200 100 80 stale
+      AREA 100-200 1-2 crack
+      JOB 2 1000-1100 100 80 planned
+      AREA 1000-1100 1-2 crack
+      OK 2 2
+      """
+    expect send("b", "JOBS 2") == listing
+    send_sigterm()
+    start([])
+    expect send("a", "JOBS 2") == listing
+
+    expect record("a", ["UNDO 1 typo"]) == "OK 1"
+    expect statuses(1) + statuses(2) == ["planned", "planned", "planned", "planned"]
+    expect record("a", ["DONE 1 {on("04-01")}"]) == "OK 1"
+    expect send("a", "RECORD 2\nDONE 1 {on("04-02")}\nEND") == "OK 1"
+  })
+}
+
+test "a job is stale while any of its work is repaired, and for good after a withdrawal" {
+  with_damage(one_crack() + ["LEAK 100-200 1-2 {on("03-01")}"], () => {
+    expect plan_for("crack,leak")
+      == "JOB 1 100-200 100 80 planned\nAREA 100-200 1-2 crack,leak\nOK 1 1"
+    for (line, status) in [
+      ("REPAIR 100-200 1-2 {on("03-01")} crack", "planned"),
+      ("REPAIR 200-300 1-2 {on("04-01")} crack,leak", "planned"),
+      ("REPAIR 100-200 2-3 {on("04-01")} crack,leak", "planned"),
+      ("REPAIR 199-200 1-2 {on("04-01")} leak", "stale"),
+      ("LEAK 199-200 1-2 {on("05-01")}", "planned"),
+      ("WITHDRAW 1 typo", "stale"),
+      ("CRACK 100-200 1-2 {on("05-01")}", "stale"),
+    ] {
+      report([line])
+      expect statuses() == [status]
+    }
+  })
+}
+
+test "a job that an earlier version planned is stale while its work is repaired" {
+  with_old_data(old_done_job, () => {
+    expect statuses()[1] == "planned"
+    report(["REPAIR 1000-1001 all {on("04-01")} crack"])
+    expect statuses()[1] == "stale"
+    expect withdraw([4]) == "OK 1"
+    expect statuses()[1] == "planned"
+  })
+}
+
+test "a new plan is listed as stale if a repair was still being saved when it began" {
+  with_damage(one_crack(), () => {
+    set_disk_fault(:slow(1s))
+    repair = "COMMIT t\nREPAIR 100-101 1-2 {on("04-01")} crack\nEND\n"
+    expect write_bytes("b", repair, 100ms).bytes().is_empty()
+    expect plan_for("crack") == "JOB 1 100-200 100 80 stale\nAREA 100-200 1-2 crack\nOK 1 1"
+  })
+}
+
 // ## Correcting a tunnel's length
 
 fn with_empty_tunnel(scenario: fn()) {
