@@ -1581,12 +1581,14 @@ fn Model.plan(edit self, side: Side, area: Str, term: Term, repair: Repair, sett
 
 fn Model.jobs_reply(self, id: Int) -> Text {
   jobs = @plans[id].jobs
-  "{jobs.map(job => job.listing.replace("planned", job.status())).join("")}OK {id} {jobs.size}"
+  standing = @standing(@plans[id].side)
+  listings = jobs.map(job => job.listing.replace("planned", job.status(standing)))
+  "{listings.join("")}OK {id} {jobs.size}"
 }
 
-fn ModelJob.status(self) -> Text {
+fn ModelJob.status(self, standing: [Entry]) -> Text {
   if @done is some(day) { return "done {model.time_on(day)}" }
-  if @is_stale { "stale" } else { "planned" }
+  if @is_stale or not model.are_all_needed(@repairs(1), standing) { "stale" } else { "planned" }
 }
 
 fn ModelJob.repairs(self, day: Day) -> List<Entry> {

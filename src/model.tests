@@ -155,6 +155,14 @@ pub fn damage_under(repairs: [Entry], entries: [Entry]) -> List<Entry> {
   }))
 }
 
+// Whether every defect that one of these repairs is for is open on all of that repair's area.
+pub fn are_all_needed(repairs: [Entry], entries: [Entry]) -> Bool {
+  repairs.all(repair => {
+    places_in(repair.area)
+      .all(place => open_defects(repair.kind, entries, place) == repair.kind.ends)
+  })
+}
+
 // Whether a defect would still be open somewhere that one of these repairs is for it.
 pub fn leaves_damage_open(repairs: [Entry], entries: [Entry]) -> Bool {
   after = entries + repairs
