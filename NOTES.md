@@ -30,6 +30,8 @@ None.
     present data untouched.
 14. A condition never gets an answer or a plan while it names a lining that its tunnel has no
     standing record of.
+15. When a job is listed as `planned`, every defect that it lists is open everywhere that it lists
+    it.
 
 ## Other rules
 - A plan closes no defect and reserves no surface until its jobs are recorded.

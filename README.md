@@ -151,9 +151,14 @@ after `OK` is the records added plus those withdrawn.
 Until its plan is closed, such an old job also holds every repair in its tunnel that's identical to
 one of its own.
 
-A job that isn't done is `stale` if a crack or leak was withdrawn after its plan was made, and
-overlaps a place where the job lists that defect. Check it before you send a crew. It keeps its
-areas, and is recorded or refused exactly as before.
+## Stale jobs
+A job that isn't done is `stale` for any of these reasons. Don't book a closure for it until you know
+which. It keeps its areas, and is recorded, refused or undone like any other job.
+
+| It's stale | What to do |
+|-|-|
+| While a defect that it lists isn't open in some place where it lists it, as when another plan's job has repaired it. It's `planned` again once they're all open. | `QUERY` its areas to see what's left, and plan that again. If the repair was a mistake, `UNDO` or `WITHDRAW` it. |
+| For good, once a crack or leak is withdrawn after its plan was made, and overlaps a place where it lists that defect. | Find the withdrawal in the `HISTORY` of its span, and plan again from the corrected records. |
 
 ## Correcting a length
 `RESIZE` moves a tunnel's far end, to any length that `TUNNEL` would take. From then on `all` runs
@@ -184,9 +189,12 @@ withdrawing needs no room.
 A query is worked out before its first area is sent. Over a million records, that took 8 to 60
 seconds and up to 700 MB. So requests that read more than about 10,000 records run three at a time,
 and two from one address. One gets `ERR busy` if it has waited 30 seconds, and is cut off if its
-turn lasts 10 minutes. It's worked out to the end even if its client has left. `JOBS` reads the
-cracks and leaks that its tunnel has had withdrawn since the plan was made, so it takes a turn too
-if there are that many.
+turn lasts 10 minutes. It's worked out to the end even if its client has left.
+
+`JOBS` costs about as much as one query from the first to the last of its jobs that aren't done, and
+takes a turn as that would. It also takes one if over 10,000 of its tunnel's cracks and leaks have
+been withdrawn since the plan was made. A `PLAN` does the same work for its reply only if, while it
+was being worked out, records were saved near its jobs or damage was withdrawn in its tunnel.
 
 A `COMMIT` with any `WITHDRAW` looks through all of its tunnel's records and done jobs. In a full
 tunnel that held up other requests for 0.15 to 0.35 seconds, so send many withdrawals together.

@@ -593,7 +593,7 @@ fn with_old_data(old_files: [(Str, [u8])], scenario: fn()) {
 test "a plan from before areas had defects keeps its areas, and has its defects on each" {
   with_old_data(old_plan, () => {
     expect send("a", "JOBS 1") == """
-      JOB 1 100-400 700 200 planned
+      JOB 1 100-400 700 200 stale
       AREA 100-200 1-3 crack,leak
       AREA 200-300 1-4 crack,leak
       AREA 300-400 2-4 crack,leak
@@ -879,7 +879,7 @@ test "undoing a job withdraws its own repairs, and no others that are like them"
 
     expect record("a", ["UNDO 1 wrong-plan"]) == "OK 1"
     expect withdrawn_entries() == ["2 wrong-plan"]
-    expect first_job() == "JOB 1 100-200 100 80 planned"
+    expect first_job() == "JOB 1 100-200 100 80 stale"
     expect record("a", ["UNDO 1 wrong-plan"]).starts_with("ERR planned ")
 
     expect withdraw([4]) == "OK 1"
@@ -888,6 +888,7 @@ test "undoing a job withdraws its own repairs, and no others that are like them"
     expect send("a", "CLOSE 2") == "OK"
     expect withdraw([3]) == "OK 1"
     expect send("a", "QUERY t all all cracked") == "AREA 100-200 1-2\nOK 1 100"
+    expect first_job() == "JOB 1 100-200 100 80 planned"
   })
 }
 
@@ -1130,6 +1131,20 @@ test "a job that an earlier version planned is stale while its work is repaired"
     expect statuses()[1] == "stale"
     expect withdraw([4]) == "OK 1"
     expect statuses()[1] == "planned"
+  })
+}
+
+test "another plan's JOBS sees all of a RECORD or none of it" {
+  with_damage(two_cracks(), () => {
+    for id in 1..=2 { expect plan_for("crack").ends_with("OK {id} 2") }
+    replies = simulate(only: [], () => tasks.map_index(2, i => {
+      if i == 0 { return statuses(2) }
+      [record("crew", ["DONE 1 {on("04-01")}", "DONE 2 {on("04-01")}"])]
+    }))
+
+    expect replies[1] == ["OK 2"]
+    expect replies[0] == ["planned", "planned"] or replies[0] == ["stale", "stale"]
+    expect statuses(2) == ["stale", "stale"]
   })
 }
 
@@ -1776,6 +1791,17 @@ test "a query's linings are checked before it waits for its turn, and again when
     expect commit("b", ["WITHDRAW 1 typo"]) == "OK 1"
     close("stalled-1")
     expect write_bytes("a", "", 10s).bytes() == "{no_lining("brick", "w")}\n"
+  })
+}
+
+test "JOBS waits for a turn only if its jobs are among many records" {
+  with_plan(() => {
+    expect commit("a", ["LEAK 0-5 all {monday}"]) == "OK 1"
+    expect send("a", "PLAN w all all leak {night} wet").ends_with("OK 2 2")
+    take_every_turn()
+
+    expect send("a", "JOBS 1") == two_jobs
+    expect write_bytes("a", "JOBS 2\n", 40s).bytes().starts_with("ERR busy ")
   })
 }
 

@@ -227,6 +227,30 @@ fn ring_overlaps(ring: Remedies, target: Target) -> Bool {
   false
 }
 
+// Whether all of a target's defects need repair on all of it.
+pub fn Needs.covers(self, target: Target) -> Bool {
+  claim result == every x: Distance, sector: Sector {
+    if target.area.has(x, sector) { includes(@at(x, sector), target.remedy) }
+  }
+
+  pieces = profile.pieces_in(@remedies, target.area.span)
+  pieces.all(piece => ring_covers(piece.value, target))
+}
+
+pub fn includes(need: Remedy?, remedy: Remedy) -> Bool { need == remedy or need is some(:both) }
+
+fn ring_covers(ring: Remedies, target: Target) -> Bool {
+  claim result == every sector: Sector {
+    if target.area.arc.has(sector) { includes(ring[sector], target.remedy) }
+  }
+
+  for sector in 0..sector_count {
+    if target.area.arc.has(sector) and not includes(ring[sector], target.remedy) { return false }
+  }
+
+  true
+}
+
 fn targets_of(piece: Piece<Remedies>) -> List<Target> {
   claim every x: Distance, sector: Sector, remedy: Remedy {
     lists(result, remedy, x, sector) == (piece.span.has(x) and piece.value[sector] == remedy)

@@ -324,11 +324,25 @@ pub Status is Shown {
   }
 }
 
-spec fn Plan.has_status(self, planned: PlannedJob, status: Status, withdrawn: [Record]) -> Bool {
+spec fn Plan.has_status(
+  self,
+  planned: PlannedJob,
+  status: Status,
+  withdrawn: [Record],
+  all: [Record],
+) -> Bool {
+  is_sound = @is_all_open(planned, all) and not @lists_any_of(planned, withdrawn)
   match status {
     :done(when) => planned.done == when
-    :stale => planned.done is none and @lists_any_of(planned, withdrawn)
-    :planned => planned.done is none and not @lists_any_of(planned, withdrawn)
+    :stale => planned.done is none and not is_sound
+    :planned => planned.done is none and is_sound
+  }
+}
+
+// Whether every defect that a job lists is open everywhere that it lists it.
+spec fn Plan.is_all_open(self, planned: PlannedJob, all: [Record]) -> Bool {
+  every defect: Defect, x: Distance, sector: Sector {
+    if @lists_defect(planned, defect, x, sector) { records.is_open(all, defect, x, sector) }
   }
 }
 
@@ -339,22 +353,37 @@ spec fn Plan.lists_any_of(self, planned: PlannedJob, damage: [Record]) -> Bool {
   }
 }
 
-// `withdrawn` is the cracks and leaks that have been withdrawn since the plan was made.
-pub fn Plan.statuses(self, jobs: [PlannedJob], withdrawn: [Record]) -> List<Status> {
+// Returns an area that has all of the jobs whose statuses depend on what's open, if there are any.
+pub fn Plan.area_to_check(self, jobs: [PlannedJob]) -> Area? {
+  var whole: Area? = none
+  for planned in jobs {
+    if planned.done is not none { continue }
+    for target in @targets_of(planned) { whole = whole?.joined(target.area) else target.area }
+  }
+
+  whole
+}
+
+// `withdrawn` is the cracks and leaks that have been withdrawn since the plan was made, and `all`
+// has the records that now stand in `area_to_check`.
+pub fn Plan.statuses(self, jobs: [PlannedJob], withdrawn: [Record], all: [Record]) -> List<Status> {
   claim result.size == jobs.size
   claim if every record in withdrawn { record.fact is :damage(_) } {
-    every index, planned in jobs { @has_status(planned, result[index], withdrawn) }
+    every index, planned in jobs { @has_status(planned, result[index], withdrawn, all) }
   }
 
   mistaken = needs_of(withdrawn)
-  jobs.map(planned => @status_of(planned, mistaken))
+  open = needs.find(all, @area_to_check(jobs)?.arc else surface.whole_ring, unrepaired, :both)
+  jobs.map(planned => @status_of(planned, mistaken, open))
 }
+
+const unrepaired: Condition = :either(:open(:crack), :open(:leak))
 
 // There's no repair among the records, so each defect is open wherever it was observed.
 fn needs_of(damage: [Record]) -> Needs {
   claim if every record in damage { record.fact is :damage(_) } { are_needs_of(result, damage) }
 
-  needs.find(damage, surface.whole_ring, :either(:open(:crack), :open(:leak)), :both)
+  needs.find(damage, surface.whole_ring, unrepaired, :both)
 }
 
 spec fn are_needs_of(found: Needs, damage: [Record]) -> Bool {
@@ -364,13 +393,10 @@ spec fn are_needs_of(found: Needs, damage: [Record]) -> Bool {
   }
 }
 
-fn Plan.status_of(self, planned: PlannedJob, mistaken: Needs) -> Status {
-  claim every withdrawn: [Record] {
-    if are_needs_of(mistaken, withdrawn) { @has_status(planned, result, withdrawn) }
-  }
-
+fn Plan.status_of(self, planned: PlannedJob, mistaken: Needs, open: Needs) -> Status {
   if planned.done is some(when) { return :done(when) }
-  if @targets_of(planned).any(target => mistaken.overlaps(target)) { :stale } else { :planned }
+  is_sound = @targets_of(planned).all(it => open.covers(it) and not mistaken.overlaps(it))
+  if is_sound { :planned } else { :stale }
 }
 
 // ## What recording a job must never do

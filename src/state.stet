@@ -7,7 +7,7 @@ import server/store
 import ./conditions { Condition }
 import ./history { Entry, Mistake, Numbers, Withdrawal }
 import ./names { Name }
-import ./plans { Completion, Draft, JobLine, Plan, PlanId, PlannedJob, Undo }
+import ./plans { Completion, Draft, JobLine, Plan, PlanId, PlannedJob, Status, Undo }
 import ./records { Record, Remedy, overlapping }
 import ./rejection { Rejection }
 import ./surface { Distance, Length, Sector, Span }
@@ -439,6 +439,17 @@ pub fn State.jobs_of(self, id: PlanId) -> List<PlannedJob> {
   var found = List<PlannedJob>()
   while @jobs.get((id, found.size + 1)) is some(planned) { found.push(planned) }
   found
+}
+
+pub fn State.statuses(self, plan: Plan, jobs: [PlannedJob]) -> List<Status> {
+  nearby = plan.area_to_check(jobs).map(area => @records_in(plan.tunnel, area.span)) else []
+  plan.statuses(jobs, @damage_withdrawn_since(plan), nearby)
+}
+
+// Returns how many records near the jobs `statuses` would look at, without reading them.
+pub fn State.count_near_jobs(self, plan: Plan, jobs: [PlannedJob]) -> Int {
+  area = plan.area_to_check(jobs) else return 0
+  @count_near(plan.tunnel, area.span)
 }
 
 // Returns how many records were added or withdrawn. If this fails, discard the State.

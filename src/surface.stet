@@ -76,6 +76,22 @@ fn hour(sectors: Int) -> Int { (sectors - 1).floor_mod(sector_count) + 1 }
 
 pub fn Area.has(self, x: Distance, sector: Sector) -> Bool { @span.has(x) and @arc.has(sector) }
 
+// Returns an area that has both of these, and whatever lies between them.
+pub fn Area.joined(self, other: Area) -> Area {
+  claim every x: Distance, sector: Sector {
+    if @has(x, sector) or other.has(x, sector) { result.has(x, sector) }
+  }
+
+  span = Span { start: min(@span.start, other.span.start), end: max(@span.end, other.span.end) }
+  (one_way, other_way) = (@arc.extended_over(other.arc), other.arc.extended_over(@arc))
+  Area { span, arc: if one_way.count <= other_way.count { one_way } else { other_way } }
+}
+
+fn Arc.extended_over(self, other: Arc) -> Arc {
+  reach = (other.first - @first).floor_mod(sector_count) + other.count
+  Arc { first: @first, count: min(max(@count, reach), sector_count) }
+}
+
 pub Area is Shown {
   fn text(self) -> Text { "{@span} {@arc}" }
 }

@@ -101,10 +101,8 @@ fn respond(edit connection: Connection, line: [u8]) {
     :plan(search, remedy, closure) =>
       take_turn_to_search(search, () => add_plan(edit connection, search, remedy, closure))
     :list_plans => list_plans(edit connection)
-    :list_jobs(id) => {
-      record_count = database.state().count_withdrawn_since(database.state().plan(id))
-      turns.run(record_count, () => list_saved_jobs(edit connection, id))
-    }
+    :list_jobs(id) =>
+      turns.run(count_for_jobs(database.state(), id), () => list_saved_jobs(edit connection, id))
     :record_jobs(id) => record_jobs(edit connection, id)
     :close_plan(id) => close_plan(edit connection, id)
   }
@@ -220,7 +218,17 @@ fn add_plan(edit connection: Connection, search: Search, remedy: Remedy, closure
     state.add_plan(draft.value)
   })
 
-  list_jobs(edit connection, database.state(), id, plan, draft.jobs)
+  // The records needn't be overlaid a second time, unless they've changed since.
+  saved = database.state()
+  is_unchanged = saved.count_withdrawn_since(plan) == 0
+    and saved.count_near_jobs(plan, draft.jobs) == seen.count_near_jobs(plan, draft.jobs)
+  statuses = if is_unchanged {
+    Frozen.of(List.filled(draft.jobs.size, Status.planned))
+  } else {
+    find_statuses(saved, plan, draft.jobs)
+  }
+
+  list_jobs(edit connection, id, plan, draft.jobs, statuses.value)
 }
 
 fn list_plans(edit connection: Connection) {
@@ -236,21 +244,20 @@ fn list_plans(edit connection: Connection) {
 fn list_saved_jobs(edit connection: Connection, id: PlanId) {
   state = database.state()
   (plan, jobs) = (state.plan(id), state.jobs_of(id))
-  list_jobs(edit connection, state, id, plan, jobs)
+  list_jobs(edit connection, id, plan, jobs, find_statuses(state, plan, jobs).value)
 }
 
 fn list_jobs(
   edit connection: Connection,
-  take state: Frozen<State>,
   id: PlanId,
   plan: Plan,
   jobs: [PlannedJob],
+  statuses: [Status],
 ) {
-  statuses = find_statuses(state, plan, jobs)
   var reply = Listing()
   for index, planned in jobs {
     job = planned.job
-    status = statuses.value[index]
+    status = statuses[index]
     minutes = job.minutes(plan.closure)
     reply.add(edit connection, "JOB {index + 1} {job.span()} {job.surface()} {minutes} {status}")
     for target in plan.targets_of(planned) {
@@ -302,6 +309,12 @@ fn window_of(state: State, search: Search) -> Area {
   Area { span, arc: search.arc }
 }
 
+// Returns how many records JOBS would overlay at once.
+fn count_for_jobs(state: State, id: PlanId) -> Int {
+  plan = state.plan(id)
+  max(state.count_near_jobs(plan, state.jobs_of(id)), state.count_withdrawn_since(plan))
+}
+
 // Runs `study` on the part of the tunnel that a search names, and the records there.
 fn examine<T: Copy + Owned>(
   take state: Frozen<State>,
@@ -330,8 +343,5 @@ fn find_statuses(
   plan: Plan,
   jobs: [PlannedJob],
 ) -> Frozen<List<Status>> {
-  if state.count_withdrawn_since(plan) == 0 { return Frozen.of(plan.statuses(jobs, [])) }
-
-  cores.compute(() => Frozen.of(plan.statuses(jobs, state.damage_withdrawn_since(plan))))
-    else fail listener.EndReason.aborted
+  cores.compute(() => Frozen.of(state.statuses(plan, jobs))) else fail listener.EndReason.aborted
 }

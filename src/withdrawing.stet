@@ -150,7 +150,7 @@ pub fn State.damage_withdrawn_since(self, plan: Plan) -> List<Record> {
 
 // Returns how many records `damage_withdrawn_since` would give, without reading them.
 pub fn State.count_withdrawn_since(self, plan: Plan) -> Int {
-  // JOBS doesn't read them if this is 0.
+  // The reply to PLAN doesn't read them if this is 0.
   claim every key: (Name, Int) {
     if is_sound_log(@withdrawn_damage) and @is_withdrawn_since(key, plan) { result > 0 }
   }
