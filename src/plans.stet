@@ -1,6 +1,7 @@
 // A planning session. It's saved, so that its jobs can be recorded after the night's work.
 import time
 import ./bands { covers, has_a_place }
+import ./cells
 import ./conditions { Condition }
 import ./history { Numbers }
 import ./names { Name }
@@ -324,7 +325,8 @@ pub Status is Shown {
   }
 }
 
-spec fn Plan.has_status(
+// `withdrawn` is the damage withdrawn since the plan was made, and `all` is what stands.
+pub spec fn Plan.has_status(
   self,
   planned: PlannedJob,
   status: Status,
@@ -355,10 +357,44 @@ spec fn Plan.lists_any_of(self, planned: PlannedJob, damage: [Record]) -> Bool {
 
 // Returns an area that has all of the jobs whose statuses depend on what's open, if there are any.
 pub fn Plan.area_to_check(self, jobs: [PlannedJob]) -> Area? {
+  claim every planned in jobs { @is_checked_in(planned, result) }
+
   var whole: Area? = none
-  for planned in jobs {
-    if planned.done is not none { continue }
-    for target in @targets_of(planned) { whole = whole?.joined(target.area) else target.area }
+  for index, planned in jobs {
+    invariant every earlier in jobs[..index] { @is_checked_in(earlier, whole) }
+
+    if planned.done is none { whole = joined(whole, @targets_of(planned)) }
+  }
+
+  whole
+}
+
+spec fn Plan.is_checked_in(self, planned: PlannedJob, area: Area?) -> Bool {
+  planned.done is not none or every x: Distance, sector: Sector, remedy: Remedy {
+    if @lists(planned, remedy, x, sector) { has_place(area, x, sector) }
+  }
+}
+
+spec fn has_place(area: Area?, x: Distance, sector: Sector) -> Bool {
+  area is some(it) and it.has(x, sector)
+}
+
+fn joined(area: Area?, targets: [Target]) -> Area? {
+  claim every x: Distance, sector: Sector {
+    if has_place(area, x, sector) or (any target in targets { target.area.has(x, sector) }) {
+      has_place(result, x, sector)
+    }
+  }
+
+  var whole = area
+  for index, target in targets {
+    invariant every x: Distance, sector: Sector {
+      if has_place(area, x, sector) or (any it in targets[..index] { it.area.has(x, sector) }) {
+        has_place(whole, x, sector)
+      }
+    }
+
+    whole = whole?.joined(target.area) else target.area
   }
 
   whole
@@ -374,6 +410,7 @@ pub fn Plan.statuses(self, jobs: [PlannedJob], withdrawn: [Record], all: [Record
 
   mistaken = needs_of(withdrawn)
   open = needs.find(all, @area_to_check(jobs)?.arc else surface.whole_ring, unrepaired, :both)
+  prove every planned in jobs { @is_surveyed(planned, open, all) }
   jobs.map(planned => @status_of(planned, mistaken, open))
 }
 
@@ -393,10 +430,53 @@ spec fn are_needs_of(found: Needs, damage: [Record]) -> Bool {
   }
 }
 
+// Whether `open` has the defects that are open in each of a job's places, unless it's done.
+spec fn Plan.is_surveyed(self, planned: PlannedJob, open: Needs, all: [Record]) -> Bool {
+  planned.done is not none or every x: Distance, sector: Sector, remedy: Remedy {
+    if @lists(planned, remedy, x, sector) {
+      needs.includes(open.at(x, sector), remedy)
+        == ((remedy is :leak or records.is_open(all, :crack, x, sector))
+          and (remedy is :crack or records.is_open(all, :leak, x, sector)))
+    }
+  }
+}
+
 fn Plan.status_of(self, planned: PlannedJob, mistaken: Needs, open: Needs) -> Status {
+  claim every withdrawn: [Record], all: [Record] {
+    if are_needs_of(mistaken, withdrawn) and @is_surveyed(planned, open, all) {
+      @has_status(planned, result, withdrawn, all)
+    }
+  }
+
   if planned.done is some(when) { return :done(when) }
   is_sound = @targets_of(planned).all(it => open.covers(it) and not mistaken.overlaps(it))
   if is_sound { :planned } else { :stale }
+}
+
+pub spec fn Plan.are_as_open(self, jobs: [PlannedJob], a: [Record], b: [Record]) -> Bool {
+  every planned in jobs {
+    planned.done is not none or @is_all_open(planned, a) == @is_all_open(planned, b)
+  }
+}
+
+// The server overlays only the records near the jobs, which changes no status.
+pub proof fn distant_records_change_no_status(
+  plan: Plan,
+  jobs: [PlannedJob],
+  all: [Record],
+  area: Area,
+) {
+  require every planned in jobs { plan.is_checked_in(planned, area) }
+  claim plan.are_as_open(jobs, records.overlapping(all, area.span), all)
+
+  prove every defect: Defect, x: Distance, sector: Sector {
+    if area.has(x, sector) {
+      records.is_open(records.overlapping(all, area.span), defect, x, sector)
+        == records.is_open(all, defect, x, sector)
+    }
+  } by {
+    cells.overlapping_say_the_same(all, area.span, x, sector)
+  }
 }
 
 // ## What recording a job must never do

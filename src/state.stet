@@ -442,7 +442,32 @@ pub fn State.jobs_of(self, id: PlanId) -> List<PlannedJob> {
 }
 
 pub fn State.statuses(self, plan: Plan, jobs: [PlannedJob]) -> List<Status> {
-  nearby = plan.area_to_check(jobs).map(area => @records_in(plan.tunnel, area.span)) else []
+  // A status goes by all of the tunnel's standing records, and the damage withdrawn since the plan.
+  claim result.size == jobs.size
+  claim every history: [Record] {
+    if is_history(history, @records, plan.tunnel) and is_sound_log(@withdrawn_damage) {
+      spec all = standing(history, @withdrawals, plan.tunnel)
+      every index, planned in jobs {
+        plan.has_status(planned, result[index], @damage_withdrawn_since(plan), all)
+      }
+    }
+  }
+
+  area = plan.area_to_check(jobs) else return plan.statuses(jobs, [], [])
+  nearby = @records_in(plan.tunnel, area.span)
+  prove every history: [Record] {
+    if is_history(history, @records, plan.tunnel) {
+      plan.are_as_open(jobs, nearby, standing(history, @withdrawals, plan.tunnel))
+    }
+  } by {
+    plans.distant_records_change_no_status(
+      plan,
+      jobs,
+      standing(history, @withdrawals, plan.tunnel),
+      area,
+    )
+  }
+
   plan.statuses(jobs, @damage_withdrawn_since(plan), nearby)
 }
 
