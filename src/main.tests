@@ -1074,6 +1074,17 @@ test "data from before this version has a history, and its jobs go stale and are
   })
 }
 
+test "a job from before areas had defects is stale unless it's done, even if all is open" {
+  with_old_data(old_plan, () => {
+    report(["CRACK 100-400 all {on("03-15")}", "LEAK 100-400 all {on("03-15")}"])
+    expect statuses() == ["stale"]
+    expect record("a", ["DONE 1 {on("04-01")}"]) == "OK 3"
+    expect statuses() == ["done {listed("04-01")}"]
+    expect record("a", ["UNDO 1 typo"]) == "OK 3"
+    expect statuses() == ["stale"]
+  })
+}
+
 test "a job from before areas had defects is stale for any of its plan's" {
   with_old_data(old_plan, () => {
     report(["LEAK 100-101 1-2 {monday}"])
