@@ -333,7 +333,10 @@ pub spec fn Plan.has_status(
   withdrawn: [Record],
   all: [Record],
 ) -> Bool {
-  is_sound = @is_all_open(planned, all) and not @lists_any_of(planned, withdrawn)
+  // A job without findings may list, and so would close, a defect that its plan never found.
+  is_sound = planned.findings is not none
+    and @is_all_open(planned, all)
+    and not @lists_any_of(planned, withdrawn)
   match status {
     :done(when) => planned.done == when
     :stale => planned.done is none and not is_sound
