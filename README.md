@@ -159,6 +159,7 @@ which. It keeps its areas, and is recorded, refused or undone like any other job
 |-|-|
 | While a defect that it lists isn't open in some place where it lists it, as when another plan's job has repaired it. It's `planned` again once they're all open. | `QUERY` its areas to see what's left, and plan that again. If the repair was a mistake, `UNDO` or `WITHDRAW` it. |
 | For good, once a crack or leak is withdrawn after its plan was made, and overlaps a place where it lists that defect. | Find the withdrawal in the `HISTORY` of its span, and plan again from the corrected records. |
+| Always, if its plan was saved before areas had defects. It lists all of the plan's defects on every area, found there or not, so recording it could close one that no crew repaired. | `CLOSE` that plan and plan again. If a crew has already been, commit a `REPAIR` for just what they repaired. |
 
 ## Correcting a length
 `RESIZE` moves a tunnel's far end, to any length that `TUNNEL` would take. From then on `all` runs

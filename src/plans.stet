@@ -358,6 +358,9 @@ spec fn Plan.lists_any_of(self, planned: PlannedJob, damage: [Record]) -> Bool {
   }
 }
 
+// Whether a job's status depends on what's open.
+fn PlannedJob.may_be_planned(self) -> Bool { @done is none and @findings is not none }
+
 // Returns an area that has all of the jobs whose statuses depend on what's open, if there are any.
 pub fn Plan.area_to_check(self, jobs: [PlannedJob]) -> Area? {
   claim every planned in jobs { @is_checked_in(planned, result) }
@@ -366,14 +369,14 @@ pub fn Plan.area_to_check(self, jobs: [PlannedJob]) -> Area? {
   for index, planned in jobs {
     invariant every earlier in jobs[..index] { @is_checked_in(earlier, whole) }
 
-    if planned.done is none { whole = joined(whole, @targets_of(planned)) }
+    if planned.may_be_planned() { whole = joined(whole, @targets_of(planned)) }
   }
 
   whole
 }
 
 spec fn Plan.is_checked_in(self, planned: PlannedJob, area: Area?) -> Bool {
-  planned.done is not none or every x: Distance, sector: Sector, remedy: Remedy {
+  not planned.may_be_planned() or every x: Distance, sector: Sector, remedy: Remedy {
     if @lists(planned, remedy, x, sector) { has_place(area, x, sector) }
   }
 }
@@ -433,9 +436,9 @@ spec fn are_needs_of(found: Needs, damage: [Record]) -> Bool {
   }
 }
 
-// Whether `open` has the defects that are open in each of a job's places, unless it's done.
+// Whether `open` has the defects that are open in each of a job's places, if that matters.
 spec fn Plan.is_surveyed(self, planned: PlannedJob, open: Needs, all: [Record]) -> Bool {
-  planned.done is not none or every x: Distance, sector: Sector, remedy: Remedy {
+  not planned.may_be_planned() or every x: Distance, sector: Sector, remedy: Remedy {
     if @lists(planned, remedy, x, sector) {
       needs.includes(open.at(x, sector), remedy)
         == ((remedy is :leak or records.is_open(all, :crack, x, sector))
@@ -452,13 +455,14 @@ fn Plan.status_of(self, planned: PlannedJob, mistaken: Needs, open: Needs) -> St
   }
 
   if planned.done is some(when) { return :done(when) }
+  if planned.findings is none { return :stale }
   is_sound = @targets_of(planned).all(it => open.covers(it) and not mistaken.overlaps(it))
   if is_sound { :planned } else { :stale }
 }
 
 pub spec fn Plan.are_as_open(self, jobs: [PlannedJob], a: [Record], b: [Record]) -> Bool {
   every planned in jobs {
-    planned.done is not none or @is_all_open(planned, a) == @is_all_open(planned, b)
+    not planned.may_be_planned() or @is_all_open(planned, a) == @is_all_open(planned, b)
   }
 }
 
