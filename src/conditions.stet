@@ -46,8 +46,19 @@ pub fn Condition.matches(self, cell: Cell) -> Bool {
   }
 }
 
+pub spec fn Condition.names(self, lining: Name) -> Bool {
+  match self {
+    :lined_with(name) => name == lining
+    :negated(inner) => inner.names(lining)
+    :both(a, b) | :either(a, b) => a.names(lining) or b.names(lining)
+    :open(_) | :observed(_) | :repaired => false
+  }
+}
+
 // Returns the linings that it names, in the order written.
 pub fn Condition.linings(self) -> List<Name> {
+  claim every name: Name { result.has(name) == @names(name) }
+
   match self {
     :lined_with(name) => [name]
     :negated(inner) => inner.linings()

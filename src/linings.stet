@@ -3,7 +3,10 @@
 part of state
 
 // How many of a tunnel's records are of one lining and aren't withdrawn.
-data Tally { count: Int = 0 }
+data Tally {
+  count: Int = 0,
+  keys: ProofOnly<SpecSet<RecordKey>> = proof_only(SpecSet<RecordKey>()),
+}
 
 data LiningCounts {
   tallies: store.Table<(Name, Name), Tally, store.Unsaved> = store.Table(),  // by tunnel and lining
@@ -18,23 +21,64 @@ fn LiningCounts.tally(self, tunnel: Name, lining: Name) -> Tally {
   @tallies.get((tunnel, lining)) else Tally {}
 }
 
+fn LiningCounts.has_some(self, tunnel: Name, lining: Name) -> Bool {
+  claim if @is_exact() {
+    result == any key: RecordKey { key.0 == tunnel and @has(key, lining) }
+  }
+
+  tally = @tally(tunnel, lining)
+  prove if tally.keys.size() > 0 { tally.keys.has(tally.keys.keys()[0]) }
+  tally.count > 0
+}
+
 fn LiningCounts.add(edit self, key: RecordKey, record: Record) {
+  claim identical(@counted, old @counted)
+  claim if @are_counted() and (old self).is_exact() and not (old self).has_any(key) {
+    @is_exact() and every other: RecordKey, name: Name {
+      @has(other, name)
+        == ((old self).has(other, name) or (other == key and record.fact == :lining(name)))
+    }
+  }
+
   if record.fact is :lining(name) and @are_counted() {
-    @tallies.put((key.0, name), Tally { count: @tally(key.0, name).count + 1 })
+    was = @tally(key.0, name)
+    @tallies.put((key.0, name), Tally {
+      count: was.count + 1,
+      keys: proof_only(was.keys.with_key(key)),
+    })
   }
 }
 
 fn LiningCounts.remove(edit self, key: RecordKey, record: Record) {
+  claim identical(@counted, old @counted)
+  claim if @are_counted()
+      and (old self).is_exact()
+      and (every name: Name { (old self).has(key, name) == (record.fact == :lining(name)) }) {
+    @is_exact() and every other: RecordKey, name: Name {
+      @has(other, name) == ((old self).has(other, name) and other != key)
+    }
+  }
+
   if record.fact is :lining(name) and @are_counted() {
-    @tallies.put((key.0, name), Tally { count: @tally(key.0, name).count - 1 })
+    was = @tally(key.0, name)
+    @tallies.put((key.0, name), Tally {
+      count: was.count - 1,
+      keys: proof_only(was.keys.without(key)),
+    })
   }
 }
 
 pub fn State.count_linings(edit self) {
-  if @linings.are_counted() { return }
+  claim @linings.are_counted() and @has_right_counts()
 
+  @linings.tallies.clear()
   @linings.counted.put(0, true)
   for row in @records.all() {
+    invariant @linings.are_counted() and @linings.is_exact()
+    invariant every key: RecordKey, name: Name {
+      @linings.has(key, name) == (@is_lining(key, name) and not _rest.rows_left().has(key))
+    }
+
     record = row.value()
     if record.fact is :lining(_) and @stands(row.key()) { @linings.add(row.key(), record) }
   }
@@ -45,6 +89,12 @@ fn State.stands(self, key: RecordKey) -> Bool { not @withdrawals.has((key.0, key
 // Fails for the first lining that a condition names and its tunnel has no standing record of. Such
 // a name is likely a mistake, and its answer would read as if there were nothing to find.
 pub fn State.check_linings(self, tunnel: Name, condition: Condition) {
+  claim if @has_right_counts() {
+    succeeds == every name: Name {
+      if condition.names(name) { @has_lining(tunnel, name) }
+    }
+  }
+
   names = condition.linings()
   found = @linings_among(tunnel, names)
   if names.first_where(name => not found.has(name)) is some(name) {
@@ -53,13 +103,23 @@ pub fn State.check_linings(self, tunnel: Name, condition: Condition) {
 }
 
 fn State.linings_among(self, tunnel: Name, names: [Name]) -> Set<Name> {
+  claim if @has_right_counts() {
+    every name in names { result.has(name) == @has_lining(tunnel, name) }
+  }
+
   if @linings.are_counted() or names.is_empty() {
-    return Set.of(names.filter(name => @linings.tally(tunnel, name).count > 0))
+    return Set.of(names.filter(name => @linings.has_some(tunnel, name)))
   }
 
   // There was no room for the counts when the server started.
   var found = Set<Name>()
   for row in @records.all().under(tunnel) {
+    invariant every name in names {
+      found.has(name) == any key: RecordKey {
+        key.0 == tunnel and @is_lining(key, name) and not _rest.rows_left().has(key)
+      }
+    }
+
     :lining(name) = row.value().fact else continue
     if names.has(name) and @stands(row.key()) { found.add(name) }
   }

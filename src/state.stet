@@ -121,6 +121,8 @@ pub State is saved_state.Stored {
       proved require if before.is_sound() and before.are_records_inside() {
         after.are_records_inside()
       }
+
+      proved require if before.is_sound() and before.has_right_counts() { after.has_right_counts() }
     }
   }
 }
@@ -218,6 +220,9 @@ pub fn State.commit(edit self, tunnel: Name, records: [Record], now: Moment) {
   claim if succeeds and has_histories(old @records) { has_histories(@records) }
   claim if succeeds and (old self).is_sound() { @is_sound() }
   claim if succeeds and (old self).are_records_inside() { @are_records_inside() }
+  claim if succeeds and (old self).withdraws_only_saved() and (old self).has_right_counts() {
+    @has_right_counts()
+  }
 
   _ = @tunnel(tunnel)
   count = @records.count_under(tunnel)
@@ -229,6 +234,9 @@ pub fn State.commit(edit self, tunnel: Name, records: [Record], now: Moment) {
     invariant appends(old @records, @records, tunnel, records[..index])
     invariant adds_rows(old @records, @records, tunnel, records[..index])
     invariant only_adds(old @records, @records, now)
+    invariant if (old self).withdraws_only_saved() and (old self).has_right_counts() {
+      @has_right_counts()
+    }
 
     _ = @span_in(tunnel, record.area.span)
     if record.time > now { fail Rejection(:future, "{record.time} hasn't come yet") }
@@ -510,6 +518,9 @@ pub fn State.record_jobs(edit self, id: PlanId, lines: [JobLine], now: Moment) -
   claim if succeeds and has_histories(old @records) { has_histories(@records) }
   claim if succeeds and (old self).is_sound() { @is_sound() }
   claim if succeeds and (old self).are_records_inside() { @are_records_inside() }
+  claim if succeeds and (old self).is_sound() and (old self).has_right_counts() {
+    @has_right_counts()
+  }
 
   plan = @plan(id)
   @check_lines(id, lines)
@@ -584,6 +595,9 @@ fn State.complete_jobs(
   claim if succeeds and has_histories(old @records) { has_histories(@records) }
   claim if succeeds and (old self).is_sound() { @is_sound() }
   claim if succeeds and (old self).are_records_inside() { @are_records_inside() }
+  claim if succeeds and (old self).is_sound() and (old self).has_right_counts() {
+    @has_right_counts()
+  }
 
   count = @records.count_under(plan.tunnel)
   var repairs = List<Record>()

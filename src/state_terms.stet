@@ -178,6 +178,48 @@ spec fn State.is_withdrawn_since(self, key: (Name, Int), plan: Plan) -> Bool {
   key.0 == plan.tunnel and key.1 >= plan.damage_withdrawn and @withdrawn_damage.row(key) is not none
 }
 
+// ## Linings
+
+// Whether a key is that of a record of this lining, which isn't withdrawn.
+spec fn State.is_lining(self, key: RecordKey, name: Name) -> Bool {
+  @records.row(key) is some(record)
+    and record.fact == :lining(name)
+    and not is_withdrawn(@withdrawals, key.0, key.3 + 1)
+}
+
+spec fn State.has_lining(self, tunnel: Name, name: Name) -> Bool {
+  any key: RecordKey { key.0 == tunnel and @is_lining(key, name) }
+}
+
+// Whether just the linings that stand are counted, or else none is yet, as after a start.
+spec fn State.has_right_counts(self) -> Bool {
+  if @linings.are_counted() {
+    @linings.is_exact()
+      and every key: RecordKey, name: Name { @linings.has(key, name) == @is_lining(key, name) }
+  } else {
+    true
+  }
+}
+
+spec fn LiningCounts.has(self, key: RecordKey, name: Name) -> Bool {
+  @tallies.row((key.0, name)) is some(tally) and tally.keys.has(key)
+}
+
+spec fn LiningCounts.has_any(self, key: RecordKey) -> Bool {
+  any name: Name { @has(key, name) }
+}
+
+// Whether each count is the number of its keys, and those are all in its own tunnel.
+spec fn LiningCounts.is_exact(self) -> Bool {
+  every at: (Name, Name) {
+    if @tallies.row(at) is some(tally) {
+      tally.count == tally.keys.size() and every key: RecordKey {
+        if tally.keys.has(key) { key.0 == at.0 }
+      }
+    }
+  }
+}
+
 // ## Jobs
 
 // Whether every plan but this one is as it was, along with its jobs.
@@ -421,5 +463,5 @@ spec fn State.are_repairs_only(
 
 pub proof fn new_state_is_sound(tunnel: Name) {
   claim is_history([], State {}.records, tunnel) and has_histories(State {}.records)
-  claim State {}.is_sound() and State {}.are_records_inside()
+  claim State {}.is_sound() and State {}.are_records_inside() and State {}.has_right_counts()
 }

@@ -26,6 +26,9 @@ pub fn State.withdraw(edit self, tunnel: Name, mistakes: [Mistake], now: Moment)
   claim only_grows(old @withdrawn_damage, @withdrawn_damage)
   claim identical(@tunnels, old @tunnels)
   claim if succeeds and (old self).is_sound() { @is_sound() }
+  claim if succeeds and (old self).is_sound() and (old self).has_right_counts() {
+    @has_right_counts()
+  }
 
   _ = @tunnel(tunnel)
   if mistakes.is_empty() { return }
@@ -37,6 +40,7 @@ pub fn State.withdraw(edit self, tunnel: Name, mistakes: [Mistake], now: Moment)
     invariant only_grows(old @withdrawn_damage, @withdrawn_damage)
     invariant @withdrawn_damage.count_in(:under(tunnel))
       >= (old @withdrawn_damage).count_in(:under(tunnel))
+    invariant if (old self).is_sound() and (old self).has_right_counts() { @has_right_counts() }
     invariant if is_sound_log(old @withdrawn_damage) { is_sound_log(@withdrawn_damage) }
     invariant every history: [Record] {
       if is_history(history, @records, tunnel) {
@@ -166,6 +170,7 @@ fn State.undo_jobs(edit self, id: PlanId, tunnel: Name, lines: [JobLine], now: M
   claim marks_undone(old @jobs, @jobs, id, lines) and @withdraws_own(old self, id, lines, now)
   claim result == lines.sum(line => undone_count(old @jobs, id, line))
   claim if (old self).is_sound() { @is_sound() }
+  claim if (old self).is_sound() and (old self).has_right_counts() { @has_right_counts() }
 
   var count = 0
   for index, line in lines {
