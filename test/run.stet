@@ -19,6 +19,7 @@ fn main() {
   })
 
   with_server(port, "largest", () => {
+    name_linings_in_full_tunnel(port)
     read_full_tunnel(port)
     correct_full_tunnel(port)
     shorten_full_tunnel(port)
@@ -104,6 +105,18 @@ fn fill_quotas(edit client: Client) {
 
   for number in 2..=10_000 { client.check("TUNNEL t-{number} 5", "OK") }
   client.check("TUNNEL extra 5", "ERR full the limit is 10000 tunnels")
+}
+
+// These take under a second in all, and would take minutes if each looked through the tunnel.
+fn name_linings_in_full_tunnel(port: net.Port) {
+  var client = Client(port)
+  condition = List.filled_by(100, i => "lining=kind-{i}").join(" or ")
+  began = Clock.monotonic()
+  for _ in 0..1_000 {
+    client.check("QUERY w 0-100 all {condition}", "ERR missing tunnel w has no lining kind-0")
+  }
+
+  if Clock.monotonic() - began > 20s { panic("short queries are slow in a full tunnel") }
 }
 
 fn read_full_tunnel(port: net.Port) {
