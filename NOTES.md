@@ -44,10 +44,10 @@ None.
 - A plan's jobs don't change when more records arrive, and two plans may cover the same surface.
 - A plan is made from the records as they were when its turn began. What's committed or withdrawn
   while it's being worked out counts as after it, so even the reply to `PLAN` may list a stale job.
-  But it gets `ERR missing` if a lining that it names has been withdrawn by the time that it's saved.
+  But it gets `ERR missing` if a lining that it names is withdrawn before it's saved.
 - A missing lining is reported before `ERR busy`, `ERR nothing` and `ERR full`.
 - A plan that was saved before areas had defects keeps its areas, and lists and repairs all of the
-  plan's defects on each. Its jobs never get `ERR early`.
+  plan's defects on each. Its jobs never get `ERR early`, and are stale even if it has one defect.
 - If several lines of a `COMMIT` or a `RECORD` would get `missing`, `withdrawn`, `held`, `planned`,
   `done` or `early`, the first of them decides. A malformed line comes before any of those.
 - In a `COMMIT`, `missing`, `withdrawn` and `held` come before `full`, `outside` and `future`,

@@ -152,8 +152,8 @@ Until its plan is closed, such an old job also holds every repair in its tunnel 
 one of its own.
 
 ## Stale jobs
-A job that isn't done is `stale` for any of these reasons. Don't book a closure for it until you know
-which. It keeps its areas, and is recorded, refused or undone like any other job.
+A job that isn't done is `stale` for any of these reasons. Don't book a closure for it until you
+know which. It keeps its areas, and is recorded, refused or undone like any other job.
 
 | It's stale | What to do |
 |-|-|
@@ -202,9 +202,11 @@ tunnel that held up other requests for 0.15 to 0.35 seconds, so send many withdr
 `RESIZE` looks through the withdrawn records that it cuts off, which took 0.3 seconds for a million.
 
 All of the data is kept in memory, and the largest plans take about 2.5 MB each. If memory runs
-short, a write gets `ERR down`, and a large query's connection is reset. The server counts
-each tunnel's linings as it starts. If there's no room for that, it logs it, and until the next start
-a condition that names a lining looks through all of its tunnel's records.
+short, a write gets `ERR down`, and a large query's connection is reset.
+
+The server counts each tunnel's linings as it starts, which briefly takes about 130 bytes for each
+different name. If there's no room, it logs that, and until the next start a condition that names a
+lining looks through all of its tunnel's records.
 
 ## Backups
 Everything is in the `--data` folder. Stop the server with SIGTERM and wait for it to exit, since a
@@ -240,11 +242,11 @@ To restore it, stop the server and run all of this together. It needs GNU's `mv`
 
 That unpacks the archive beside the data's real folder, and swaps the two only if the new one opens.
 Otherwise it stops with an error, leaves the present data in place, and starts no server. `--check`
-opens the data as the server would and then exits, and with `DATA_THERE=1`, finding none is an error.
+opens the data as the server would, and exits. With `DATA_THERE=1`, either fails if there's none.
 
-If `data` is a link, it stays one, and the data goes where it points. That has to be a folder that
-you can rename, so not the top of a disk. Each set of data that's replaced is kept beside it, with
-`.old.` and the time in its name, until you remove it.
+If `data` is a link, it stays one, and the data goes where it points. That folder may be missing,
+but you have to be able to write to the one above it, and it can't be the top of a disk. Each set of
+data that's replaced is kept beside it, with `.old.` and the time in its name, until you remove it.
 
 A restore loses whatever was saved after the backup. The numbers of the lost plans and records will
 be used again, so withdraw those plans from the crews, and list `HISTORY` afresh before a
@@ -281,6 +283,8 @@ whatever their defects.
 **Queries**
 - The areas that are found cover exactly the surface that meets the condition, and none of it twice.
   Their surface is the number of places that they cover.
+- A condition passes the check of its linings exactly when, for each that it names, its tunnel has a
+  record that isn't withdrawn. That every `QUERY` and `PLAN` makes that check is only tested.
 - A repair changes nothing about what's cracked or wet outside its own area.
 - Damage is found wherever no repair is dated later than it, in whatever order they were sent.
 - An arc is read, and written, as the sectors that lie clockwise between its two hours. An arc or a
@@ -295,13 +299,15 @@ whatever their defects.
 - No plan could have fewer jobs, if each job takes all of the work between its two ends, and the
   uniform stretches that were found are split only when they're too much for one night. That each
   is found whole, and not in pieces, is only tested.
-- A `PLAN` for a span inside a tunnel is refused only if nothing needs the repair, if those fewest
-  jobs are over 10,000, if it would list over 50,000 areas, or if there are already 1,000 plans.
+- A `PLAN` for a span inside a tunnel is refused only if it names a missing lining, if nothing needs
+  the repair, if those fewest jobs are over 10,000, if it would list over 50,000 areas, or if there
+  are already 1,000 plans.
 - A plan is saved with just the jobs that the planner made, and they're fetched in the order of
   their numbers. A plan can be closed if it exists. Saving or closing one changes no other.
-- A job that isn't done is stale exactly when a crack or leak that was withdrawn since its plan was
-  made overlaps a place where it lists that defect. It's only tested that this includes one that's
-  withdrawn while the plan is being worked out, and none from before.
+- In `JOBS`, a job that isn't done is stale exactly when one of the three reasons under Stale jobs
+  holds. So if it's planned, every defect that it lists is open everywhere that it lists it. It's
+  only tested that the withdrawals since its plan include those made while that was being worked
+  out, and none from before. The statuses in the reply to `PLAN` are only tested too.
 
 **Recording**
 - A `RECORD` marks each job that has a `DONE` as done, with its own time. The records that it adds
@@ -360,6 +366,7 @@ write, which isn't saved otherwise.
 - Which error a refused line gets, with what detail, and that the first such line decides.
 - That data from before areas had defects, or before `UNDO` or `RESIZE` existed, still opens and
   keeps the rules.
+- That a condition's first missing lining is the one named, and that checking them is quick.
 - That the steps under Backups, as they're printed, restore just what was backed up, or stop with an
   error and leave the present data untouched.
 - That the quotas on lines and on a plan's size are enforced, and that slow clients don't hold up
