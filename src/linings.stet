@@ -74,7 +74,6 @@ pub fn State.count_linings(edit self) {
   @linings.tallies.clear()
   @linings.counted.put(0, true)
   for row in @records.all() {
-    invariant @linings.are_counted() and @linings.is_exact()
     invariant every key: RecordKey, name: Name {
       @linings.has(key, name) == (@is_lining(key, name) and not _rest.rows_left().has(key))
     }

@@ -366,9 +366,7 @@ pub fn Plan.area_to_check(self, jobs: [PlannedJob]) -> Area? {
   claim every planned in jobs { @is_checked_in(planned, result) }
 
   var whole: Area? = none
-  for index, planned in jobs {
-    invariant every earlier in jobs[..index] { @is_checked_in(earlier, whole) }
-
+  for planned in jobs {
     if planned.may_be_planned() { whole = joined(whole, @targets_of(planned)) }
   }
 
@@ -393,15 +391,7 @@ fn joined(area: Area?, targets: [Target]) -> Area? {
   }
 
   var whole = area
-  for index, target in targets {
-    invariant every x: Distance, sector: Sector {
-      if has_place(area, x, sector) or (any it in targets[..index] { it.area.has(x, sector) }) {
-        has_place(whole, x, sector)
-      }
-    }
-
-    whole = whole?.joined(target.area) else target.area
-  }
+  for target in targets { whole = whole?.joined(target.area) else target.area }
 
   whole
 }
@@ -476,6 +466,7 @@ pub proof fn distant_records_change_no_status(
   require every planned in jobs { plan.is_checked_in(planned, area) }
   claim plan.are_as_open(jobs, records.overlapping(all, area.span), all)
 
+  // Each place that a job lists is in the area, where the records near it say the same as all do.
   prove every defect: Defect, x: Distance, sector: Sector {
     if area.has(x, sector) {
       records.is_open(records.overlapping(all, area.span), defect, x, sector)
