@@ -2,7 +2,7 @@
 // tunnel's records. The counts aren't saved, and are worked out again at each start.
 part of state
 
-// How many of a tunnel's records are of one lining and aren't withdrawn.
+// How many of a tunnel's records are of one lining and aren't withdrawn. Only proofs know which.
 data Tally {
   count: Int = 0,
   keys: ProofOnly<SpecSet<RecordKey>> = proof_only(SpecSet<RecordKey>()),
@@ -10,7 +10,8 @@ data Tally {
 
 data LiningCounts {
   tallies: store.Table<(Name, Name), Tally, store.Unsaved> = store.Table(),  // by tunnel and lining
-  counted: store.Table<Int, Bool, store.Unsaved> = store.Table(),  // It has row 0 once they are.
+  // Row 0 says that they're in use.
+  counted: store.Table<Int, Bool, store.Unsaved> = store.Table(),
 }
 
 LiningCounts is store.Tables
@@ -68,6 +69,7 @@ fn LiningCounts.remove(edit self, key: RecordKey, record: Record) {
   }
 }
 
+// Until this is called, nothing is counted, and `check_linings` reads the records instead.
 pub fn State.count_linings(edit self) {
   claim @linings.are_counted() and @has_right_counts()
 

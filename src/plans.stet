@@ -334,13 +334,13 @@ pub spec fn Plan.has_status(
   all: [Record],
 ) -> Bool {
   // A job without findings may list, and so would close, a defect that its plan never found.
-  is_sound = planned.findings is not none
+  is_current = planned.findings is not none
     and @is_all_open(planned, all)
     and not @lists_any_of(planned, withdrawn)
   match status {
     :done(when) => planned.done == when
-    :stale => planned.done is none and not is_sound
-    :planned => planned.done is none and is_sound
+    :stale => planned.done is none and not is_current
+    :planned => planned.done is none and is_current
   }
 }
 
@@ -392,7 +392,6 @@ fn joined(area: Area?, targets: [Target]) -> Area? {
 
   var whole = area
   for target in targets { whole = whole?.joined(target.area) else target.area }
-
   whole
 }
 
@@ -446,8 +445,8 @@ fn Plan.status_of(self, planned: PlannedJob, mistaken: Needs, open: Needs) -> St
 
   if planned.done is some(when) { return :done(when) }
   if planned.findings is none { return :stale }
-  is_sound = @targets_of(planned).all(it => open.covers(it) and not mistaken.overlaps(it))
-  if is_sound { :planned } else { :stale }
+  is_current = @targets_of(planned).all(it => open.covers(it) and not mistaken.overlaps(it))
+  if is_current { :planned } else { :stale }
 }
 
 pub spec fn Plan.are_as_open(self, jobs: [PlannedJob], a: [Record], b: [Record]) -> Bool {
