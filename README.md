@@ -51,6 +51,10 @@ A reply is any number of listed lines, and then one that starts with `OK` or `ER
 connection ends before that line, the list is incomplete, and a write may or may not have been
 saved. It may also still be on its way to disk, and show up a moment later.
 
+After a lost reply, look at `HISTORY` or `JOBS` before you send a write again. A repeated `COMMIT`
+saves its records twice, so they're listed twice and count twice toward the limit. A repeated `UNDO`
+takes back a later `DONE`.
+
 | Request | Lists | Ends with |
 |-|-|-|
 | `TUNNEL name length` | | `OK` |
@@ -111,6 +115,9 @@ it lists it. If a `DONE` time isn't later than all of that damage, the whole `RE
 `ERR early`, with the job's number and the time of its latest damage. Damage that was committed
 after the plan was made never causes that. A `REPAIR` in a `COMMIT` may have any past time.
 
+A job whose damage was redated, by withdrawing it and committing it with another time, still gets
+`ERR early` by the old date. That work has to be planned again.
+
 An error is `ERR reason detail`, and changes nothing unless its reason is `unsure`. That and `down`
 mean that the store failed, `long` is for a long line, and src/rejection.stet explains the rest. The
 server closes the connection after `unknown` or `long`, and after 30 idle minutes.
@@ -146,20 +153,16 @@ after `OK` is the records added plus those withdrawn.
 | `missing` | a number that wasn't in use before this `COMMIT` | an unknown job |
 | `withdrawn` | a record that's withdrawn already, or named twice | |
 | `planned` | | a job that wasn't done before this `RECORD`, or is named twice |
-| `held` | a repair that `RECORD` added, until its plan is closed | a job that was recorded before `UNDO` existed |
-
-Until its plan is closed, such an old job also holds every repair in its tunnel that's identical to
-one of its own.
+| `held` | a repair that `RECORD` added, until its plan is closed | |
 
 ## Stale jobs
-A job that isn't done is `stale` for any of these reasons. Don't book a closure for it until you
+A job that isn't done is `stale` for either of these reasons. Don't book a closure for it until you
 know which. It keeps its areas, and is recorded, refused or undone like any other job.
 
 | It's stale | What to do |
 |-|-|
 | While a defect that it lists isn't open in some place where it lists it, as when another plan's job has repaired it. It's `planned` again once they're all open. | `QUERY` its areas to see what's left, and plan that again. If the repair was a mistake, `UNDO` or `WITHDRAW` it. |
 | For good, once a crack or leak is withdrawn after its plan was made, and overlaps a place where it lists that defect. | Find the withdrawal in the `HISTORY` of its span, and plan again from the corrected records. |
-| Always, if its plan was saved before areas had defects. It lists all of the plan's defects on every area, found there or not, so recording it could close one that no crew repaired. | `CLOSE` that plan and plan again. If a crew has already been, commit a `REPAIR` for just what they repaired. |
 
 ## Correcting a length
 `RESIZE` moves a tunnel's far end, to any length that `TUNNEL` would take. From then on `all` runs
@@ -202,7 +205,11 @@ tunnel that held up other requests for 0.15 to 0.35 seconds, so send many withdr
 `RESIZE` looks through the withdrawn records that it cuts off, which took 0.3 seconds for a million.
 
 All of the data is kept in memory, and the largest plans take about 2.5 MB each. If memory runs
-short, a write gets `ERR down`, and a large query's connection is reset.
+short, a write gets `ERR down`, and a large query's connection is reset. A large write may have its
+connection reset too, with no `ERR down`.
+
+Memory also limits how many clients can be connected. With `STET_MEMORY=1G` in the server's
+environment, the 65th gets `ERR busy`.
 
 The server counts each tunnel's linings as it starts, which briefly takes about 130 bytes for each
 different name. If there's no room, it logs that, and until the next start a condition that names a
@@ -217,6 +224,9 @@ the archive to another machine.
       tar -czhf backup.part data && mv backup.part backup.tar.gz)
 
 The archive holds the data even if `data` is a link. If this fails, the last archive is kept.
+
+Don't rely on a copy of a crashed server's folder. If that copy is cut short, it can open with no
+warning, and lack confirmed writes. After a crash, start and stop the server before you back it up.
 
 To restore it, stop the server and run all of this together. It needs GNU's `mv` and `realpath`.
 
@@ -250,9 +260,7 @@ data that's replaced is kept beside it, with `.old.` and the time in its name, u
 
 A restore loses whatever was saved after the backup. The numbers of the lost plans and records will
 be used again, so withdraw those plans from the crews, and list `HISTORY` afresh before a
-`WITHDRAW`. Take a backup before an upgrade too: a version from before `WITHDRAW` won't start once
-this one has withdrawn a record or recorded a job. Older versions have no `--check`, so to go back
-to one, restore with this one and then change over.
+`WITHDRAW`. Take a backup before an upgrade too.
 
 The server can't see these backups, so it still warns at startup that it knows of none.
 `BACKUP_SENT=none` turns that warning off.
@@ -304,7 +312,7 @@ whatever their defects.
   are already 1,000 plans.
 - A plan is saved with just the jobs that the planner made, and they're fetched in the order of
   their numbers. A plan can be closed if it exists. Saving or closing one changes no other.
-- In `JOBS`, a job that isn't done is stale exactly when one of the three reasons under Stale jobs
+- In `JOBS`, a job that isn't done is stale exactly when a reason under Stale jobs or Older data
   holds. So if it's planned, every defect that it lists is open everywhere that it lists it. It's
   only tested that the withdrawals since its plan include those made while that was being worked
   out, and none from before. The statuses in the reply to `PLAN` are only tested too.
@@ -317,8 +325,8 @@ whatever their defects.
   other record is withdrawn, and no other job changes.
 - A `DONE` is refused if its job is already done and hasn't been undone, or if its time isn't later
   than the job's latest damage.
-- An `UNDO` is refused if its job wasn't done before this `RECORD`, is undone twice in it, or was
-  recorded before `UNDO` existed.
+- An `UNDO` is refused if its job wasn't done before this `RECORD`, is undone twice in it, or is too
+  old to undo (see Older data).
 - A `RECORD` is also refused if its plan or a job is missing. Otherwise it's refused only if a
   commit of its repairs would be, as when a job passes the end of a shortened tunnel.
 - A new job's repairs close all of the damage that it was planned for. A defect that it lists stays
@@ -326,8 +334,7 @@ whatever their defects.
   holds whatever is withdrawn in between.
 - Every job that's done has its repairs saved, none of them withdrawn, and one that isn't done has
   none of its own. No repair is two jobs' own.
-- Every job that's done is dated after its latest damage. A job that was saved before areas had
-  defects has no such time.
+- Every job that's done is dated after its latest damage, except as Older data says.
 
 **Every request,** including any that's added later, keeps these rules. They're also checked on each
 write, which isn't saved otherwise.
@@ -364,10 +371,28 @@ write, which isn't saved otherwise.
 - That a reply doesn't wait for a request that was sent after it.
 - That a query's or a job's areas aren't cut where nothing changes, and the order of a job's.
 - Which error a refused line gets, with what detail, and that the first such line decides.
-- That data from before areas had defects, or before `UNDO` or `RESIZE` existed, still opens and
-  keeps the rules.
 - That a condition's first missing lining is the one named, and that checking them is quick.
 - That the steps under Backups, as they're printed, restore just what was backed up, or stop with an
   error and leave the present data untouched.
 - That the quotas on lines and on a plan's size are enforced, and that slow clients don't hold up
   small requests.
+
+## Older data
+Skip this if you started with an empty folder on the present version.
+
+Data from before areas had defects, or before `UNDO` or `RESIZE` existed, still opens and keeps the
+rules. That's only tested. It may hold two kinds of old job, and one job can be of both.
+
+**A job that was planned before areas had defects** keeps its areas, and lists all of the plan's
+defects on every one, found there or not. Recording it repairs them all, so it could close a defect
+that no crew repaired. Whenever it isn't done, it's therefore `stale`, even if its plan has only one
+defect. `CLOSE` that plan and plan again. If a crew has already been, commit a `REPAIR` for just
+what they repaired. Such a job has no time for its latest damage, so it never gets `ERR early`.
+
+**A job that was recorded before `UNDO` existed** can't be undone, and its `UNDO` gets `ERR held`.
+Until its plan is closed, it also holds every repair in its tunnel that's identical to one of its
+own, so a `WITHDRAW` of any of those gets `ERR held` too.
+
+A version from before `WITHDRAW` existed won't start once the present one has withdrawn a record or
+recorded a job. To go back to a version that has no `--check`, restore its backup with the present
+one, and then change over.
