@@ -4,41 +4,17 @@ import time
 import server/scenarios {
   checkpoint, close, power_loss, send_sigterm, set_disk_fault, start, wait, write_bytes,
 }
-import ./model { Day, Entry, Kind, Patch, Term }
+import ./scenes/helpers {
+  commit, crack_and_leak, crack_then_leak, crack_then_leak_jobs, expect_commit, first_job, history,
+  night, no_lining, on, one_crack, plan_for, record, send, statuses, two_cracks, two_jobs,
+  with_plan, with_tunnel, withdraw, without_times,
+}
 import ./turns
 
 with scenarios
 
-fn with_server(scenario: fn()) {
+pub fn with_server(scenario: fn()) {
   scenarios.run(main, settings: ["--listen", "127.0.0.1:8090"], scenario)
-}
-
-// Sends a request on the named connection, which stays open. Returns the reply, which is empty if
-// there wasn't one.
-fn send(connection: Str, request: Str) -> Text {
-  write_bytes(connection, "{request}\n", 10s).bytes().utf8_lossy().trim_end()
-}
-
-// Returns a day such as "03-01" as a reply would list it. The simulated clock is in 2027.
-fn on(day: Str) -> Text { "2026-{day}T00:00:00.000Z" }
-
-// Starts the server with these records in a tunnel t, which is 50 m long.
-fn with_tunnel(lines: [Text], scenario: fn()) {
-  with_server(() => {
-    expect send("setup", "TUNNEL t 5000") == "OK"
-    if not lines.is_empty() { expect_commit(lines) }
-    scenario()
-  })
-}
-
-fn commit(connection: Str, lines: [Text], tunnel: Str = "t") -> Text {
-  send(connection, "COMMIT {tunnel}\n{lines.join("\n")}\nEND")
-}
-
-fn expect_commit(lines: [Text]) { expect commit("inspector", lines) == "OK {lines.size}" }
-
-fn record(connection: Str, lines: [Text], plan: Int = 1) -> Text {
-  send(connection, "RECORD {plan}\n{lines.join("\n")}\nEND")
 }
 
 // ## Tunnels and connections
@@ -249,32 +225,6 @@ test "a query sees all of a commit or none of it, while clients commit at once" 
 
 // ## Plans
 
-// This has room for 300 sector-centimeters.
-const night = "closure=240 setup=90 rate=2 reach=1000 gap=100"
-
-const two_jobs = """
-  JOB 1 100-260 140 160 planned
-  AREA 100-150 11-1 crack
-  AREA 220-260 3-4 crack
-  JOB 2 4000-4010 120 150 planned
-  AREA 4000-4010 all crack
-  OK 1 2
-  """
-
-// Starts the server with plan 1, which has `two_jobs` for the cracks, and leaves out a leak.
-fn with_plan(scenario: fn()) {
-  with_tunnel([], () => {
-    expect commit("setup", [
-      "CRACK 100-150 11-1 {on("03-01")}",
-      "CRACK 220-260 3-4 {on("03-01")}",
-      "CRACK 4000-4010 all {on("03-01")}",
-      "LEAK 140-170 12-1 {on("03-01")}",
-    ]) == "OK 4"
-    expect send("setup", "PLAN t all all crack {night} unrepaired") == two_jobs
-    scenario()
-  })
-}
-
 test "a plan survives a power failure, and repairs nothing by itself" {
   with_plan(() => {
     power_loss()
@@ -424,11 +374,6 @@ test "jobs and their repairs stay together if the connection is reset during a s
 
 // ## What a job is planned for
 
-fn plan_for(defects: Str, condition: Str = "unrepaired") -> Text {
-  settings = "closure=240 setup=60 rate=5 reach=2000 gap=300"
-  send("planner", "PLAN t all all {defects} {settings} {condition}")
-}
-
 test "a job doesn't close a leak that was reported after it was planned" {
   with_tunnel(["CRACK 100-200 1-2 {on("03-01")}"], () => {
     listing = "JOB 1 100-200 100 80 planned\nAREA 100-200 1-2 crack\nOK 1 1"
@@ -440,10 +385,6 @@ test "a job doesn't close a leak that was reported after it was planned" {
     expect send("a", "QUERY t all all wet") == "AREA 100-200 1-2\nOK 1 100"
     expect send("a", "QUERY t all all cracked") == "OK 0 0"
   })
-}
-
-fn crack_and_leak() -> List<Text> {
-  ["CRACK 100-300 1-3 {on("03-01")}", "LEAK 200-400 2-4 {on("03-01")}"]
 }
 
 test "each area is listed and repaired with its own defects" {
@@ -484,19 +425,6 @@ test "an area lists the plan's open defects, whichever the condition names" {
     expect plan_for("leak") == "JOB 1 200-400 400 140 planned\nAREA 200-400 2-4 leak\nOK 2 1"
   })
 }
-
-fn crack_then_leak() -> List<Text> {
-  ["CRACK 0-300 1-3 {on("03-01")}", "LEAK 300-600 1-3 {on("03-10")}"]
-}
-
-const crack_then_leak_jobs = """
-  JOB 1 0-450 900 240 planned
-  AREA 0-300 1-3 crack
-  AREA 300-450 1-3 leak
-  JOB 2 450-600 300 120 planned
-  AREA 450-600 1-3 leak
-  OK 1 2
-  """
 
 test "a change of defects doesn't move the end of a job" {
   with_tunnel(crack_then_leak(), () => expect plan_for("crack,leak") == crack_then_leak_jobs)
@@ -640,24 +568,6 @@ test "a history that can't be listed is told why" {
 }
 
 // ## Withdrawing
-
-fn withdraw(numbers: [Int]) -> Text { commit("inspector", numbers.map(it => "WITHDRAW {it} typo")) }
-
-// Returns a reply with NOW in place of each withdrawal's time.
-fn without_times(reply: Str) -> Text {
-  lines = reply.lines().map(line => match line.cut_text(" withdrawn ") {
-    (entry, some(rest)) => "{entry} withdrawn NOW {rest.cut(' ').1 else panic("no reason")}"
-    (_, none) => "{line}"
-  })
-
-  lines.join("\n")
-}
-
-fn history(span: Str = "all") -> Text { without_times(send("auditor", "HISTORY t {span}")) }
-
-fn one_crack() -> List<Text> { ["CRACK 100-200 1-2 {on("03-01")}"] }
-
-fn two_cracks() -> List<Text> { one_crack() + ["CRACK 1000-1100 1-2 {on("03-01")}"] }
 
 test "a mistaken repair is withdrawn along with its correction, and stays in the history" {
   with_tunnel(two_cracks() + ["REPAIR 100-2000 1-2 {on("04-01")} crack"], () => {
@@ -830,8 +740,6 @@ test "a job that an earlier version recorded holds every repair in its tunnel th
 
 // ## Undoing a job
 
-fn first_job(plan: Int = 1) -> Text { send("a", "JOBS {plan}").lines()[0] }
-
 // Returns the number and the reason of each entry that's withdrawn.
 fn withdrawn_entries() -> List<Text> {
   history().lines().filter(line => line.contains(" withdrawn ")).map(line => {
@@ -969,11 +877,6 @@ test "whatever fails, a job is undone and recorded again together or not at all"
 }
 
 // ## Stale jobs
-
-fn statuses(plan: Int = 1) -> List<Text> {
-  jobs = send("a", "JOBS {plan}").lines().filter(line => line.starts_with("JOB "))
-  jobs.map(line => line.words().list()[5..].join(" "))
-}
 
 test "a job is stale once a defect that it lists is withdrawn, and is recorded as before" {
   with_tunnel(two_cracks() + ["LEAK 100-200 1-2 {on("03-01")}"], () => {
@@ -1345,10 +1248,6 @@ test "whatever fails, a confirmed length is kept" {
 
 // ## Linings that a condition names
 
-fn no_lining(name: Str, tunnel: Str = "t") -> Text {
-  "ERR missing tunnel {tunnel} has no lining {name}"
-}
-
 fn two_linings() -> List<Text> {
   ["LINING 0-1000 all {on("01-01")} brick", "LINING 4000-5000 all {on("01-01")} rock"]
 }
@@ -1450,308 +1349,6 @@ test "a lining can be named until its last record is withdrawn, even if it's und
     expect send("b", query) == no_lining("brick")
     expect send("b", "COMMIT t\nLINING 0-100 all {on("03-01")} brick\nEND") == "OK 1"
     expect send("b", query) == "AREA 0-100 all\nOK 1 1200"
-  })
-}
-
-// ## The whole server against a model
-// The proofs end where requests are parsed and replies are written, and this covers the rest.
-
-type Side = Int where 0 <= it <= 1  // which of two tunnels
-type Small = Int where 1 <= it <= 3
-type Number = Int where 1 <= it <= 9  // of a record
-type Length = Int where 1 <= it <= 6
-type Repair = Kind where it.command == "REPAIR"
-data Report { kind: Kind, patch: Patch, day: Day }
-data Night { rate: Small, reach: Small, gap: Small }
-
-type Step =
-  | commit(Side, Report, Report)
-  | query(Side, Patch, Term)
-  | plan(Side, Patch, Term, Repair, Night)
-  | record(plan: Small, job: Small, day: Day)
-  | withdraw(Side, Number, correction: Report?)
-  | undo(plan: Small, job: Small, redone: Day?)
-  | close(plan: Small)
-  | resize(Side, Length, withdraws_first: Bool)
-  | crash
-
-type Steps = List<Step> where it.size <= 12
-
-// `listing` is a job's lines, as PLAN should give them, and `own` is its repairs' numbers. `seen`
-// is what was on record at planning.
-data ModelJob { listing: Text, done: Day? = none, own: List<Int> = [], is_stale: Bool = false }
-data ModelPlan { side: Side, repair: Repair, seen: List<Entry>, jobs: List<ModelJob> }
-
-type Model {
-  lengths: [Int; 2] = [6, 6],
-  entries: [List<Entry>; 2] = [[], []],
-  reasons: Map<(Int, Int), Text> = Map(),  // for withdrawing, by side and number
-  plans: Map<Int, ModelPlan> = Map(),
-  plans_made: Int = 0,
-  restarts: Int = 0,
-}
-
-const tunnels: List<Text> = ["w", "w-2"]
-
-fn Model.send(self, request: Str) -> Text { send("client-{@restarts}", request) }
-
-fn Report.entry(self) -> Entry { Entry { kind: @kind, area: @patch.area(), day: @day } }
-
-// Returns what a tunnel would have if the withdrawn records had never been committed.
-fn Model.standing(self, side: Side) -> List<Entry> {
-  var kept = List<Entry>()
-  for index, entry in @entries[side] {
-    if not @reasons.has((side, index + 1)) { kept.push(entry) }
-  }
-
-  kept
-}
-
-fn passes(area: Str, length: Int) -> Bool { model.places_in(area).any(it => it.0 >= length) }
-
-// Returns whether any of these areas passes its tunnel's end, which the reply has to say too.
-fn Model.check_outside(self, side: Side, areas: [Text], reply: Str) -> Bool {
-  is_outside = areas.any(area => passes(area, @lengths[side]))
-  expect reply.starts_with("ERR outside ") == is_outside
-  is_outside
-}
-
-// Returns whether a term names a lining that its tunnel lacks, which the reply has to say too.
-fn Model.check_linings(self, side: Side, term: Term, reply: Str) -> Bool {
-  name = model.missing_lining(term, @standing(side)) else return false
-  expect reply == no_lining(name, tunnels[side])
-  true
-}
-
-fn Model.resize(edit self, side: Side, length: Length, withdraws_first: Bool) {
-  for index, entry in copy @entries[side] {
-    if withdraws_first and passes(entry.area, length) { @withdraw(side, index + 1, none) }
-  }
-
-  reply = @send("RESIZE {tunnels[side]} {length}")
-  if @standing(side).any(entry => passes(entry.area, length)) {
-    expect reply.starts_with("ERR outside ")
-  } else {
-    expect reply == "OK"
-    @lengths[side] = length
-  }
-}
-
-fn Model.commit(edit self, side: Side, reports: [Report]) {
-  entries = reports.map(it => it.entry())
-  body = entries.map(it => it.line()).join("\n")
-  reply = @send("COMMIT {tunnels[side]}\n{body}\nEND")
-  if @check_outside(side, entries.map(it => it.area), reply) { return }
-
-  expect reply == "OK {entries.size}"
-  @entries[side].append(entries)
-}
-
-fn Model.query(self, side: Side, area: Str, term: Term) {
-  reply = @send("QUERY {tunnels[side]} {area} {term.text}")
-  if @check_outside(side, ["{area}"], reply) or @check_linings(side, term, reply) { return }
-
-  places = model.matching(term, @standing(side), area)
-  expect model.places_listed(reply).sorted() == places
-  expect reply.lines().last() == "OK {model.areas_in(reply).size} {places.size}"
-}
-
-fn Model.plan(edit self, side: Side, area: Str, term: Term, repair: Repair, settings: Night) {
-  Night { rate, reach, gap } = settings
-  closure = "closure=17 setup=5 rate={rate} reach={reach} gap={gap - 1}"
-  reply = @send("PLAN {tunnels[side]} {area} {repair.ends} {closure} {term.text}")
-  if @check_outside(side, ["{area}"], reply) or @check_linings(side, term, reply) { return }
-
-  defect: Term = match repair.ends {
-    "crack" => :cracked
-    "leak" => :wet
-    else => :unrepaired
-  }
-
-  seen = @standing(side)
-  needed = model.matching(term, seen, area).filter(it => model.holds(defect, seen, it))
-  expect model.places_listed(reply).sorted() == needed
-  if needed.is_empty() {
-    expect reply.starts_with("ERR nothing ")
-    return
-  }
-
-  var jobs = List<ModelJob>()
-  for lines in reply.split_text("JOB ").list()[1..] {
-    places = model.places_listed(lines)
-    xs = places.map(place => place.0).sorted()
-    (start, end) = (xs[0], xs[xs.size - 1] + 1)
-    minutes = 5 + places.size.ceil_div(rate)
-    expect minutes <= 17 and end - start <= reach
-    for i in 1..xs.size { expect xs[i] - xs[i - 1] <= gap }
-
-    to_repair = needed.filter(place => start <= place.0 < end)
-    areas = model.job_areas(to_repair, repair, seen).map(it => "AREA {it}\n").join("")
-    heading = "JOB {jobs.size + 1} {start}-{end} {places.size} {minutes} planned"
-    jobs.push(ModelJob { listing: "{heading}\n{areas}" })
-  }
-
-  @plans_made += 1
-  @plans[@plans_made] = ModelPlan { side, repair, seen, jobs }
-  expect reply == @jobs_reply(@plans_made)
-}
-
-fn Model.jobs_reply(self, id: Int) -> Text {
-  jobs = @plans[id].jobs
-  standing = @standing(@plans[id].side)
-  listings = jobs.map(job => job.listing.replace("planned", job.status(standing)))
-  "{listings.join("")}OK {id} {jobs.size}"
-}
-
-fn ModelJob.status(self, standing: [Entry]) -> Text {
-  if @done is some(day) { return "done {model.time_on(day)}" }
-  if @is_stale or not model.are_all_needed(@repairs(1), standing) { "stale" } else { "planned" }
-}
-
-fn ModelJob.repairs(self, day: Day) -> List<Entry> {
-  model.areas_in(@listing).map(area => model.repair_of(area, day))
-}
-
-// Sends a RECORD that has an UNDO of a job, a DONE of it, or one and then the other.
-fn Model.record(edit self, id: Int, number: Int, undoes: Bool, done: Day?) {
-  var body = ""
-  if undoes { body.add("UNDO {number} wrong-job\n") }
-  if done is some(day) { body.add("DONE {number} {model.time_on(day)}\n") }
-  reply = @send("RECORD {id}\n{body}END")
-  if not @plans.has(id) or number > @plans[id].jobs.size {
-    expect reply.starts_with("ERR missing ")
-    return
-  }
-
-  ModelPlan { side, seen, jobs, .. } = copy @plans[id]
-  job = jobs[number - 1]
-  if undoes != (job.done is not none) {
-    expect reply.starts_with(if undoes { "ERR planned " } else { "ERR done " })
-    return
-  }
-
-  var repairs = List<Entry>()
-  if done is some(day) {
-    repairs = job.repairs(day)
-    latest =
-      model.damage_under(repairs, seen).map(it => it.day).max() else panic("a job has damage")
-    would_leave_damage = model.leaves_damage_open(repairs, seen)
-    expect would_leave_damage == (day <= latest)
-    if would_leave_damage {
-      expect reply
-        == "ERR early job {number} is for damage observed as late as {model.time_on(latest)}"
-      return
-    }
-  }
-
-  if @check_outside(side, repairs.map(it => it.area), reply) { return }
-
-  expect reply == "OK {job.own.size + repairs.size}"
-  for undone in job.own { @reasons[(side, undone)] = "wrong-job" }
-  own = List.filled_by(repairs.size, i => @entries[side].size + i + 1)
-  @entries[side].append(repairs)
-  @plans[id].jobs[number - 1] = ModelJob { ..job, done, own }
-}
-
-fn Model.withdraw(edit self, side: Side, number: Int, correction: Report?) {
-  added: List<Entry> = if correction is some(it) { [it.entry()] } else { [] }
-  body = added.map(it => "{it.line()}\n").join("")
-  reply = @send("COMMIT {tunnels[side]}\n{body}WITHDRAW {number} typo\nEND")
-  if @refusal_to_withdraw(side, number) is some(refusal) {
-    expect reply == refusal
-    return
-  }
-
-  if @check_outside(side, added.map(it => it.area), reply) { return }
-
-  expect reply == "OK {added.size + 1}"
-  @reasons[(side, number)] = "typo"
-  mistaken = copy @entries[side][number - 1]
-  @entries[side].append(added)
-  for id in @plans.keys() {
-    if @plans[id].side != side { continue }
-    for edit job in @plans[id].jobs {
-      if not model.damage_under(job.repairs(1), [mistaken]).is_empty() { job.is_stale = true }
-    }
-  }
-}
-
-fn Model.refusal_to_withdraw(self, side: Side, number: Int) -> Text? {
-  if number > @entries[side].size { return "ERR missing there's no record {number}" }
-  if @reasons.has((side, number)) { return "ERR withdrawn record {number} is already withdrawn" }
-  for id, plan in @plans {
-    index = plan.jobs.find_where(job => plan.side == side and job.own.has(number)) else continue
-    return "ERR held record {number} is held by plan {id} job {index + 1}"
-  }
-
-  none
-}
-
-fn Model.take_step(edit self, step: Step) {
-  match step {
-    :commit(side, first, second) => @commit(side, [first, second])
-    :query(side, patch, term) => @query(side, patch.area(), term)
-    :plan(side, patch, term, repair, settings) => @plan(side, patch.area(), term, repair, settings)
-    :record(id, job, day) => @record(id, job, false, day)
-    :withdraw(side, number, correction) => @withdraw(side, number, correction)
-    :undo(id, job, redone) => @record(id, job, true, redone)
-    :close(id) => {
-      expect @send("CLOSE {id}")
-        == if @plans.has(id) { "OK" } else { "ERR missing there's no plan {id}" }
-      @plans.retain((other, _) => other != id)
-    }
-    :resize(side, length, withdraws_first) => @resize(side, length, withdraws_first)
-    :crash => {
-      power_loss()
-      start([])
-      @restarts += 1
-    }
-  }
-}
-
-fn Model.expect_same_data(self) {
-  expect @send("TUNNELS") == "TUNNEL w {@lengths[0]}\nTUNNEL w-2 {@lengths[1]}\nOK 2"
-  for side in 0..2 {
-    lines = @standing(side).map(entry => "{entry.line()}\n")
-    expect @send("RECORDS {tunnels[side]} all") == "{lines.join("")}OK {lines.size}"
-    for term in [Term.unrepaired, Term.brick, Term.not_rock] {
-      @query(side, "0-{@lengths[side]} all", term)
-    }
-
-    var entries = ""
-    for index, entry in @entries[side] {
-      ending = @reasons.get((side, index + 1)).map(reason => " withdrawn NOW {reason}") else ""
-      entries.add("ENTRY {index + 1} {entry.line()}{ending}\n")
-    }
-
-    expect without_times(@send("HISTORY {tunnels[side]} all"))
-      == "{entries}OK {@entries[side].size}"
-  }
-
-  plans = @plans.map((id, plan) => "PLAN {id} {tunnels[plan.side]} {plan.repair.ends}\n")
-  expect @send("PLANS") == "{plans.join("")}OK {plans.size}"
-  for id in @plans.keys() { expect @send("JOBS {id}") == @jobs_reply(id) }
-}
-
-test "the server agrees with the model" (steps: Steps, repair: Repair, settings: Night) {
-  with_server(() => {
-    // Each tunnel starts with damage, a lining and a plan, and one job is done, so that most steps
-    // have something to act on.
-    var known = Model {}
-    for side in 0..2 {
-      expect known.send("TUNNEL {tunnels[side]} 6") == "OK"
-      known.commit(side, [
-        Report { kind: :crack, patch: Patch { a: side, b: 2, from: 9, to: 4 }, day: 1 },
-        Report { kind: :leak, patch: Patch { a: 4, b: 5, from: 12, to: 12 }, day: 2 },
-        Report { kind: :brick, patch: Patch { a: 0, b: side, from: 12, to: 6 }, day: 1 },
-      ])
-      known.plan(side, "0-6 all", :unrepaired, repair, settings)
-    }
-
-    known.record(2, 1, false, 3)
-
-    for step in steps { known.take_step(step) }
-    known.expect_same_data()
   })
 }
 
