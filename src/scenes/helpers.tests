@@ -11,6 +11,8 @@ pub fn send(connection: Str, request: Str) -> Text {
   write_bytes(connection, "{request}\n", 10s).bytes().utf8_lossy().trim_end()
 }
 
+pub fn resize(length: Int) -> Text { send("owner", "RESIZE t {length}") }
+
 pub fn commit(connection: Str, lines: [Text], tunnel: Str = "t") -> Text {
   send(connection, "COMMIT {tunnel}\n{lines.join("\n")}\nEND")
 }
