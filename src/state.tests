@@ -130,7 +130,7 @@ test "the store lets a job lose its time only along with its own repairs" {
   })
 }
 
-test "undoing a job leaves the identical repair of one that an earlier version recorded" {
+test "undoing a job leaves the identical repair of one that was recorded before UNDO existed" {
   var state = state_with_plan()
   (first, now) = (PlanId(1), Moment.epoch())
   job = state.jobs_of(first)[0]

@@ -10,8 +10,7 @@ with scenarios
 
 // ## From before areas had defects
 
-// The server wrote these files before areas had defects. They hold `crack_and_leak` in tunnel t,
-// and a plan for both.
+// These hold `crack_and_leak` in tunnel t, and a plan for both.
 const old_plan: [(Str, [u8])] = embed "../../test/old-data/"
 
 test "a plan from before areas had defects keeps its areas, and has its defects on each" {
@@ -39,7 +38,7 @@ test "a job from before areas had defects is never early" {
   })
 }
 
-test "a job from before areas had defects can be undone, if this version recorded it" {
+test "a job from before areas had defects can be undone, if it's recorded now" {
   with_old_data(old_plan, () => {
     expect record("a", ["DONE 1 {on("05-01")}"]) == "OK 3"
     expect record("a", ["UNDO 1 typo"]) == "OK 3"
@@ -58,9 +57,10 @@ test "a job from before areas had defects is stale unless it's done, even if all
   })
 }
 
-test "a job from before areas had defects is stale for any of its plan's" {
+test "a job from before areas had defects stays stale when damage under it is withdrawn" {
   with_old_data(old_plan, () => {
     expect_commit(["LEAK 100-101 1-2 {on("02-01")}"])
+    expect statuses() == ["stale"]
     expect withdraw([3]) == "OK 1"
     expect statuses() == ["stale"]
   })
@@ -68,11 +68,10 @@ test "a job from before areas had defects is stale for any of its plan's" {
 
 // ## From before UNDO existed
 
-// The server wrote these files before jobs knew their own repairs. They hold `two_cracks` in tunnel
-// t, and a plan for them whose first job was done on 04-01.
+// These hold `two_cracks` in tunnel t, and a plan for them whose first job was done on 04-01.
 const old_done_job: [(Str, [u8])] = embed "../../test/old-data-done/"
 
-test "a job that an earlier version recorded holds every repair in its tunnel that's like its own" {
+test "a job recorded before UNDO existed holds every repair in its tunnel that's like its own" {
   with_old_data(old_done_job, () => {
     alike: Text = "REPAIR 100-200 1-2 {on("04-01")} crack"
     expect_commit([
@@ -95,14 +94,14 @@ test "a job that an earlier version recorded holds every repair in its tunnel th
   })
 }
 
-test "a job that an earlier version recorded can't be undone" {
+test "a job recorded before UNDO existed can't be undone" {
   with_old_data(old_done_job, () => {
     expect record("a", ["UNDO 1 typo", "DONE 1 {on("04-02")}"]).starts_with("ERR held ")
     expect first_job() == "JOB 1 100-200 100 80 done {on("04-01")}"
   })
 }
 
-test "data from before this version has a history, and its jobs go stale and are undone" {
+test "data from before UNDO existed has a history, and its jobs go stale and are undone" {
   with_old_data(old_done_job, () => {
     expect history("100-200") == """
       ENTRY 1 CRACK 100-200 1-2 {on("03-01")}
@@ -121,7 +120,7 @@ test "data from before this version has a history, and its jobs go stale and are
   })
 }
 
-test "a job that an earlier version planned is stale while its work is repaired" {
+test "a job planned before UNDO existed is stale while its work is repaired" {
   with_old_data(old_done_job, () => {
     expect statuses()[1] == "planned"
     expect_commit(["REPAIR 1000-1001 all {on("04-01")} crack"])
@@ -133,8 +132,7 @@ test "a job that an earlier version planned is stale while its work is repaired"
 
 // ## From before RESIZE existed
 
-// The server wrote these files before RESIZE existed. They hold tunnels t and u, both 50 m long,
-// and `one_crack` in t.
+// These hold tunnels t and u, both 50 m long, and `one_crack` in t.
 const old_lengths: [(Str, [u8])] = embed "../../test/old-data-lengths/"
 
 test "a tunnel from before RESIZE existed can be resized, and no other changes" {
@@ -148,8 +146,7 @@ test "a tunnel from before RESIZE existed can be resized, and no other changes" 
 
 // ## From before a condition's linings were checked
 
-// The server wrote these files before it checked a condition's linings. All of tunnel t is lined
-// with brick twice, and then with concrete.
+// In these, all of tunnel t is lined with brick twice, and then with concrete.
 const old_linings: [(Str, [u8])] = embed "../../test/old-data-linings/"
 
 test "a lining can be named until its last record is withdrawn, even if it's under another" {

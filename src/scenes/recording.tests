@@ -1,6 +1,6 @@
 // RECORD, with its DONE and UNDO lines.
 import tasks
-import server/scenarios { send_sigterm, start, wait }
+import server/scenarios { close, send_sigterm, set_disk_fault, start, wait, write_bytes }
 import ./helpers {
   commit, crack_and_leak, crack_then_leak, crack_then_leak_jobs, expect_commit, first_job, history,
   on, one_crack, plan_for, record, send, two_jobs, with_plan, with_tunnel, withdraw,
@@ -90,7 +90,17 @@ test "whatever fails, jobs and their repairs are recorded together or not at all
   with_plan(() => expect_both_jobs_or_neither(simulate(record_both_jobs)))
 }
 
-test "jobs and their repairs stay together if the connection is reset during a slow save" {
+test "jobs and their repairs stay together if the connection is lost during a slow save" {
+  with_plan(() => {
+    set_disk_fault(:slow(1s))
+    request = "RECORD 1\nDONE 1 {on("04-01")}\nDONE 2 {on("04-01")}\nEND\n"
+    expect write_bytes("writer", request, 100ms).bytes().is_empty()
+    close("writer")
+    expect_both_jobs_or_neither("")
+  })
+}
+
+test "jobs and their repairs stay together through a power failure and then a kill" {
   faults = "random_fault(step, 1), random_fault(step, 2), random_fault(step, 4), "
     + "order(4266108288), dice(813363987868)"
   with_plan(() => expect_both_jobs_or_neither(simulate(replay: faults, record_both_jobs)))
