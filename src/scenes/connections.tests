@@ -1,7 +1,9 @@
-// Lines and bodies that are unknown, too long, cut off or too slow.
+// Lines and bodies that are unknown, empty, too long, cut off or too slow.
 import server/scenarios { close, write_bytes }
 import ../main { with_server }
-import ./helpers { on, send, two_jobs, with_plan, with_tunnel }
+import ./helpers {
+  commit, on, one_crack, one_crack_job, plan_for, send, two_jobs, with_plan, with_tunnel,
+}
 
 with scenarios
 
@@ -12,6 +14,23 @@ test "a line that isn't a command closes the connection, and the lines after it 
     expect reply.is_closed()
     expect send("a", "x".repeat(5_000)) == "ERR long a line has at most 4096 bytes"
     expect send("b", "TUNNELS") == "OK 0"
+  })
+}
+
+test "an empty body is accepted, and a blank line is neither a record nor a command" {
+  with_tunnel([], () => {
+    expect commit("planner", one_crack()) == "OK 1"
+    expect plan_for("crack") == one_crack_job
+    expect send("planner", "COMMIT t\nEND") == "OK 0"
+    expect send("planner", "RECORD 1\nEND") == "OK 0"
+
+    expect commit("planner", ["LEAK 100-200 1-2 {on("03-01")}", ""])
+      == "ERR bad line 2: expected a CRACK, LEAK, REPAIR or LINING with its arguments"
+    expect send("planner", "QUERY t all all wet") == "OK 0 0"
+
+    reply = write_bytes("planner", "\n", 1s)
+    expect reply.bytes() == "ERR unknown there's no such command\n"
+    expect reply.is_closed()
   })
 }
 

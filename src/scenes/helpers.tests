@@ -64,6 +64,9 @@ pub fn on(day: Str) -> Text { "2026-{day}T00:00:00.000Z" }
 
 pub fn one_crack() -> List<Text> { ["CRACK 100-200 1-2 {on("03-01")}"] }
 
+// The reply to `plan_for("crack")`, for `one_crack`.
+pub const one_crack_job = "JOB 1 100-200 100 80 planned\nAREA 100-200 1-2 crack\nOK 1 1"
+
 pub fn two_cracks() -> List<Text> { one_crack() + ["CRACK 1000-1100 1-2 {on("03-01")}"] }
 
 pub fn crack_and_leak() -> List<Text> {

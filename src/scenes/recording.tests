@@ -3,7 +3,8 @@ import tasks
 import server/scenarios { close, send_sigterm, set_disk_fault, start, wait, write_bytes }
 import ./helpers {
   commit, crack_and_leak, crack_then_leak, crack_then_leak_jobs, expect_commit, first_job, history,
-  on, one_crack, plan_for, record, send, two_jobs, with_plan, with_tunnel, withdraw,
+  on, one_crack, one_crack_job, plan_for, record, send, statuses, two_jobs, with_plan, with_tunnel,
+  withdraw,
 }
 
 with scenarios
@@ -109,11 +110,10 @@ test "jobs and their repairs stay together through a power failure and then a ki
 // ## What a job is planned for
 
 test "a job doesn't close a leak that was reported after it was planned" {
-  with_tunnel(["CRACK 100-200 1-2 {on("03-01")}"], () => {
-    listing = "JOB 1 100-200 100 80 planned\nAREA 100-200 1-2 crack\nOK 1 1"
-    expect plan_for("crack,leak") == listing
+  with_tunnel(one_crack(), () => {
+    expect plan_for("crack,leak") == one_crack_job
     expect_commit(["LEAK 100-200 1-2 {on("04-01")}"])
-    expect send("a", "JOBS 1") == listing
+    expect send("a", "JOBS 1") == one_crack_job
 
     expect record("a", ["DONE 1 {on("05-01")}"]) == "OK 1"
     expect send("a", "QUERY t all all wet") == "AREA 100-200 1-2\nOK 1 100"
@@ -122,16 +122,15 @@ test "a job doesn't close a leak that was reported after it was planned" {
 }
 
 test "a job that's dated no later than its damage is refused, and can still be recorded" {
-  with_tunnel(["CRACK 100-200 1-2 {on("03-01")}"], () => {
-    listing = "JOB 1 100-200 100 80 planned\nAREA 100-200 1-2 crack\nOK 1 1"
-    expect plan_for("crack") == listing
+  with_tunnel(one_crack(), () => {
+    expect plan_for("crack") == one_crack_job
     send_sigterm()
     start([])
 
     refusal = "ERR early job 1 is for damage observed as late as 2026-03-01T00:00:00.000Z"
     expect record("a", ["DONE 1 2025-05-01T00:00:00Z"]) == refusal
     expect record("a", ["DONE 1 {on("03-01")}"]) == refusal
-    expect send("a", "JOBS 1") == listing
+    expect send("a", "JOBS 1") == one_crack_job
     expect send("a", "RECORDS t all").ends_with("\nOK 1")
 
     expect record("a", ["DONE 1 2026-03-01T00:00:00.000001Z"]) == "OK 1"
@@ -170,7 +169,7 @@ test "a job isn't early for another job's damage, or for a defect that it doesn'
 }
 
 test "damage that's committed after the plan doesn't make a job early, and stays open" {
-  with_tunnel(["CRACK 100-200 1-2 {on("03-01")}"], () => {
+  with_tunnel(one_crack(), () => {
     expect plan_for("crack").ends_with("OK 1 1")
     expect_commit(["CRACK 150-200 1-2 {on("06-01")}"])
     expect record("a", ["DONE 1 {on("05-01")}"]) == "OK 1"
@@ -178,8 +177,21 @@ test "damage that's committed after the plan doesn't make a job early, and stays
   })
 }
 
+test "a job whose damage was redated is still early by the old date, until it's planned again" {
+  with_tunnel(["CRACK 100-200 1-2 {on("12-01")}"], () => {
+    expect plan_for("crack") == one_crack_job
+    expect_commit(["WITHDRAW 1 typo", "CRACK 100-200 1-2 {on("01-12")}"])
+    expect statuses() == ["stale"]
+    expect record("a", ["DONE 1 {on("04-01")}"])
+      == "ERR early job 1 is for damage observed as late as {on("12-01")}"
+
+    expect plan_for("crack") == one_crack_job.replace("OK 1 1", "OK 2 1")
+    expect record("a", ["DONE 1 {on("04-01")}"], plan: 2) == "OK 1"
+  })
+}
+
 test "when damage is committed as a plan is made, a job is held to it only if it lists it" {
-  with_tunnel(["CRACK 100-200 1-2 {on("03-01")}"], () => {
+  with_tunnel(one_crack(), () => {
     _ = simulate(
       only: [],
       () => tasks.all(

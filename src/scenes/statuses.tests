@@ -2,13 +2,13 @@
 import tasks
 import server/scenarios { send_sigterm, set_disk_fault, start, write_bytes }
 import ./helpers {
-  commit, crack_and_leak, expect_commit, on, one_crack, plan_for, record, send, statuses,
-  two_cracks, with_tunnel, withdraw,
+  commit, crack_and_leak, expect_commit, no_lining, on, one_crack, one_crack_job, plan_for, record,
+  send, statuses, two_cracks, with_tunnel, withdraw,
 }
 
 with scenarios
 
-// ## Damage that is withdrawn
+// ## Records that are withdrawn
 
 test "a job is stale once a defect that it lists is withdrawn, and is recorded as before" {
   with_tunnel(two_cracks() + ["LEAK 100-200 1-2 {on("03-01")}"], () => {
@@ -66,6 +66,30 @@ test "a job isn't stale for what was withdrawn before its plan, or in another tu
   })
 }
 
+test "a job that's undone is stale for a crack withdrawn while it was done, even if another stands" {
+  with_tunnel(one_crack() + one_crack(), () => {
+    expect plan_for("crack") == one_crack_job
+    expect record("a", ["DONE 1 {on("04-01")}"]) == "OK 1"
+    expect_commit(["WITHDRAW 2 twice"])
+    expect statuses() == ["done {on("04-01")}"]
+
+    expect record("a", ["UNDO 1 typo"]) == "OK 1"
+    expect statuses() == ["stale"]
+    expect send("a", "QUERY t all all cracked") == "AREA 100-200 1-2\nOK 1 100"
+  })
+}
+
+test "a job stays planned when the lining that its plan named is withdrawn" {
+  with_tunnel(["LINING 0-5000 all {on("01-01")} brick"] + one_crack(), () => {
+    expect plan_for("crack", "lining=brick") == one_crack_job
+    expect withdraw([1]) == "OK 1"
+
+    expect send("a", "JOBS 1") == one_crack_job
+    expect plan_for("crack", "lining=brick") == no_lining("brick")
+    expect record("a", ["DONE 1 {on("04-01")}"]) == "OK 1"
+  })
+}
+
 // ## Work that is repaired
 
 test "a job is stale while another plan's job has done its work, and is recorded as before" {
@@ -107,6 +131,26 @@ test "a job is stale while any of its work is repaired, and for good after a wit
       expect_commit([line])
       expect statuses() == [status]
     }
+  })
+}
+
+test "a job is stale only for a repair that reaches one of its own places" {
+  with_tunnel(["CRACK 100-200 11-1 {on("03-01")}", "CRACK 1000-1100 5-7 {on("03-01")}"], () => {
+    expect plan_for("crack") == """
+      JOB 1 100-200 200 100 planned
+      AREA 100-200 11-1 crack
+      JOB 2 1000-1100 200 100 planned
+      AREA 1000-1100 5-7 crack
+      OK 1 2
+      """
+    beside = ["0-5000 1-5", "0-5000 7-11", "200-1000 all"]
+    expect_commit(beside.map(area => "REPAIR {area} {on("04-01")} crack"))
+    expect statuses() == ["planned", "planned"]
+
+    expect_commit(["REPAIR 0-101 12-1 {on("04-01")} crack"])
+    expect statuses() == ["stale", "planned"]
+    expect_commit(["WITHDRAW 6 typo", "REPAIR 1099-5000 6-7 {on("04-01")} crack"])
+    expect statuses() == ["planned", "stale"]
   })
 }
 

@@ -3,8 +3,8 @@ import tasks
 import server/scenarios { power_loss, send_sigterm, set_disk_fault, start, write_bytes }
 import ../main { with_server }
 import ./helpers {
-  commit, expect_commit, history, night, on, one_crack, plan_for, record, resize, send, statuses,
-  two_cracks, with_tunnel, withdraw,
+  commit, expect_commit, history, night, on, one_crack, one_crack_job, plan_for, record, resize,
+  send, statuses, two_cracks, with_tunnel, withdraw,
 }
 
 with scenarios
@@ -91,10 +91,9 @@ test "a shorter tunnel has no surface past its new end" {
 
 test "a plan stays open when its tunnel is resized" {
   with_tunnel(one_crack(), () => {
-    listing = "JOB 1 100-200 100 80 planned\nAREA 100-200 1-2 crack\nOK 1 1"
-    expect plan_for("crack") == listing
+    expect plan_for("crack") == one_crack_job
     for length in [8000, 3000] { expect resize(length) == "OK" }
-    expect send("a", "JOBS 1") == listing
+    expect send("a", "JOBS 1") == one_crack_job
     expect record("a", ["DONE 1 {on("04-01")}"]) == "OK 1"
     expect send("a", "QUERY t all all cracked") == "OK 0 0"
   })

@@ -69,6 +69,16 @@ test "a withdrawn record counts for nothing, and one that's like it still counts
   })
 }
 
+test "a repair that was sent twice hides its crack until both copies are withdrawn" {
+  with_tunnel(one_crack(), () => {
+    for _ in 0..2 { expect_commit(["REPAIR 100-200 1-2 {on("04-01")} crack"]) }
+    expect withdraw([2]) == "OK 1"
+    expect send("a", "QUERY t all all cracked") == "OK 0 0"
+    expect withdraw([3]) == "OK 1"
+    expect send("a", "QUERY t all all cracked") == "AREA 100-200 1-2\nOK 1 100"
+  })
+}
+
 test "a COMMIT that's refused withdraws nothing, and uses up no number" {
   with_tunnel(one_crack(), () => {
     outside: Text = "CRACK 100-6000 1-2 {on("03-01")}"
