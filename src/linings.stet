@@ -10,7 +10,9 @@ data Tally {
 
 data LiningCounts {
   tallies: store.Table<(Name, Name), Tally, store.Unsaved> = store.Table(),  // by tunnel and lining
-  // Row 0 says that they're in use.
+
+  // Row 0 says that the tallies are in use. This is a table because only a table can be unsaved. A
+  // Bool would be saved, and after a restart would say that the empty tallies are right.
   counted: store.Table<Int, Bool, store.Unsaved> = store.Table(),
 }
 

@@ -1,5 +1,6 @@
-// The saved data, and the rules that every change to it has to follow.
-part withdrawing, linings, state_terms, proofs/state
+// The saved data, the rules that every change to it has to follow, and how tunnels, records and
+// plans are added to it and found.
+part withdrawing, recording, linings, state_terms, proofs/state
 
 import time
 import server/saved_state
@@ -25,6 +26,8 @@ type RecordKey = (Name, Int, Distance, Int)
 
 const max_scale = 27  // enough for surface.max_distance
 
+type JobKey = (PlanId, Int)  // A plan's jobs count from 1.
+
 // This lets a withdrawal find the jobs that hold repairs, without reading all of the others.
 data JobIndexes { done: store.Index<PlanId> }
 
@@ -34,10 +37,15 @@ JobIndexes is store.Indexes<JobKey, PlannedJob> {
   }
 }
 
+type RecordTable = store.Table<RecordKey, Record>
+type WithdrawalTable = store.Table<(Name, Int), Withdrawal>  // by tunnel and the record's number
+type RecordLog = store.Table<(Name, Int), Record>
+type JobTable = store.Table<JobKey, PlannedJob, store.InMemory, JobIndexes>
+
 pub type State {
   pub readonly tunnels: store.Table<Name, Tunnel> = store.Table(),
-  records: store.Table<RecordKey, Record> = store.Table(),
-  withdrawals: store.Table<(Name, Int), Withdrawal> = store.Table(),  // by the record's number
+  records: RecordTable = store.Table(),
+  withdrawals: WithdrawalTable = store.Table(),
 
   // A copy of each crack or leak that's withdrawn, in that order from 0, for finding stale jobs.
   withdrawn_damage: RecordLog = store.Table(),
@@ -45,7 +53,7 @@ pub type State {
   linings: LiningCounts = LiningCounts {},
 
   pub readonly plans: store.Table<PlanId, Plan> = store.Table(),
-  jobs: JobTable = store.Table(),  // A plan's jobs count from 1.
+  jobs: JobTable = store.Table(),
   plans_made: Int = 0,
 }
 
@@ -125,6 +133,21 @@ pub State is saved_state.Stored {
       proved require if before.is_sound() and before.has_right_counts() { after.has_right_counts() }
     }
   }
+}
+
+fn State.has_withdrawn_repairs_of(self, id: PlanId, planned: PlannedJob) -> Bool {
+  claim result
+    == (@plans.row(id) is some(plan) and planned.repairs is some(own) and every number: Int {
+      if own.has(number) { is_withdrawn(@withdrawals, plan.tunnel, number) }
+    })
+
+  plan = @plans.get(id) else return false
+  own = planned.repairs else return false
+  for number in own.first..own.end {
+    if not @withdrawals.has((plan.tunnel, number)) { return false }
+  }
+
+  true
 }
 
 // ## Tunnels
@@ -483,142 +506,6 @@ pub fn State.statuses(self, plan: Plan, jobs: [PlannedJob]) -> List<Status> {
 pub fn State.count_near_jobs(self, plan: Plan, jobs: [PlannedJob]) -> Int {
   area = plan.area_to_check(jobs) else return 0
   @count_near(plan.tunnel, area.span)
-}
-
-// Returns how many records were added or withdrawn. If this fails, discard the State.
-pub fn State.record_jobs(edit self, id: PlanId, lines: [JobLine], now: Moment) -> Int {
-  // Just these jobs are undone or marked as done, each with its own time.
-  claim if succeeds { marks_jobs(old @jobs, @jobs, id, lines) }
-
-  // The own repairs of those that are undone, and no other records, are withdrawn.
-  claim if succeeds { @withdraws_own(old self, id, lines, now) }
-  claim identical(@withdrawn_damage, old @withdrawn_damage)
-  claim identical(@tunnels, old @tunnels)
-
-  // The repairs of those that are done, and no other records, are added to the plan's tunnel.
-  claim if succeeds {
-    @plans.row(id) is some(plan) and any repairs: [Record] {
-      result == repairs.size + lines.sum(line => undone_count(old @jobs, id, line))
-        and are_repairs_of(repairs, plan, old @jobs, id, plans.completions_in(lines))
-        and appends(old @records, @records, plan.tunnel, repairs)
-    }
-  }
-
-  // It's refused only if a line isn't allowed, or a commit of those repairs would be refused.
-  claim if succeeds { are_allowed(old @jobs, id, lines) }
-  claim if fails and @plans.row(id) is some(plan) and are_allowed(old @jobs, id, lines) {
-    any repairs: [Record] {
-      are_repairs_of(repairs, plan, old @jobs, id, plans.completions_in(lines))
-        and not (old self).can_commit(repairs, plan.tunnel, now)
-    }
-  }
-
-  // The store's rules need these.
-  claim only_adds(old @records, @records, now)
-  claim if succeeds and has_histories(old @records) { has_histories(@records) }
-  claim if succeeds and (old self).is_sound() { @is_sound() }
-  claim if succeeds and (old self).are_records_inside() { @are_records_inside() }
-  claim if succeeds and (old self).is_sound() and (old self).has_right_counts() {
-    @has_right_counts()
-  }
-
-  plan = @plan(id)
-  @check_lines(id, lines)
-
-  // No job is undone after its DONE, so every UNDO can go first.
-  withdrawn = @undo_jobs(id, plan.tunnel, lines, now)
-  completions = plans.completions_in(lines)
-  proof same_repairs(old @jobs, @jobs, plan, id, completions)
-  withdrawn + @complete_jobs(id, plan, completions, now)
-}
-
-// Fails for the first line that isn't allowed, given the lines before it.
-fn State.check_lines(self, id: PlanId, lines: [JobLine]) {
-  claim succeeds == are_allowed(@jobs, id, lines)
-
-  var undone = Set<Int>(), completed = Set<Int>()
-  for index, line in lines {
-    invariant are_allowed(@jobs, id, lines[..index])
-    invariant every job: Int {
-      undone.has(job) == has_undo(lines[..index], job)
-        and completed.has(job) == has_done(lines[..index], job)
-    }
-
-    job = line.job()
-    planned = @jobs.get((id, job)) else fail Rejection(:missing, "plan {id} has no job {job}")
-    is_still_done = planned.done is not none and not undone.has(job)
-    match line {
-      :undo(_) => {
-        if not is_still_done { fail Rejection(:planned, "job {job} has nothing to undo") }
-        if planned.repairs is none {
-          fail Rejection(:held, "plan {id} job {job} was recorded before jobs could be undone")
-        }
-
-        undone.add(job)
-      }
-      :done(completion) => {
-        if is_still_done or completed.has(job) {
-          fail Rejection(:done, "job {job} is already done")
-        }
-
-        if planned.findings is some(found) and completion.time <= found.latest_damage {
-          latest = time.format(found.latest_damage)
-          fail Rejection(:early, "job {job} is for damage observed as late as {latest}")
-        }
-
-        completed.add(job)
-      }
-    }
-  }
-}
-
-// Marks jobs as done and commits their repairs, and returns how many records that added.
-fn State.complete_jobs(
-  edit self,
-  id: PlanId,
-  plan: Plan,
-  completions: [Completion],
-  now: Moment,
-) -> Int {
-  proved require @plans.row(id) == plan and are_waiting(@jobs, id, completions)
-  claim marks_done(old @jobs, @jobs, id, completions)
-  claim any repairs: [Record] {
-    are_repairs_of(repairs, plan, old @jobs, id, completions)
-      and if succeeds {
-        repairs.size == result and appends(old @records, @records, plan.tunnel, repairs)
-      } else {
-        not (old self).can_commit(repairs, plan.tunnel, now)
-      }
-  }
-
-  claim only_adds(old @records, @records, now)
-  claim if succeeds and has_histories(old @records) { has_histories(@records) }
-  claim if succeeds and (old self).is_sound() { @is_sound() }
-  claim if succeeds and (old self).are_records_inside() { @are_records_inside() }
-  claim if succeeds and (old self).is_sound() and (old self).has_right_counts() {
-    @has_right_counts()
-  }
-
-  count = @records.count_under(plan.tunnel)
-  var repairs = List<Record>()
-  for index, completion in completions {
-    invariant marks_done(old @jobs, @jobs, id, completions[..index])
-    invariant are_repairs_of(repairs, plan, old @jobs, id, completions[..index])
-    invariant are_numbered(@jobs, id, completions[..index], plan, repairs, count)
-
-    planned = @jobs.get((id, completion.job)) else panic("check_lines found the job")
-    first = count + repairs.size + 1
-    repairs.append(plan.repairs_for(planned, completion.time))
-    own = Numbers { first, end: count + repairs.size + 1 }
-    @jobs.put((id, completion.job), PlannedJob { ..planned, done: completion.time, repairs: own })
-  }
-
-  @commit(plan.tunnel, repairs, now)
-  prove if (old self).is_sound() { @is_sound() } by {
-    completing_is_sound(old self, self, id, plan, completions, repairs)
-  }
-
-  repairs.size
 }
 
 // The repairs that were recorded from the plan stay.

@@ -1,12 +1,6 @@
 // What the claims about the saved data mean.
 part of state
 
-type JobKey = (PlanId, Int)
-type JobTable = store.Table<JobKey, PlannedJob, store.InMemory, JobIndexes>
-type WithdrawalTable = store.Table<(Name, Int), Withdrawal>
-type RecordLog = store.Table<(Name, Int), Record>
-type RecordTable = store.Table<RecordKey, Record>
-
 // ## Records
 
 // Whether `history` is all of a tunnel's records, in the order that they were committed.

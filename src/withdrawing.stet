@@ -1,4 +1,4 @@
-// Taking back mistaken records and jobs.
+// Carrying out a COMMIT's WITHDRAW lines, which take back mistaken records.
 part of state
 
 // Call this before adding the same COMMIT's records, which it mustn't withdraw. If it fails,
@@ -162,70 +162,10 @@ pub fn State.count_withdrawn_since(self, plan: Plan) -> Int {
   @count_withdrawn_damage(plan.tunnel) - plan.damage_withdrawn
 }
 
-// ## Undoing a job
-
-// Carries out each UNDO, and returns how many repairs that withdrew.
-fn State.undo_jobs(edit self, id: PlanId, tunnel: Name, lines: [JobLine], now: Moment) -> Int {
-  proved require @plans.row(id)?.tunnel == tunnel and are_allowed(@jobs, id, lines)
-  claim marks_undone(old @jobs, @jobs, id, lines) and @withdraws_own(old self, id, lines, now)
-  claim result == lines.sum(line => undone_count(old @jobs, id, line))
-  claim if (old self).is_sound() { @is_sound() }
-  claim if (old self).is_sound() and (old self).has_right_counts() { @has_right_counts() }
-
-  var count = 0
-  for index, line in lines {
-    // Each UNDO so far has taken its job's time, and withdrawn and counted its repairs.
-    invariant marks_undone(old @jobs, @jobs, id, lines[..index])
-    invariant @withdraws_own(old self, id, lines[..index], now)
-    invariant count == lines[..index].sum(it => undone_count(old @jobs, id, it))
-
-    :undo(undo) = line else continue
-    planned = @jobs.get((id, undo.job)) else panic("check_lines found the job")
-    own = planned.repairs else panic("check_lines found its repairs")
-    withdraw_all(edit @withdrawals, tunnel, own, Withdrawal { time: now, reason: undo.reason })
-    @jobs.put((id, undo.job), PlannedJob { ..planned, done: none, repairs: none })
-    count += own.end - own.first
-  }
-
-  count
-}
-
-fn withdraw_all(
-  edit table: WithdrawalTable,
-  tunnel: Name,
-  numbers: Numbers,
-  withdrawal: Withdrawal,
-) {
-  claim table.has_same_origin(old table) and every key: (Name, Int) {
-    if key.0 == tunnel and numbers.has(key.1) {
-      (old table).row(key) is none and table.row(key) == withdrawal
-    } else {
-      identical(table.row(key), (old table).row(key))
-    }
-  }
-
-  for number in numbers.first..numbers.end { table.insert((tunnel, number), withdrawal) }
-}
-
-fn State.has_withdrawn_repairs_of(self, id: PlanId, planned: PlannedJob) -> Bool {
-  claim result
-    == (@plans.row(id) is some(plan) and planned.repairs is some(own) and every number: Int {
-      if own.has(number) { is_withdrawn(@withdrawals, plan.tunnel, number) }
-    })
-
-  plan = @plans.get(id) else return false
-  own = planned.repairs else return false
-  for number in own.first..own.end {
-    if not @withdrawals.has((plan.tunnel, number)) { return false }
-  }
-
-  true
-}
-
 // ## Repairs that are held
 
-// The job that each repair in a tunnel belongs to, while its plan is open. A job that an earlier
-// version recorded doesn't know its repairs' numbers, so it holds every record that's like one.
+// The job that each repair in a tunnel belongs to, while its plan is open. A job recorded before
+// UNDO existed doesn't know its repairs' numbers, so it holds every record that's like one.
 type Holds { by_number: Map<Int, JobKey> = Map(), by_contents: Map<Record, JobKey> = Map() }
 
 spec fn Holds.has(self, number: Int, record: Record) -> Bool {

@@ -1,5 +1,8 @@
-// Why the records that are found by scale and start are those of a tunnel's history.
+// Lemmas about the saved data, and the terms that only its proofs need. They show that the records
+// found by scale and start are those of a tunnel's history, and that each change keeps `is_sound`.
 part of state
+
+// ## Finding a span's records
 
 // Whether each item is a record of the history with its number, and none comes twice.
 spec fn are_picked(found: [(Int, Record)], history: [Record]) -> Bool {
