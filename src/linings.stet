@@ -83,11 +83,11 @@ pub fn State.count_linings(edit self) {
     }
 
     record = row.value()
-    if record.fact is :lining(_) and @stands(row.key()) { @linings.add(row.key(), record) }
+    if record.fact is not :lining(_) { continue }
+    key = row.key()
+    if @stands(key.0, number_of(key)) { @linings.add(key, record) }
   }
 }
-
-fn State.stands(self, key: RecordKey) -> Bool { not @withdrawals.has((key.0, key.3 + 1)) }
 
 // Fails for the first lining that a condition names and its tunnel has no standing record of. Such
 // a name is likely a mistake, and its answer would read as if there were nothing to find.
@@ -124,7 +124,7 @@ fn State.linings_among(self, tunnel: Name, names: [Name]) -> Set<Name> {
     }
 
     :lining(name) = row.value().fact else continue
-    if names.has(name) and @stands(row.key()) { found.add(name) }
+    if names.has(name) and @stands(tunnel, number_of(row.key())) { found.add(name) }
   }
 
   found

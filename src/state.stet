@@ -20,8 +20,10 @@ const max_open_plans = 1_000
 pub data Tunnel { length: Length }
 
 // A record's key is its tunnel, its scale, where it starts, and its position in the tunnel's
-// history, which is one less than its number. A record of scale n is at most 2^n cm long, so those
-// that reach a span start near it.
+// history. A record of scale n is at most 2^n cm long, so those that reach a span start near it.
+//
+// A position counts from 0, and is kept because keys are saved that way. Only `key_of` and
+// `number_of` know of it. All other code uses a record's number, which counts from 1 as in HISTORY.
 type RecordKey = (Name, Int, Distance, Int)
 
 const max_scale = 27  // enough for surface.max_distance
@@ -144,7 +146,7 @@ fn State.has_withdrawn_repairs_of(self, id: PlanId, planned: PlannedJob) -> Bool
   plan = @plans.get(id) else return false
   own = planned.repairs else return false
   for number in own.first..own.end {
-    if not @withdrawals.has((plan.tunnel, number)) { return false }
+    if @stands(plan.tunnel, number) { return false }
   }
 
   true
@@ -263,7 +265,7 @@ pub fn State.commit(edit self, tunnel: Name, records: [Record], now: Moment) {
 
     _ = @span_in(tunnel, record.area.span)
     if record.time > now { fail Rejection(:future, "{record.time} hasn't come yet") }
-    key = key_of(tunnel, record, count + index)
+    key = key_of(tunnel, record, count + index + 1)
     @records.insert(key, record)
     @linings.add(key, record)
   }
@@ -272,6 +274,9 @@ pub fn State.commit(edit self, tunnel: Name, records: [Record], now: Moment) {
     adding_is_sound(old self, self, tunnel, records)
   }
 }
+
+// A saved record stands until it's withdrawn.
+fn State.stands(self, tunnel: Name, number: Int) -> Bool { not @withdrawals.has((tunnel, number)) }
 
 // Returns the records that overlap a span and aren't withdrawn, in the order of their commits.
 pub fn State.records_in(self, tunnel: Name, span: Span) -> List<Record> {
@@ -283,7 +288,7 @@ pub fn State.records_in(self, tunnel: Name, span: Span) -> List<Record> {
 
   var found = @find_records(tunnel, span)
   spec all = found
-  found.retain(((position, _)) => not @withdrawals.has((tunnel, position + 1)))
+  found.retain(((number, _)) => @stands(tunnel, number))
   prove every history: [Record] {
     if is_history(history, @records, tunnel) {
       found.map(it => it.1) == overlapping(standing(history, @withdrawals, tunnel), span)
@@ -305,19 +310,18 @@ pub fn State.history_in(self, tunnel: Name, span: Span) -> List<Entry> {
             and entry.record == history[entry.number - 1]
             and entry.withdrawal == @withdrawals.row((tunnel, entry.number))
         })
-        and every position, record in history {
-          (any entry in result { entry.number == position + 1 }) == record.area.span.overlaps(span)
+        and every index, record in history {
+          (any entry in result { entry.number == index + 1 }) == record.area.span.overlaps(span)
         }
     }
   }
 
-  @find_records(tunnel, span).map(((position, record)) => {
-    number = position + 1
+  @find_records(tunnel, span).map(((number, record)) => {
     Entry { number, record, withdrawal: @withdrawals.get((tunnel, number)) }
   })
 }
 
-// Returns each record that overlaps a span with its position in the history, in that order.
+// Returns each record that overlaps a span with its number, in that order.
 fn State.find_records(self, tunnel: Name, span: Span) -> List<(Int, Record)> {
   claim every history: [Record] {
     if is_history(history, @records, tunnel) { are_all_in_order(result, history, span) }
@@ -327,8 +331,8 @@ fn State.find_records(self, tunnel: Name, span: Span) -> List<(Int, Record)> {
   for scale in 0..max_scale + 1 {
     invariant every history: [Record] {
       if is_history(history, @records, tunnel) {
-        are_picked(found, history) and every number, record in history {
-          has_number(found, number)
+        are_picked(found, history) and every index, record in history {
+          has_number(found, index + 1)
             == (record.area.span.overlaps(span) and scale_of(record.area.span.length()) < scale)
         }
       }
@@ -337,21 +341,21 @@ fn State.find_records(self, tunnel: Name, span: Span) -> List<(Int, Record)> {
     for row in @records_near(tunnel, span, scale) {
       invariant every history: [Record] {
         if is_history(history, @records, tunnel) {
-          are_picked(found, history) and every number, record in history {
-            has_number(found, number)
+          are_picked(found, history) and every index, record in history {
+            has_number(found, index + 1)
               == (record.area.span.overlaps(span)
                 and scale_of(record.area.span.length()) <= scale
-                and not _rest.rows_left().has(key_of(tunnel, record, number)))
+                and not _rest.rows_left().has(key_of(tunnel, record, index + 1)))
           }
         }
       }
 
       record = row.value()
-      if record.area.span.overlaps(span) { found.push((row.key().3, record)) }
+      if record.area.span.overlaps(span) { found.push((number_of(row.key()), record)) }
     }
   }
 
-  found.sort_by_int(((position, _)) => position)
+  found.sort_by_int(((number, _)) => number)
   found
 }
 
@@ -374,10 +378,8 @@ fn State.find_standing(self, tunnel: Name, span: Span) -> Int? {
         }
       }
 
-      number = row.key().3 + 1
-      if row.value().area.span.overlaps(span) and not @withdrawals.has((tunnel, number)) {
-        return number
-      }
+      number = number_of(row.key())
+      if row.value().area.span.overlaps(span) and @stands(tunnel, number) { return number }
     }
   }
 
@@ -412,8 +414,16 @@ fn State.records_near(self, tunnel: Name, span: Span, scale: Int) -> store.Iter<
 }
 
 fn key_of(tunnel: Name, record: Record, number: Int) -> RecordKey {
+  require number >= 1
+
   span = record.area.span
-  (tunnel, scale_of(span.length()), span.start, number)
+  (tunnel, scale_of(span.length()), span.start, number - 1)
+}
+
+fn number_of(key: RecordKey) -> Int {
+  claim result == record_number(key)
+
+  key.3 + 1
 }
 
 fn scale_of(length: Length) -> Int {

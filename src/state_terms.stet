@@ -3,13 +3,17 @@ part of state
 
 // ## Records
 
+// The number that HISTORY gives the record with this key.
+spec fn record_number(key: RecordKey) -> Int { key.3 + 1 }
+
 // Whether `history` is all of a tunnel's records, in the order that they were committed.
 spec fn is_history(history: [Record], table: RecordTable, tunnel: Name) -> Bool {
   table.count_in(:under(tunnel)) == history.size
-    and (every number, record in history { table.row(key_of(tunnel, record, number)) == record })
+    and (every index, record in history { table.row(key_of(tunnel, record, index + 1)) == record })
     and every key: RecordKey {
       if key.0 == tunnel and table.row(key) is not none {
-        0 <= key.3 < history.size and key == key_of(tunnel, history[key.3], key.3)
+        number = record_number(key)
+        1 <= number <= history.size and key == key_of(tunnel, history[number - 1], number)
       }
     }
 }
@@ -58,15 +62,15 @@ spec fn adds_rows(before: RecordTable, after: RecordTable, tunnel: Name, added: 
   })
     and (every index, record in added {
       any key: RecordKey {
-        key.0 == tunnel and key.3 == count + index and after.row(key) == record
+        key.0 == tunnel and record_number(key) == count + index + 1 and after.row(key) == record
       }
     })
     and every key: RecordKey {
       identical(after.row(key), before.row(key))
         or (before.row(key) is none
           and key.0 == tunnel
-          and count <= key.3 < count + added.size
-          and after.row(key) == added[key.3 - count])
+          and count < record_number(key) <= count + added.size
+          and after.row(key) == added[record_number(key) - count - 1])
     }
 }
 
@@ -81,14 +85,14 @@ spec fn State.stands_in(self, key: RecordKey, tunnel: Name, span: Span) -> Bool 
   key.0 == tunnel
     and @records.row(key) is some(record)
     and record.area.span.overlaps(span)
-    and not is_withdrawn(@withdrawals, tunnel, key.3 + 1)
+    and not is_withdrawn(@withdrawals, tunnel, record_number(key))
 }
 
 // Whether each of a tunnel's records ends within this length, or is withdrawn.
 spec fn State.records_fit(self, tunnel: Name, length: Int) -> Bool {
   every key: RecordKey {
     if key.0 == tunnel and @records.row(key) is some(record) {
-      record.area.span.end <= length or is_withdrawn(@withdrawals, tunnel, key.3 + 1)
+      record.area.span.end <= length or is_withdrawn(@withdrawals, tunnel, record_number(key))
     }
   }
 }
@@ -178,7 +182,7 @@ spec fn State.is_withdrawn_since(self, key: (Name, Int), plan: Plan) -> Bool {
 spec fn State.is_lining(self, key: RecordKey, name: Name) -> Bool {
   @records.row(key) is some(record)
     and record.fact == :lining(name)
-    and not is_withdrawn(@withdrawals, key.0, key.3 + 1)
+    and not is_withdrawn(@withdrawals, key.0, record_number(key))
 }
 
 spec fn State.has_lining(self, tunnel: Name, name: Name) -> Bool {
@@ -420,7 +424,7 @@ spec fn State.is_repaired(
           and record.fact == :repair(remedy)
           and record.time == time
           and record.area.has(x, sector)
-          and plan.holds(planned, key.3 + 1, record)
+          and plan.holds(planned, record_number(key), record)
           and @stands_for(job, key)
       }
     }
@@ -429,8 +433,8 @@ spec fn State.is_repaired(
 
 // Whether a record isn't withdrawn, and no other job could withdraw it by being undone.
 spec fn State.stands_for(self, job: JobKey, key: RecordKey) -> Bool {
-  not is_withdrawn(@withdrawals, key.0, key.3 + 1)
-    and every other: JobKey { other == job or not @owns(other, key.0, key.3 + 1) }
+  not is_withdrawn(@withdrawals, key.0, record_number(key))
+    and every other: JobKey { other == job or not @owns(other, key.0, record_number(key)) }
 }
 
 // Whether each of these numbers is that of a repair for this job, which isn't withdrawn.
@@ -446,7 +450,9 @@ spec fn State.are_repairs_only(
       if key.0 == plan.tunnel and own.has(key.1) { @withdrawals.row(key) is none }
     })
     and every key: RecordKey {
-      if key.0 == plan.tunnel and own.has(key.3 + 1) and @records.row(key) is some(record) {
+      if key.0 == plan.tunnel
+          and own.has(record_number(key))
+          and @records.row(key) is some(record) {
         plan.is_repair_for(record, planned, time)
       }
     }

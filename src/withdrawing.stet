@@ -63,7 +63,7 @@ pub fn State.withdraw(edit self, tunnel: Name, mistakes: [Mistake], now: Moment)
       }
     }
 
-    if @withdrawals.has((tunnel, number)) {
+    if not @stands(tunnel, number) {
       fail Rejection(:withdrawn, "record {number} is already withdrawn")
     }
 
@@ -72,7 +72,7 @@ pub fn State.withdraw(edit self, tunnel: Name, mistakes: [Mistake], now: Moment)
     }
 
     @withdrawals.insert((tunnel, number), Withdrawal { time: now, reason: mistake.reason })
-    @linings.remove(key_of(tunnel, record, number - 1), record)
+    @linings.remove(key_of(tunnel, record, number), record)
     if record.fact is :damage(_) {
       end = (tunnel, @withdrawn_damage.count_under(tunnel))
       @withdrawn_damage.insert(end, record)
@@ -104,7 +104,7 @@ fn State.records_numbered(self, tunnel: Name, numbers: Set<Int>) -> Map<Int, Rec
   for row in @records.all().under(tunnel) {
     invariant every number, record in found {
       any key: RecordKey {
-        key.0 == tunnel and key.3 + 1 == number and @records.row(key) == record
+        key.0 == tunnel and record_number(key) == number and @records.row(key) == record
       }
     }
 
@@ -112,20 +112,20 @@ fn State.records_numbered(self, tunnel: Name, numbers: Set<Int>) -> Map<Int, Rec
       if key.0 == tunnel
           and @records.row(key) is not none
           and not _rest.rows_left().has(key)
-          and key.3 < Int.max_value()
-          and numbers.has(key.3 + 1) {
-        found.has(key.3 + 1)
+          and record_number(key) <= Int.max_value()
+          and numbers.has(record_number(key)) {
+        found.has(record_number(key))
       }
     }
 
-    number = row.key().3 + 1
+    number = number_of(row.key())
     if numbers.has(number) { found[number] = row.value() }
   }
 
   prove every history: [Record] {
     if is_history(history, @records, tunnel) {
-      every position, record in history {
-        if numbers.has(position + 1) { found.get(position + 1) == record }
+      every index, record in history {
+        if numbers.has(index + 1) { found.get(index + 1) == record }
       }
     }
   }

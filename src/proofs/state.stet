@@ -6,8 +6,9 @@ part of state
 
 // Whether each item is a record of the history with its number, and none comes twice.
 spec fn are_picked(found: [(Int, Record)], history: [Record]) -> Bool {
-  (every item in found { 0 <= item.0 < history.size and history[item.0] == item.1 })
-    and every i in 0..found.size, j in 0..i { found[i].0 != found[j].0 }
+  (every item in found {
+    1 <= item.0 <= history.size and history[item.0 - 1] == item.1
+  }) and every i in 0..found.size, j in 0..i { found[i].0 != found[j].0 }
 }
 
 spec fn has_number(found: [(Int, Record)], number: Int) -> Bool {
@@ -17,8 +18,8 @@ spec fn has_number(found: [(Int, Record)], number: Int) -> Bool {
 spec fn are_all_in_order(found: [(Int, Record)], history: [Record], span: Span) -> Bool {
   are_picked(found, history)
     and found.sorted((a, b) => a.0 < b.0)
-    and every number, record in history {
-      has_number(found, number) == record.area.span.overlaps(span)
+    and every index, record in history {
+      has_number(found, index + 1) == record.area.span.overlaps(span)
     }
 }
 
@@ -27,7 +28,7 @@ spec fn still_standing(
   withdrawals: WithdrawalTable,
   tunnel: Name,
 ) -> [(Int, Record)] {
-  found.filter(it => not is_withdrawn(withdrawals, tunnel, it.0 + 1))
+  found.filter(it => not is_withdrawn(withdrawals, tunnel, it.0))
 }
 
 proof fn picked_in_order(
@@ -100,12 +101,13 @@ proof fn job_stays_sound(before: State, after: State, job: JobKey) {
 
   require every key: RecordKey {
     identical(after.records.row(key), before.records.row(key))
-      or (before.records.row(key) is none and key.3 >= before.records.count_in(:under(key.0)))
+      or (before.records.row(key) is none
+        and record_number(key) > before.records.count_in(:under(key.0)))
   }
 
   require every key: RecordKey, other: JobKey {
-    if before.records.row(key) is not none and after.owns(other, key.0, key.3 + 1) {
-      before.owns(other, key.0, key.3 + 1)
+    if before.records.row(key) is not none and after.owns(other, key.0, record_number(key)) {
+      before.owns(other, key.0, record_number(key))
     }
   }
 
@@ -150,9 +152,10 @@ proof fn withdrawing_is_sound(
   prove after.withdraws_only_saved()
   prove after.has_one_owner_each()
   prove every key: RecordKey {
-    if before.records.row(key) is some(record) and before.is_held(key.0, key.3 + 1, record) {
-      is_withdrawn(after.withdrawals, key.0, key.3 + 1)
-        == is_withdrawn(before.withdrawals, key.0, key.3 + 1)
+    if before.records.row(key) is some(record)
+        and before.is_held(key.0, record_number(key), record) {
+      is_withdrawn(after.withdrawals, key.0, record_number(key))
+        == is_withdrawn(before.withdrawals, key.0, record_number(key))
     }
   }
 
