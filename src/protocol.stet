@@ -2,9 +2,10 @@
 import time
 import ./conditions { Condition }
 import ./history { Mistake }
+import ./job_lines { Completion, JobLine, Undo }
 import ./names { Name }
 import ./planning { Closure }
-import ./plans { Completion, JobLine, PlanId, Undo }
+import ./plans { PlanId }
 import ./records { Fact, Record, Remedy }
 import ./rejection { Rejection }
 import ./surface { Arc, Area, Distance, Length, Sector, Span, is_between }

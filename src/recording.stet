@@ -15,7 +15,7 @@ pub fn State.record_jobs(edit self, id: PlanId, lines: [JobLine], now: Moment) -
   claim if succeeds {
     @plans.row(id) is some(plan) and any repairs: [Record] {
       result == repairs.size + lines.sum(line => undone_count(old @jobs, id, line))
-        and are_repairs_of(repairs, plan, old @jobs, id, plans.completions_in(lines))
+        and are_repairs_of(repairs, plan, old @jobs, id, job_lines.completions_in(lines))
         and appends(old @records, @records, plan.tunnel, repairs)
     }
   }
@@ -24,7 +24,7 @@ pub fn State.record_jobs(edit self, id: PlanId, lines: [JobLine], now: Moment) -
   claim if succeeds { are_allowed(old @jobs, id, lines) }
   claim if fails and @plans.row(id) is some(plan) and are_allowed(old @jobs, id, lines) {
     any repairs: [Record] {
-      are_repairs_of(repairs, plan, old @jobs, id, plans.completions_in(lines))
+      are_repairs_of(repairs, plan, old @jobs, id, job_lines.completions_in(lines))
         and not (old self).can_commit(repairs, plan.tunnel, now)
     }
   }
@@ -43,7 +43,7 @@ pub fn State.record_jobs(edit self, id: PlanId, lines: [JobLine], now: Moment) -
 
   // No job is undone after its DONE, so every UNDO can go first.
   withdrawn = @undo_jobs(id, plan.tunnel, lines, now)
-  completions = plans.completions_in(lines)
+  completions = job_lines.completions_in(lines)
   proof same_repairs(old @jobs, @jobs, plan, id, completions)
   withdrawn + @complete_jobs(id, plan, completions, now)
 }

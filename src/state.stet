@@ -7,8 +7,9 @@ import server/saved_state
 import server/store
 import ./conditions { Condition }
 import ./history { Entry, Mistake, Numbers, Withdrawal }
+import ./job_lines { Completion, JobLine, Undo }
 import ./names { Name }
-import ./plans { Completion, Draft, JobLine, Plan, PlanId, PlannedJob, Status, Undo }
+import ./plans { Draft, Plan, PlanId, PlannedJob, Status }
 import ./records { Record, Remedy, overlapping }
 import ./rejection { Rejection }
 import ./surface { Distance, Length, Sector, Span }

@@ -8,6 +8,7 @@ import server/listener { Connection }
 import server/rules
 import ./bands
 import ./history { Entry, Mistake }
+import ./job_lines
 import ./listing { Listing }
 import ./names { Name }
 import ./planning { Closure }
@@ -270,7 +271,7 @@ fn list_jobs(
 
 fn record_jobs(edit connection: Connection, id: PlanId) {
   lines = read_body(edit connection, protocol.parse_job_line)
-  let_store_catch_up(plans.completions_in(lines).map(completion => completion.time))
+  let_store_catch_up(job_lines.completions_in(lines).map(completion => completion.time))
   count = database.change(rules.no_caller(), (state, tx) => state.record_jobs(id, lines, tx.now))
   connection.send("OK {count}\n")
 }
