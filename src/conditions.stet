@@ -17,6 +17,8 @@ pub type Condition =
   | both(Condition, Condition)
   | either(Condition, Condition)
 
+pub const unrepaired: Condition = :either(:open(:crack), :open(:leak))
+
 // What a condition means, in terms of the records themselves.
 pub spec fn Condition.holds(self, all: [Record], x: Distance, sector: Sector) -> Bool {
   match self {
@@ -115,7 +117,7 @@ fn Parser.next_term(self) -> Condition? {
   match token {
     "cracked" => :open(:crack)
     "wet" => :open(:leak)
-    "unrepaired" => :either(:open(:crack), :open(:leak))
+    "unrepaired" => unrepaired
     "ever-cracked" => :observed(:crack)
     "ever-wet" => :observed(:leak)
     "ever-repaired" => :repaired

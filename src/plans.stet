@@ -4,7 +4,7 @@ part drafting, statuses, recording_harms
 import time
 import ./bands { covers, has_a_place }
 import ./cells
-import ./conditions { Condition }
+import ./conditions { Condition, unrepaired }
 import ./history { Numbers }
 import ./names { Name }
 import ./needs { Needs, Target, is_needed, lists }
@@ -32,9 +32,19 @@ pub data Findings {
 pub data PlannedJob {
   job: Job,
   done: Moment? = none,        // When the work was done, once that has been recorded.
-  findings: Findings? = none,  // This is none only for a job that an earlier version saved.
-  repairs: Numbers? = none,    // Its own, while it's done, unless an earlier version recorded it.
+  findings: Findings? = none,  // This is none only if the job `predates_defects`.
+  repairs: Numbers? = none,    // Its own, while it's done, unless it `predates_undo`.
 }
+
+// ## The two kinds of old job
+// The claims spell these out for themselves, so that they'd catch a slip here.
+
+// Whether it was planned before areas had defects. It then lists all of its plan's defects on each
+// area, found there or not, and has no time for its latest damage.
+fn PlannedJob.predates_defects(self) -> Bool { @findings is none }
+
+// Whether it was recorded before UNDO existed. It then doesn't know which repairs are its own.
+pub fn PlannedJob.predates_undo(self) -> Bool { @done is not none and @repairs is none }
 
 // ## What a job lists, and what it repairs
 
@@ -87,7 +97,7 @@ pub spec fn Plan.is_repair_for(self, record: Record, planned: PlannedJob, time: 
   }
 }
 
-// Returns the areas that a job is listed and recorded with.
+// Returns the areas that a job is listed and recorded with, even if it `predates_defects`.
 pub fn Plan.targets_of(self, planned: PlannedJob) -> List<Target> {
   claim every x: Distance, sector: Sector, remedy: Remedy {
     lists(result, remedy, x, sector) == @lists(planned, remedy, x, sector)

@@ -66,7 +66,7 @@ fn State.check_lines(self, id: PlanId, lines: [JobLine]) {
     match line {
       :undo(_) => {
         if not is_still_done { fail Rejection(:planned, "job {job} has nothing to undo") }
-        if planned.repairs is none {
+        if planned.predates_undo() {
           fail Rejection(:held, "plan {id} job {job} was recorded before jobs could be undone")
         }
 

@@ -21,7 +21,7 @@ pub spec fn Plan.has_status(
   withdrawn: [Record],
   all: [Record],
 ) -> Bool {
-  // A job without findings may list, and so would close, a defect that its plan never found.
+  // A job from before areas had defects has no findings, and could close a defect never found.
   is_current = planned.findings is not none
     and @is_all_open(planned, all)
     and not @lists_any_of(planned, withdrawn)
@@ -47,7 +47,7 @@ spec fn Plan.lists_any_of(self, planned: PlannedJob, damage: [Record]) -> Bool {
 }
 
 // Whether a job's status depends on what's open.
-fn PlannedJob.may_be_planned(self) -> Bool { @done is none and @findings is not none }
+fn PlannedJob.may_be_planned(self) -> Bool { @done is none and not @predates_defects() }
 
 // Returns an area that has all of the jobs whose statuses depend on what's open, if there are any.
 pub fn Plan.area_to_check(self, jobs: [PlannedJob]) -> Area? {
@@ -97,8 +97,6 @@ pub fn Plan.statuses(self, jobs: [PlannedJob], withdrawn: [Record], all: [Record
   jobs.map(planned => @status_of(planned, mistaken, open))
 }
 
-const unrepaired: Condition = :either(:open(:crack), :open(:leak))
-
 // There's no repair among the records, so each defect is open wherever it was observed.
 fn needs_of(damage: [Record]) -> Needs {
   claim if every record in damage { record.fact is :damage(_) } { are_needs_of(result, damage) }
@@ -132,7 +130,7 @@ fn Plan.status_of(self, planned: PlannedJob, mistaken: Needs, open: Needs) -> St
   }
 
   if planned.done is some(when) { return :done(when) }
-  if planned.findings is none { return :stale }
+  if planned.predates_defects() { return :stale }
   is_current = @targets_of(planned).all(it => open.covers(it) and not mistaken.overlaps(it))
   if is_current { :planned } else { :stale }
 }

@@ -164,8 +164,8 @@ pub fn State.count_withdrawn_since(self, plan: Plan) -> Int {
 
 // ## Repairs that are held
 
-// The job that each repair in a tunnel belongs to, while its plan is open. A job recorded before
-// UNDO existed doesn't know its repairs' numbers, so it holds every record that's like one.
+// The job that each repair in a tunnel belongs to, while its plan is open. A job that
+// `predates_undo` doesn't know its repairs' numbers, so it holds every record that's like one.
 type Holds { by_number: Map<Int, JobKey> = Map(), by_contents: Map<Record, JobKey> = Map() }
 
 spec fn Holds.has(self, number: Int, record: Record) -> Bool {
