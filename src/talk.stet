@@ -13,7 +13,7 @@ import ./listing { Listing }
 import ./names { Name }
 import ./planning { Closure }
 import ./plans { Plan, PlanId, PlannedJob, Status }
-import ./protocol { Search }
+import ./protocol { Request, Search }
 import ./query
 import ./records { Record, Remedy }
 import ./rejection { Rejection }
@@ -83,6 +83,35 @@ fn respond(edit connection: Connection, line: [u8]) {
     fail rejection
   }
 
+  record_count = count_to_read(database.state(), request)
+  turns.run(record_count, () => carry_out(edit connection, request))
+}
+
+// Returns how many records a request would hold at once, which decides whether it needs a turn. A
+// read that's already sure to be refused fails here, so that it doesn't wait to be told so.
+fn count_to_read(state: State, request: Request) -> Int {
+  match request {
+    :list_records(tunnel, asked) => state.count_near(tunnel, state.span_in(tunnel, asked))
+    :list_history(tunnel, asked) => state.count_near(tunnel, state.history_span(tunnel, asked))
+    :query(search) | :plan(search, _, _) =>
+      state.count_near(search.tunnel, window_of(state, search).span)
+    :list_jobs(id) => {
+      plan = state.plan(id)
+      max(state.count_near_jobs(plan, state.jobs_of(id)), state.count_withdrawn_since(plan))
+    }
+    :list_tunnels | :list_plans => 0
+    :add_tunnel(_, _) | :resize(_, _) | :commit(_) | :record_jobs(_) | :close_plan(_) => 0
+  }
+}
+
+fn window_of(state: State, search: Search) -> Area {
+  span = state.span_in(search.tunnel, search.span)
+  state.check_linings(search.tunnel, search.condition)
+  Area { span, arc: search.arc }
+}
+
+// The data may have changed during the wait for a turn, so each command fetches and checks it anew.
+fn carry_out(edit connection: Connection, request: Request) {
   match request {
     :add_tunnel(name, length) => {
       database.change(rules.no_caller(), (state, _) => state.add_tunnel(name, length))
@@ -91,19 +120,12 @@ fn respond(edit connection: Connection, line: [u8]) {
     :resize(tunnel, length) => resize(edit connection, tunnel, length)
     :list_tunnels => list_tunnels(edit connection)
     :commit(tunnel) => commit(edit connection, tunnel)
-    :list_records(tunnel, span) =>
-      take_turn(tunnel, span, () => list_records(edit connection, tunnel, span))
-    :list_history(tunnel, asked) => {
-      span = database.state().history_span(tunnel, asked)
-      record_count = database.state().count_near(tunnel, span)
-      turns.run(record_count, () => list_history(edit connection, tunnel, asked))
-    }
-    :query(search) => take_turn_to_search(search, () => list_areas(edit connection, search))
-    :plan(search, remedy, closure) =>
-      take_turn_to_search(search, () => add_plan(edit connection, search, remedy, closure))
+    :list_records(tunnel, asked) => list_records(edit connection, tunnel, asked)
+    :list_history(tunnel, asked) => list_history(edit connection, tunnel, asked)
+    :query(search) => list_areas(edit connection, search)
+    :plan(search, remedy, closure) => add_plan(edit connection, search, remedy, closure)
     :list_plans => list_plans(edit connection)
-    :list_jobs(id) =>
-      turns.run(count_for_jobs(database.state(), id), () => list_saved_jobs(edit connection, id))
+    :list_jobs(id) => list_saved_jobs(edit connection, id)
     :record_jobs(id) => record_jobs(edit connection, id)
     :close_plan(id) => close_plan(edit connection, id)
   }
@@ -184,7 +206,8 @@ fn list_records(edit connection: Connection, tunnel: Name, asked: Span?) {
 }
 
 fn list_history(edit connection: Connection, tunnel: Name, asked: Span?) {
-  entries = read_history(tunnel, database.state().history_span(tunnel, asked))
+  span = database.state().history_span(tunnel, asked)
+  entries = read_history(database.state(), tunnel, span)
   var reply = Listing()
   for entry in entries.value { reply.add(edit connection, "{entry}") }
   reply.finish(edit connection, "OK {entries.size}")
@@ -289,31 +312,13 @@ fn let_store_catch_up(times: [Moment]) {
 }
 
 // ## Long work
-// This runs in cores.compute, so that other clients are served meanwhile.
+// Each read takes its caller's State, so that it can be dropped before the reply is sent.
 
-// Runs a request that reads the records in a span, once there's room for it.
-fn take_turn<E>(tunnel: Name, asked: Span?, work: fn() fails E) {
-  span = database.state().span_in(tunnel, asked)
-  record_count = database.state().count_near(tunnel, span)
-  turns.run(record_count, work)
-}
-
-// A search that's refused doesn't wait to be told so.
-fn take_turn_to_search<E>(search: Search, work: fn() fails E) {
-  _ = window_of(database.state(), search)
-  take_turn(search.tunnel, search.span, work)
-}
-
-fn window_of(state: State, search: Search) -> Area {
-  span = state.span_in(search.tunnel, search.span)
-  state.check_linings(search.tunnel, search.condition)
-  Area { span, arc: search.arc }
-}
-
-// Returns how many records JOBS would overlay at once.
-fn count_for_jobs(state: State, id: PlanId) -> Int {
-  plan = state.plan(id)
-  max(state.count_near_jobs(plan, state.jobs_of(id)), state.count_withdrawn_since(plan))
+// Other clients are served while `work` runs. Its result is frozen so that it needn't be copied.
+fn compute<T: Copy + Owned, E: Copy>(
+  work: pure fn() -> T fails E allowing tasks.Pauses,
+) -> Frozen<T> {
+  cores.compute(() => Frozen.of(work())) else fail listener.EndReason.aborted
 }
 
 // Runs `study` on the part of the tunnel that a search names, and the records there.
@@ -324,19 +329,16 @@ fn examine<T: Copy + Owned>(
 ) -> Frozen<T> {
   window = window_of(state, search)
   records = read_records(state, search.tunnel, window.span)
-  cores.compute(() => Frozen.of(study(records.value, window))) else fail listener.EndReason.aborted
+  compute(() => study(records.value, window))
 }
 
 // The records are all from one moment, so they never include just part of a commit.
 fn read_records(take state: Frozen<State>, tunnel: Name, span: Span) -> Frozen<List<Record>> {
-  cores.compute(() => Frozen.of(state.records_in(tunnel, span)))
-    else fail listener.EndReason.aborted
+  compute(() => state.records_in(tunnel, span))
 }
 
-fn read_history(tunnel: Name, span: Span) -> Frozen<List<Entry>> {
-  state = database.state()
-  cores.compute(() => Frozen.of(state.history_in(tunnel, span)))
-    else fail listener.EndReason.aborted
+fn read_history(take state: Frozen<State>, tunnel: Name, span: Span) -> Frozen<List<Entry>> {
+  compute(() => state.history_in(tunnel, span))
 }
 
 fn find_statuses(
@@ -344,5 +346,5 @@ fn find_statuses(
   plan: Plan,
   jobs: [PlannedJob],
 ) -> Frozen<List<Status>> {
-  cores.compute(() => Frozen.of(state.statuses(plan, jobs))) else fail listener.EndReason.aborted
+  compute(() => state.statuses(plan, jobs))
 }
