@@ -519,6 +519,19 @@ pub fn State.count_near_jobs(self, plan: Plan, jobs: [PlannedJob]) -> Int {
   @count_near(plan.tunnel, area.span)
 }
 
+// Returns true only if all of a draft's jobs are still `planned`, as they were in the State that it
+// was made from. It reads no records, so false means only that `statuses` has to be asked.
+//
+// Just two things can make a new job stale, and each raises a count that never falls. One is that
+// damage is withdrawn. The other is that a repair is added near the job, and a record is counted
+// there even once it's withdrawn. Withdrawing a repair changes neither count, and needn't, since it
+// can only reopen a defect. Linings have no bearing on a status.
+pub fn State.is_draft_current(self, draft: Draft, made_from: State) -> Bool {
+  @count_withdrawn_since(draft.plan) == 0
+    and @count_near_jobs(draft.plan, draft.jobs)
+      == made_from.count_near_jobs(draft.plan, draft.jobs)
+}
+
 // The repairs that were recorded from the plan stay.
 pub fn State.close_plan(edit self, id: PlanId) {
   claim succeeds == (old @plans.row(id) is not none)

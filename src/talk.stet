@@ -244,9 +244,7 @@ fn add_plan(edit connection: Connection, search: Search, remedy: Remedy, closure
 
   // The records needn't be overlaid a second time, unless they've changed since.
   saved = database.state()
-  is_unchanged = saved.count_withdrawn_since(plan) == 0
-    and saved.count_near_jobs(plan, draft.jobs) == seen.count_near_jobs(plan, draft.jobs)
-  statuses = if is_unchanged {
+  statuses = if saved.is_draft_current(draft.value, seen) {
     Frozen.of(List.filled(draft.jobs.size, Status.planned))
   } else {
     find_statuses(saved, plan, draft.jobs)

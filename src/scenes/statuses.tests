@@ -194,3 +194,15 @@ test "a new plan is listed as stale if a repair was still being saved when it be
     expect plan_for("crack") == "JOB 1 100-200 100 80 stale\nAREA 100-200 1-2 crack\nOK 1 1"
   })
 }
+
+test "a repair that's withdrawn as a plan is made leaves it planned, and doesn't hide a new repair" {
+  (correction, status) =
+    each<(Text, Text)>(("", "planned"), ("REPAIR 100-101 1-2 {on("04-01")} crack\n", "stale"))
+  with_tunnel(["CRACK 100-200 1-3 {on("03-01")}", "REPAIR 100-200 2-3 {on("04-01")} crack"], () => {
+    set_disk_fault(:slow(1s))
+    request = "COMMIT t\nWITHDRAW 2 typo\n{correction}END\n"
+    expect write_bytes("b", request, 100ms).bytes().is_empty()
+    expect plan_for("crack") == one_crack_job.replace("planned", status)
+    expect statuses() == [status]
+  })
+}
