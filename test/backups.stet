@@ -16,7 +16,7 @@ fn main() {
 
   for index, layout in layouts {
     site = Site(port, "layout {index}/site", layout)
-    site.send("TUNNEL t 5000", "OK")
+    site.serve_and_expect("TUNNEL t 5000", "OK")
     site.run("{backup_steps()}\ncp backup.tar.gz whole")
     restore_any_archive(site)
     restore_whatever_fails(site)
@@ -26,30 +26,30 @@ fn main() {
 
 fn restore_through_a_link(port: net.Port) {
   site = Site(port, "linked/site", "mkdir ../vol && ln -s ../vol data")
-  site.send("TUNNEL t 5000", "OK")
-  site.send("COMMIT t\nCRACK 100-200 1-2 2026-03-01T00:00:00Z\nEND", "OK 1")
+  site.serve_and_expect("TUNNEL t 5000", "OK")
+  site.serve_and_expect("COMMIT t\nCRACK 100-200 1-2 2026-03-01T00:00:00Z\nEND", "OK 1")
   site.run(backup_steps())
 
   elsewhere = Site(port, "unrelated/site", "cp ../../linked/site/backup.tar.gz .")
   elsewhere.expect_restored("QUERY t all all cracked", "AREA 100-200 1-2 / OK 1 100")
 
-  site.send("TUNNEL later 1", "OK")
+  site.serve_and_expect("TUNNEL later 1", "OK")
   site.expect_restored("TUNNELS", just_t)
   site.run(`test "$(readlink data)" = ../vol`)
 }
 
 fn restore_four_times(port: net.Port) {
   site = Site(port, "repeated/site", "")
-  site.send("TUNNEL t 5000", "OK")
+  site.serve_and_expect("TUNNEL t 5000", "OK")
   site.run(backup_steps())
 
   names = ["a", "b", "c", "d"]
   for name in names {
-    site.send("TUNNEL {name} 1", "OK")
+    site.serve_and_expect("TUNNEL {name} 1", "OK")
     site.expect_restored("TUNNELS", just_t)
   }
 
-  kept = site.sets_aside().map(data => site.ask("TUNNELS", data))
+  kept = site.sets_aside().map(data => site.serve_and_ask("TUNNELS", data))
   if kept.sorted() != names.map(name => "TUNNEL {name} 1 / TUNNEL t 5000 / OK 2") {
     panic("the data that was set aside has {kept}")
   }
@@ -60,9 +60,9 @@ const earlier_backup = "(umask 077; tar -czf backup.tar.gz data)"
 
 fn restore_earlier_archives(port: net.Port) {
   site = Site(port, "earlier/site", "")
-  site.send("TUNNEL t 5000", "OK")
+  site.serve_and_expect("TUNNEL t 5000", "OK")
   site.run("{earlier_backup} && mv backup.tar.gz whole")
-  site.send("TUNNEL later 1", "OK")
+  site.serve_and_expect("TUNNEL later 1", "OK")
 
   for make_archive in [
     "",
@@ -71,7 +71,7 @@ fn restore_earlier_archives(port: net.Port) {
   ] {
     site.run(make_archive)
     if site.restore("TUNNELS", just_t) { panic("a server started after {make_archive}") }
-    site.send("TUNNELS", "TUNNEL later 1 / TUNNEL t 5000 / OK 2")
+    site.serve_and_expect("TUNNELS", "TUNNEL later 1 / TUNNEL t 5000 / OK 2")
   }
 
   site.run("cp whole backup.tar.gz")
@@ -98,7 +98,7 @@ fn Site.check_restore(self, setup: Str = "") -> Bool {
   }
 
   if not (is_kept and @link() == link) { panic("in {@folder}, the present data wasn't kept") }
-  if was_restored { @send("TUNNEL later 1", "OK") }
+  if was_restored { @serve_and_expect("TUNNEL later 1", "OK") }
   was_restored
 }
 
@@ -109,7 +109,7 @@ fn Site.checksum(self, data: Str) -> Text { @output_of("cat \"{data}\"/* | cksum
 fn Site.checksums_aside(self) -> List<Text> { @sets_aside().map(it => @checksum(it)).sorted() }
 
 fn restore_any_archive(site: Site) {
-  site.send("TUNNEL later 1", "OK")
+  site.serve_and_expect("TUNNEL later 1", "OK")
 
   // These archives are whole, and what's in them isn't.
   for spoil in [
@@ -228,8 +228,8 @@ fn Site.sets_aside(self) -> List<Text> {
   found.lines().map(line => "{line}")
 }
 
-// These two start a server for one request.
-fn Site.ask(self, request: Str, data: Str) -> Text {
+// These two start a server for one request, and then stop it.
+fn Site.serve_and_ask(self, request: Str, data: Str) -> Text {
   var reply = ""
   with_server(@port, "{@folder}/{data}", () => {
     var client = Client(@port)
@@ -239,11 +239,11 @@ fn Site.ask(self, request: Str, data: Str) -> Text {
   reply
 }
 
-fn Site.send(self, request: Str, reply: Str) {
-  with_server(@port, "{@folder}/data", () => @expect_reply(request, reply))
+fn Site.serve_and_expect(self, request: Str, reply: Str) {
+  with_server(@port, "{@folder}/data", () => @expect_of_running_server(request, reply))
 }
 
-fn Site.expect_reply(self, request: Str, expected: Str) {
+fn Site.expect_of_running_server(self, request: Str, expected: Str) {
   var client = Client(@port)
   reply = client.ask(request)
   if reply != expected { panic("in {@folder}, expected {expected}, but got {reply}") }
@@ -262,7 +262,7 @@ fn Site.restore(self, request: Str, reply: Str, setup: Str = "") -> Bool {
   while output.next() is some(piece) {
     printed.add(piece.utf8_lossy())
     if printed.contains("listening on ") {
-      @expect_reply(request, reply)
+      @expect_of_running_server(request, reply)
       _ = exec.stop(child, :term, 30s)
       return true
     }

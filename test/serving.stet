@@ -23,35 +23,32 @@ pub fn Client.new(port: net.Port) -> Client {
   Client { socket: net.connect("127.0.0.1", port), lines: streams.LineReader.new_fail_fast(4_096) }
 }
 
-// Checks how the reply ends, and how many lines it lists before that.
-pub fn Client.check(edit self, request: Str, ending: Str, listed: Int = 0) {
+// Sends a request, passes each line that its reply lists to `on_listed`, and returns the last line.
+fn Client.exchange(edit self, request: Str, on_listed: fn([u8])) -> Text {
   @socket.add("{request}\n")
-  var count = 0
   while @socket.next_line(edit @lines) {
     line = @lines.line()
-    if line.starts_with("OK") or line.starts_with("ERR") {
-      if line == ending and count == listed { return }
-      panic("expected {listed} lines and {ending}, but got {count} and {line.utf8_lossy()}")
-    }
-
-    count += 1
+    if line.starts_with("OK") or line.starts_with("ERR") { return line.utf8_lossy() }
+    on_listed(line)
   }
 
-  panic("the server closed the connection before {ending}")
+  panic("the server closed the connection during its reply to {request.cut('\n').0}")
+}
+
+// Checks how the reply ends, and how many lines it lists before that.
+pub fn Client.check(edit self, request: Str, ending: Str, listed: Int = 0) {
+  var count = 0
+  last = @exchange(request, _ => count += 1)
+  if last != ending or count != listed {
+    panic("expected {listed} lines and {ending}, but got {count} and {last}")
+  }
 }
 
 // Returns the whole reply, with " / " between its lines.
 pub fn Client.ask(edit self, request: Str) -> Text {
-  @socket.add("{request}\n")
-  var reply = ""
-  while @socket.next_line(edit @lines) {
-    line = @lines.line().utf8_lossy()
-    reply.add(line)
-    if line.starts_with("OK") or line.starts_with("ERR") { return reply }
-    reply.add(" / ")
-  }
-
-  panic("the server closed the connection after {reply}")
+  var listed = ""
+  last = @exchange(request, line => listed.add("{line.utf8_lossy()} / "))
+  listed + last
 }
 
 // Returns a commit with a crack at the start of each meter, 10 cm long and two sectors wide.
