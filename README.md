@@ -1,34 +1,78 @@
 # Tunnel Condition Overlay
 
-A TCP server that keeps the condition of tunnels' linings, and plans their repair. Inspectors commit
-cracks, leaks, lining types and past repairs. A query overlays them and streams the areas that meet
-a condition. A plan groups nearby areas into jobs that each fit a night's closure. A mistaken record
-can be withdrawn, and a job undone, and the history keeps both.
+This is a server for the people who inspect and repair tunnels. It keeps track of the damage in each
+tunnel's lining, and plans the repairs so that each job fits one night's closure.
+
+Inspectors send it the cracks and leaks that they find, along with lining types and past repairs. A
+planner asks it where a condition holds, such as wet and cracked, and has it group those areas into
+jobs. When a crew has done a job, you record it, and that damage no longer shows as open. A mistake
+can be taken back, and the history keeps both it and its correction.
+
+The compiler proves the main rules for every input. A query finds exactly the surface that matches,
+a partial repair leaves the rest open, a repair never hides later damage, and every job fits its
+closure. Reading requests, writing replies, surviving a crash and restoring a backup are only
+tested. [What's proved, and what isn't](#whats-proved-and-what-isnt) has the whole list.
+
+## A first session
+Build the server, from the top of this project.
 
     stet build
-    tmp/main --listen 127.0.0.1:7400 --data data
+
+Then start it, and wait until it prints `listening on`. This gives it a new temporary folder, so it
+warns that it has no data and no backup. For real work, use `--data data` to keep what you save.
+
+    tmp/main --listen 127.0.0.1:7400 --data "$(mktemp -d)"
 
 There's no sign-in or encryption, so listen only where every caller is trusted.
 
-## A session
-Connect with any client that sends lines of text. Here `>` marks the lines that you send.
+Any program that sends lines of text over TCP can be a client, and this example uses Bash. Open Bash
+in a second terminal, and paste this function. It sends each argument as a line, and prints the
+reply.
 
-    > TUNNEL north 120000
+    send() (
+      exec 3<>/dev/tcp/127.0.0.1/7400
+      printf '%s\n' "$@" >&3
+      sed -E '/^(OK|ERR)/q' <&3
+    )
+
+Now paste each `send` below, and you'll get the reply that's shown after it. First add a tunnel
+that's 1,200 m long, and commit what's known of it. Distances are in centimeters from the portal,
+and positions around the arch are hours on a clock. So this crack runs from 10 m to 16 m, between 10
+and 2 o'clock.
+
+    send 'TUNNEL north 120000'
+    send 'COMMIT north' \
+      'LINING 0-120000 all 1998-06-01T00:00:00Z brick' \
+      'CRACK 1000-1600 10-2 2026-03-02T01:00:00Z' \
+      'LEAK 1200-2000 11-4 2026-03-02T01:10:00Z' \
+      'REPAIR 1300-1350 12-1 2026-03-09T03:00:00Z crack,leak' \
+      END
+
+The server confirms the tunnel, and then the four records.
+
     OK
-    > COMMIT north
-    > LINING 0-120000 all 1998-06-01T00:00:00Z brick
-    > CRACK 1000-1600 10-2 2026-03-02T01:00:00Z
-    > LEAK 1200-2000 11-4 2026-03-02T01:10:00Z
-    > REPAIR 1300-1350 12-1 2026-03-09T03:00:00Z crack,leak
-    > END
     OK 4
-    > QUERY north all all wet and cracked and unrepaired
+
+Ask where it's both wet and cracked, along all of its length and all the way around.
+
+    send 'QUERY north all all wet and cracked'
+
+There are four areas, which leave out the repaired patch. Their surface is 1,150, where one
+centimeter of one hour's sector counts as 1.
+
     AREA 1200-1300 11-2
     AREA 1300-1350 1-2
     AREA 1300-1350 11-12
     AREA 1350-1600 11-2
     OK 4 1150
-    > PLAN north all all crack,leak closure=240 setup=60 rate=5 reach=2000 gap=300 wet and cracked
+
+Plan their repair. Here a closure lasts 240 minutes, of which 60 go to setting up, and the crew
+repairs a surface of 5 each minute. A job can be 20 m long, with gaps of up to 3 m.
+
+    send 'PLAN north all all crack,leak closure=240 setup=60 rate=5 reach=2000 gap=300 wet and cracked'
+
+That saves plan 1, which has two jobs. The first takes 140 minutes, and the second takes 210.
+
     JOB 1 1200-1350 400 140 planned
     AREA 1200-1300 11-2 crack,leak
     AREA 1300-1350 1-2 crack,leak
@@ -36,15 +80,20 @@ Connect with any client that sends lines of text. Here `>` marks the lines that 
     JOB 2 1350-1600 750 210 planned
     AREA 1350-1600 11-2 crack,leak
     OK 1 2
-    > RECORD 1
-    > DONE 1 2026-04-06T03:30:00Z
-    > DONE 2 2026-04-07T04:00:00Z
-    > END
+
+Once the work is done, record each of plan 1's jobs with its time, and ask what's still cracked.
+
+    send 'RECORD 1' 'DONE 1 2026-04-06T03:30:00Z' 'DONE 2 2026-04-07T04:00:00Z' END
+    send 'QUERY north all all cracked'
+
+Four repairs are saved, and only the dry part of the crack is left.
+
     OK 4
-    > QUERY north all all cracked and lining=brick
     AREA 1000-1200 10-2
     AREA 1200-1600 10-11
     OK 2 1200
+
+To stop the server, press Ctrl-C in its terminal.
 
 ## The protocol
 A reply is any number of listed lines, and then one that starts with `OK` or `ERR`. If the
@@ -124,25 +173,31 @@ server closes the connection after `unknown` or `long`, and after 30 idle minute
 
 ## Correcting a mistake
 A tunnel's records are numbered from 1 in the order saved, including those that `RECORD` adds. To
-take one back, find its number and withdraw it, in the same `COMMIT` as any correction. After the
-session above:
+take one back, first find its number. This carries on from the first session.
 
-    > COMMIT north
-    > WITHDRAW 4 typo
-    > REPAIR 1300-1330 12-1 2026-03-09T03:00:00Z crack,leak
-    > END
-    OK 2
-    > HISTORY north 1340-1350
+    send 'HISTORY north 1340-1350'
+
+Each record that reaches that stretch is listed after its number.
+
     ENTRY 1 LINING 0-120000 all 1998-06-01T00:00:00.000Z brick
     ENTRY 2 CRACK 1000-1600 10-2 2026-03-02T01:00:00.000Z
     ENTRY 3 LEAK 1200-2000 11-4 2026-03-02T01:10:00.000Z
-    ENTRY 4 REPAIR 1300-1350 12-1 2026-03-09T03:00:00.000Z crack,leak withdrawn 2026-04-08T09:15:02.417Z typo
+    ENTRY 4 REPAIR 1300-1350 12-1 2026-03-09T03:00:00.000Z crack,leak
     ENTRY 6 REPAIR 1300-1350 1-2 2026-04-06T03:30:00.000Z crack,leak
     ENTRY 7 REPAIR 1300-1350 11-12 2026-04-06T03:30:00.000Z crack,leak
     OK 6
 
+Then withdraw it, in the same `COMMIT` as any correction.
+
+    send 'COMMIT north' 'WITHDRAW 4 typo' 'REPAIR 1300-1330 12-1 2026-03-09T03:00:00Z crack,leak' END
+
+The reply counts both lines.
+
+    OK 2
+
 A withdrawn record counts for nothing in `RECORDS`, `QUERY` or a new plan, even in the `ever-`
-terms. It stays in `HISTORY`, with the server's time of the withdrawal and the reason.
+terms. It stays in `HISTORY`, where its entry ends with the server's time of the withdrawal and the
+reason, as in `withdrawn 2026-04-08T09:15:02.417Z typo`.
 
 `UNDO` withdraws a job's own repairs and no others, and the job is then no longer done. To correct a
 job's date, follow it with a `DONE`, in the same `RECORD` or another. For both commands, the count
@@ -170,16 +225,16 @@ to the new end, and a span that passes it gets `ERR outside`. Records and plans 
 commit the lining of a new part yourself.
 
 If a record that isn't withdrawn would pass the new end, `RESIZE` gets `ERR outside` and names one.
-`HISTORY` of the part to be cut off lists them all. Withdraw or correct them first:
+`HISTORY` of the part to be cut off lists them all. Withdraw or correct them first, as this does.
 
-    > RESIZE north 12000
+    send 'RESIZE north 12000'
+    send 'COMMIT north' 'WITHDRAW 1 extra-zero' 'LINING 0-12000 all 1998-06-01T00:00:00Z brick' END
+    send 'RESIZE north 12000'
+
+The first `RESIZE` is refused because of the lining, and the second is accepted.
+
     ERR outside record 1 would pass the tunnel's end at 12000
-    > COMMIT north
-    > WITHDRAW 1 extra-zero
-    > LINING 0-12000 all 1998-06-01T00:00:00Z brick
-    > END
     OK 2
-    > RESIZE north 12000
     OK
 
 `HISTORY tunnel all` still lists every record, including withdrawn ones that are now past the end.
@@ -360,22 +415,24 @@ write, which isn't saved otherwise.
   repairs and isn't early.
 
 ### Only tested
-- That a `COMMIT`, a `PLAN` or a `RECORD` is saved whole or not at all, and is kept once it's
-  confirmed, through simulated crashes, power cuts and disk faults.
-- That a job is recorded or undone only once, that a record is corrected only once, and that no
-  query sees half a commit, when clients act at once.
-- That once a `RESIZE` is confirmed, later requests go by its length, on any connection and after a
+Tests check each of these, and no proof covers them.
+- A `COMMIT`, a `PLAN` or a `RECORD` is saved whole or not at all, and is kept once it's confirmed,
+  through simulated crashes, power cuts and disk faults.
+- When clients act at once, a job is recorded or undone only once, a record is corrected only once,
+  and no query sees half a commit.
+- Once a `RESIZE` is confirmed, later requests go by its length, on any connection and after a
   restart, a crash or a power cut.
-- That a `COMMIT` can't withdraw a record that it adds.
-- That the present time isn't taken for the future. The proofs go by the time that the store gives.
-- That a reply doesn't wait for a request that was sent after it.
-- That a query's or a job's areas aren't cut where nothing changes, and the order of a job's.
-- Which error a refused line gets, with what detail, and that the first such line decides.
-- That a condition's first missing lining is the one named, and that checking them is quick.
-- That the steps under Backups, as they're printed, restore just what was backed up, or stop with an
+- A `COMMIT` can't withdraw a record that it adds.
+- The present time isn't taken for the future. The proofs go by the time that the store gives.
+- A reply doesn't wait for a request that was sent after it.
+- A query's or a job's areas aren't cut where nothing changes, and a job's are listed in order.
+- A refused line gets the right error and detail, and the first such line decides.
+- A condition's first missing lining is the one named, and checking them is quick.
+- The steps under Backups, as they're printed, restore just what was backed up, or stop with an
   error and leave the present data untouched.
-- That the quotas on lines and on a plan's size are enforced, and that slow clients don't hold up
-  small requests.
+- The quotas on lines and on a plan's size are enforced, and slow clients don't hold up small
+  requests.
+- Each `send` on this page gets the reply that's shown.
 
 ## Older data
 Skip this if you started with an empty folder on the present version.

@@ -2,9 +2,8 @@
 import exec
 import net
 import settings
+import ./readme
 import ./serving { Client, with_server }
-
-const readme: Str = embed "../README.md"
 
 const just_t = "TUNNEL t 5000 / OK 1"
 
@@ -197,10 +196,9 @@ fn backup_steps() -> Text { printed_steps()[0] }
 fn restore_steps() -> Text { printed_steps()[1] }
 
 fn printed_steps() -> List<Text> {
-  rest = readme.cut_text("\n## Backups\n").1 else panic("README.md has no section on backups")
-  blocks = rest.cut_text("\n## ").0.split_text("\n\n").filter(it => it.starts_with("    "))
+  blocks = readme.blocks_under("Backups")
   if blocks.size != 2 { panic("README.md should print two sets of steps") }
-  blocks.map(block => "{block}")
+  blocks
 }
 
 // ## A folder that the server is run from
